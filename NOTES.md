@@ -1,0 +1,15 @@
+# Notes
+
+## Open questions
+- SPEC.md doesn't say where the focus goes when every catalog is switched off. For now there's no focus, and the grid remembers the title that had it last. When titles come back, the focus goes to that one, or to the nearest following one, or else to the last.
+- SPEC.md only has titles disappear when their catalog is switched off. So a catalog's contents are taken not to change while a grid has it, and new contents need a new grid.
+
+## Rules that must always hold
+1. Every page is the same slice of a full merge of the catalogs that are on, and titles that tie come in catalog order.
+2. Paging forward or backward never skips or repeats a title.
+3. A title's position is where a full merge has it.
+4. Switching catalogs leaves the focus on its title. If that title disappears, the focus goes to the nearest following one, or else to the last.
+5. A jump doesn't merge the pages before it. It reads a few titles of each catalog, and its memory grows only with the number of catalogs and the size of the page.
+
+## Other rules
+- Titles that tie within one catalog keep the order that they have there.
