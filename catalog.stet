@@ -1,0 +1,30 @@
+// What the package needs of a sorted list, and how it names a title in one.
+
+import type_parts { Slice }
+
+// A list of titles in which no key is less than the one before it. The package reads one key at a
+// time, so the titles can stay in a file or in a packed table. They mustn't change while a grid has
+// them.
+pub trait Catalog {
+  // What the titles are sorted by. It may borrow from the catalog, as a Str does.
+  type Key: Ordered
+  type Failure
+
+  title_count(self) -> Size
+
+  // The index is always less than title_count().
+  key_at(self, index: Size) -> Self.Key fails Self.Failure
+}
+
+pub List<T: Ordered> is Catalog {
+  fn title_count(self) -> Size { @size }
+  fn key_at(self, index: Size) -> read T { self[index] }
+}
+
+pub Slice<T: Ordered> is Catalog {
+  fn title_count(self) -> Size { @size }
+  fn key_at(self, index: Size) -> read T { self[index] }
+}
+
+// A title, by the number of its catalog and its index there. Switching catalogs doesn't change it.
+pub data Entry { catalog: Size, index: Size }

@@ -1,0 +1,28 @@
+// The plain version that the tests compare the package with. It shares none of the package's code.
+
+import ./catalog { Entry }
+
+// With so few keys, generated catalogs are full of ties.
+pub type Letter = Int where 0 <= it < 6
+
+pub fn sorted_catalogs(letters: [List<Letter>]) -> List<List<Int>> {
+  letters.map(list => list.map(letter => Int(letter)).sorted())
+}
+
+pub fn sizes_of(catalogs: [List<Int>]) -> List<Size> { catalogs.map(titles => titles.size) }
+
+// Lists every title of every catalog, and sorts them all.
+pub fn full_merge(catalogs: [List<Int>]) -> List<Entry> {
+  var all = List<(Int, Size, Size)>()
+  for catalog, titles in catalogs {
+    for index, title in titles { all.push((title, catalog, index)) }
+  }
+
+  all.sorted().map(((_, catalog, index)) => Entry { catalog, index })
+}
+
+pub fn count_by_catalog(entries: [Entry], catalog_count: Size) -> List<Size> {
+  var counts = List<Size>.filled(catalog_count, 0)
+  for entry in entries { counts[entry.catalog] += 1 }
+  counts
+}
