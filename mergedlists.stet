@@ -12,11 +12,14 @@ import ./selection
 pub trait Catalog = catalog.Catalog
 pub type Entry = catalog.Entry
 
-// The combined order of some catalogs. A call fails only if reading a catalog does.
+// The combined order of the catalogs that are switched on. A call fails only if reading a catalog
+// does.
 pub type Grid<C: Catalog> {
   pub readonly catalogs: List<C>,
+  pub readonly switches: List<Bool>,
+  // How many titles each catalog shows, which is 0 if it's off.
   sizes: List<Size>,
-  // How many titles there are in all.
+  // How many titles are shown in all.
   pub readonly size: Size,
 }
 
@@ -27,10 +30,11 @@ pub type Page {
   pub readonly entries: List<Entry>,
 }
 
-// Each catalog has to be sorted, and together they can have up to 2^56 titles.
+// Starts with every catalog on. Each has to be sorted, and together they can have up to 2^56
+// titles.
 pub fn Grid.new(take catalogs: List<C>) -> Grid<C> {
   sizes = catalogs.map(titles => titles.title_count())
-  Grid { catalogs, sizes, size: sizes.sum() }
+  Grid { switches: List.filled(sizes.size, true), catalogs, sizes, size: sizes.sum() }
 }
 
 // Returns how many titles each catalog has before a position, or none if that's not in 0..=size.
@@ -46,4 +50,40 @@ pub fn Grid.page(self, start: Int, count: Size) -> Page? fails C.Failure {
   var entries = List<Entry>()
   merge.walk(@catalogs, @sizes, edit cut, :forward, count, 1, entry => entries.push(entry))
   Page { start, entries }
+}
+
+// Whether there's such a title, and its catalog is on.
+pub fn Grid.shows(self, entry: Entry) -> Bool {
+  entry.catalog < @sizes.size and entry.index < @sizes[entry.catalog]
+}
+
+// Returns a title's position, or none if it isn't shown.
+pub fn Grid.position_of(self, entry: Entry) -> Size? fails C.Failure {
+  if not @shows(entry) { return none }
+  selection.cut_before(@catalogs, @sizes, entry).sum()
+}
+
+// Returns the position of the first title whose key is at least this one, or `size` if there's no
+// such title. It suits a jump to a letter.
+pub fn Grid.position_of_key(self, key: C.Key) -> Size fails C.Failure {
+  selection.cut_where(@sizes, probe => @catalogs[probe.catalog].key_at(probe.index) < key).sum()
+}
+
+// Switches one catalog on or off.
+pub fn Grid.switch(edit self, catalog: Size, is_on: Bool) fails C.Failure {
+  require catalog < @catalogs.size
+
+  var switches = copy @switches
+  switches[catalog] = is_on
+  @set_switches(switches)
+}
+
+// Switches all the catalogs at once.
+pub fn Grid.set_switches(edit self, take switches: List<Bool>) fails C.Failure {
+  require switches.size == @catalogs.size
+
+  @sizes =
+    List.filled_by(switches.size, i => if switches[i] { @catalogs[i].title_count() } else { 0 })
+  @size = @sizes.sum()
+  @switches = switches
 }

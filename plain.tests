@@ -21,6 +21,15 @@ pub fn full_merge(catalogs: [List<Int>]) -> List<Entry> {
   all.sorted().map(((_, catalog, index)) => Entry { catalog, index })
 }
 
+pub fn merge_of_switched_on(catalogs: [List<Int>], switches: [Bool]) -> List<Entry> {
+  full_merge(catalogs).filter(entry => switches[entry.catalog])
+}
+
+// Makes a switch for each catalog out of a generated number.
+pub fn switches_from(bits: u8, catalog_count: Size) -> List<Bool> {
+  List.filled_by(catalog_count, catalog => (bits >> (catalog % 8)) % 2 == 0)
+}
+
 pub fn count_by_catalog(entries: [Entry], catalog_count: Size) -> List<Size> {
   var counts = List<Size>.filled(catalog_count, 0)
   for entry in entries { counts[entry.catalog] += 1 }

@@ -1,5 +1,5 @@
 import mergedlists { Entry, Grid }
-import ../plain { Letter, count_by_catalog, full_merge, sorted_catalogs }
+import ../plain { Letter, count_by_catalog, merge_of_switched_on, sorted_catalogs, switches_from }
 
 test "a page draws on every catalog, and ties go to the earlier one" {
   grid = Grid<List<Text>>.new([["Alien", "Heat", "Up"], ["Brazil", "Heat", "Jaws"]])
@@ -24,10 +24,16 @@ test "there's no page outside the grid, and a huge count stops at the end" {
   expect Grid<List<Int>>.new([]).page(0, 5) is none
 }
 
-test "every page is the same slice of a full merge" (letters: List<List<Letter>>, count: u8) {
+test "every page is the same slice of a full merge" (
+  letters: List<List<Letter>>,
+  bits: u8,
+  count: u8,
+) {
   catalogs = sorted_catalogs(letters)
-  all = full_merge(catalogs)
-  grid = Grid.new(catalogs)
+  switches = switches_from(bits, catalogs.size)
+  all = merge_of_switched_on(catalogs, switches)
+  var grid = Grid.new(catalogs)
+  grid.set_switches(switches)
   expect grid.size == all.size
   for start in 0..=all.size {
     expect grid.counts_before(start) == count_by_catalog(all[..start], catalogs.size)
