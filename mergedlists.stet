@@ -5,6 +5,7 @@
 
 pub module
 
+import ./bookmark { Bookmark }
 import ./catalog
 import ./merge
 import ./selection
@@ -23,11 +24,13 @@ pub type Grid<C: Catalog> {
   pub readonly size: Size,
 }
 
-// A slice of the combined order, with at least one title.
+// A slice of the combined order, with at least one title. Use it only with the grid it came from.
 pub type Page {
-  // The position of the first entry.
+  // The position that the first entry had when the page was made.
   pub readonly start: Size,
   pub readonly entries: List<Entry>,
+  first: Bookmark,
+  last: Bookmark,
 }
 
 // Starts with every catalog on. Each has to be sorted, and together they can have up to 2^56
@@ -45,11 +48,33 @@ pub fn Grid.counts_before(self, position: Int) -> List<Size>? fails C.Failure {
 
 // Returns `count` titles from `start`, or fewer at the end. It's none if that gives no title.
 pub fn Grid.page(self, start: Int, count: Size) -> Page? fails C.Failure {
-  if not (0 <= start < @size) or count == 0 { return none }
-  var cut = selection.cut_at(@catalogs, @sizes, start)
-  var entries = List<Entry>()
-  merge.walk(@catalogs, @sizes, edit cut, :forward, count, 1, entry => entries.push(entry))
-  Page { start, entries }
+  @page_from(try @counts_before(start), :forward, count)
+}
+
+// Returns up to `count` titles that follow a page's last one, or none if there aren't any. It needs
+// no search, and if catalogs have been switched since, it still goes on from that title.
+pub fn Grid.page_after(self, page: Page, count: Size) -> Page? fails C.Failure {
+  @page_from(page.last.cut_after(@catalogs, @sizes), :forward, count)
+}
+
+// Like page_after, for the titles that lead up to a page's first one.
+pub fn Grid.page_before(self, page: Page, count: Size) -> Page? fails C.Failure {
+  @page_from(page.first.cut_before(@catalogs, @sizes), :backward, count)
+}
+
+// Merges the page that begins or ends at a cut.
+fn Grid.page_from(self, take cut: List<Size>, direction: merge.Direction, count: Size) -> Page?
+    fails C.Failure {
+  var far_cut = copy cut, entries = List<Entry>()
+  merge.walk(@catalogs, @sizes, edit far_cut, direction, count, 1, entry => entries.push(entry))
+  if direction is :backward {
+    entries.reverse()
+    swap(edit cut, edit far_cut)
+  }
+
+  first = Bookmark.new(try entries.first(), cut, @sizes)
+  last = Bookmark.new(try entries.last(), far_cut, @sizes)
+  Page { start: cut.sum(), entries, first, last }
 }
 
 // Whether there's such a title, and its catalog is on.

@@ -1,0 +1,74 @@
+import mergedlists { Entry, Grid }
+import ../plain { Letter, full_merge, sorted_catalogs, switches_from }
+
+type PageSize = Int where 1 <= it <= 9
+
+test "paging goes on from the same title after its catalog is switched off" {
+  var grid = Grid<List<Int>>.new([[1, 3, 5], [2, 3, 6]])
+  page = try grid.page(0, 3)
+  grid.switch(0, false)
+  next = try grid.page_after(page, 3)
+  expect next.start == 1 and next.entries.map(e => grid.catalogs[e.catalog][e.index]) == [3, 6]
+  expect grid.page_before(page, 3) is none and grid.page_after(next, 3) is none
+}
+
+test "paging out from any page shows every title exactly once" (
+  letters: List<List<Letter>>,
+  place: u8,
+  count: PageSize,
+) {
+  catalogs = sorted_catalogs(letters + [[3]])
+  grid = Grid.new(catalogs)
+  middle = try grid.page(Int(place) % grid.size, count)
+
+  var seen = copy middle.entries, page = middle
+  while grid.page_before(page, count) is some(previous) {
+    expect previous.start + previous.entries.size == page.start
+    seen = previous.entries + seen
+    page = previous
+  }
+
+  page = middle
+  while grid.page_after(page, count) is some(next) {
+    expect next.start == seen.size
+    seen += next.entries
+    page = next
+  }
+
+  expect seen == full_merge(catalogs)
+}
+
+type Step = next(PageSize) | previous(PageSize) | jump(u8, PageSize) | set_switches(u8)
+
+test "paging between switches takes the shown titles next to the old page" (
+  letters: List<List<Letter>>,
+  steps: List<Step>,
+) {
+  catalogs = sorted_catalogs(letters + [[1, 3], [3, 4]])
+  all = full_merge(catalogs)
+  var grid = Grid.new(catalogs), switches = List.filled(catalogs.size, true)
+  var page = try grid.page(all.size / 2, 1)
+  for step in steps {
+    shown = all.filter(e => switches[e.catalog])
+    earlier = all[..try all.find(try page.entries.first())].filter(e => switches[e.catalog])
+    later = all[(try all.find(try page.entries.last())) + 1..].filter(e => switches[e.catalog])
+
+    (found, expected) = match step {
+      :next(count) => (grid.page_after(page, count), later.first_items(count))
+      :previous(count) => (grid.page_before(page, count), earlier.last_items(count))
+      :jump(place, count) => {
+        start = Int(place) % (shown.size + 1)
+        (grid.page(start, count), shown[start..].first_items(count))
+      }
+      :set_switches(bits) => {
+        switches = switches_from(bits, catalogs.size)
+        grid.set_switches(switches)
+        continue
+      }
+    }
+
+    expect (found is none) == expected.is_empty()
+    page = found else continue
+    expect page.entries == expected and shown.find(expected[0]) == page.start
+  }
+}
