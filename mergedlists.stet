@@ -13,8 +13,8 @@ import ./selection
 pub trait Catalog = catalog.Catalog
 pub type Entry = catalog.Entry
 
-// The combined order of the catalogs that are switched on. A call fails only if reading a catalog
-// does.
+// The combined order of the catalogs that are switched on, with the focus on one title. A call
+// fails only if reading a catalog does, and then it changes nothing.
 pub type Grid<C: Catalog> {
   pub readonly catalogs: List<C>,
   pub readonly switches: List<Bool>,
@@ -22,7 +22,11 @@ pub type Grid<C: Catalog> {
   sizes: List<Size>,
   // How many titles are shown in all.
   pub readonly size: Size,
+  // The focused title. While no title is shown, it's the one that had the focus last.
+  focused: Bookmark?,
 }
+
+pub data Focus { entry: Entry, position: Size }
 
 // A slice of the combined order, with at least one title. Use it only with the grid it came from.
 pub type Page {
@@ -33,11 +37,13 @@ pub type Page {
   last: Bookmark,
 }
 
-// Starts with every catalog on. Each has to be sorted, and together they can have up to 2^56
-// titles.
-pub fn Grid.new(take catalogs: List<C>) -> Grid<C> {
+// Starts with every catalog on, and the focus on the first title. Each catalog has to be sorted,
+// and together they can have up to 2^56 titles.
+pub fn Grid.new(take catalogs: List<C>) -> Grid<C> fails C.Failure {
   sizes = catalogs.map(titles => titles.title_count())
-  Grid { switches: List.filled(sizes.size, true), catalogs, sizes, size: sizes.sum() }
+  switches = List.filled(sizes.size, true)
+  focused = bookmark.nearest(catalogs, sizes, List.filled(sizes.size, 0))
+  Grid { size: sizes.sum(), catalogs, switches, sizes, focused }
 }
 
 // Returns how many titles each catalog has before a position, or none if that's not in 0..=size.
@@ -74,7 +80,7 @@ fn Grid.page_from(self, take cut: List<Size>, direction: merge.Direction, count:
 
   first = Bookmark.new(try entries.first(), cut, @sizes)
   last = Bookmark.new(try entries.last(), far_cut, @sizes)
-  Page { start: cut.sum(), entries, first, last }
+  Page { start: first.position, entries, first, last }
 }
 
 // Whether there's such a title, and its catalog is on.
@@ -94,7 +100,29 @@ pub fn Grid.position_of_key(self, key: C.Key) -> Size fails C.Failure {
   selection.cut_where(@sizes, probe => @catalogs[probe.catalog].key_at(probe.index) < key).sum()
 }
 
-// Switches one catalog on or off.
+// Returns the focused title and its position. It's none only if no title is shown.
+pub fn Grid.focus(self) -> Focus? {
+  if @size == 0 { return none }
+  focused = @focused else panic("a grid that shows titles has a focus")
+  Focus { entry: focused.entry, position: focused.position }
+}
+
+// Moves the focus to a position. If there's no title there, it stays, and this returns false.
+pub fn Grid.focus_at(edit self, position: Int) -> Bool fails C.Failure {
+  page = @page(position, 1) else return false
+  @focused = page.first
+  true
+}
+
+// Moves the focus to a title. If that isn't shown, it stays, and this returns false.
+pub fn Grid.focus_on(edit self, entry: Entry) -> Bool fails C.Failure {
+  if not @shows(entry) { return false }
+  @focused = Bookmark.new(entry, selection.cut_before(@catalogs, @sizes, entry), @sizes)
+  true
+}
+
+// Switches one catalog on or off. The focus stays on its title if that's still shown, and otherwise
+// goes to the nearest following one, or else to the last.
 pub fn Grid.switch(edit self, catalog: Size, is_on: Bool) fails C.Failure {
   require catalog < @catalogs.size
 
@@ -103,12 +131,21 @@ pub fn Grid.switch(edit self, catalog: Size, is_on: Bool) fails C.Failure {
   @set_switches(switches)
 }
 
-// Switches all the catalogs at once.
+// Like switch, for all the catalogs at once, so that the focus moves at most once.
 pub fn Grid.set_switches(edit self, take switches: List<Bool>) fails C.Failure {
   require switches.size == @catalogs.size
 
-  @sizes =
-    List.filled_by(switches.size, i => if switches[i] { @catalogs[i].title_count() } else { 0 })
-  @size = @sizes.sum()
+  var sizes = List<Size>()
+  for i, titles in @catalogs {
+    sizes.push(if switches[i] { titles.title_count() } else { 0 })
+  }
+
+  // This is the only step that can fail, so it comes before any change.
+  if @focused is some(before) and before.after_switch(@catalogs, sizes) is some(after) {
+    @focused = after
+  }
+
+  @size = sizes.sum()
+  @sizes = sizes
   @switches = switches
 }
