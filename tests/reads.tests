@@ -1,0 +1,127 @@
+// Catalogs that aren't in memory: how often they're read, and what happens when a read fails.
+
+import mergedlists { Catalog, Entry, Focus, Grid }
+
+port Storage {
+  can_read(catalog: Size) -> Bool
+}
+
+type FakeStorage { reads: Int = 0, unplugged: Size? = none, fails_at_read: Int? = none }
+
+FakeStorage is Storage {
+  fn can_read(edit self, catalog: Size) -> Bool {
+    @reads += 1
+    @unplugged != catalog and @fails_at_read != @reads
+  }
+}
+
+with Storage = FakeStorage {}
+
+data Unreadable {}
+
+// Its keys are worked out, so it can be of any size.
+data Series { number: Size, size: Size, first: Int, gap: Int }
+
+Series is Catalog {
+  fn title_count(self) -> Size { @size }
+  fn key_at(self, index: Size) -> Int fails Unreadable {
+    if index >= @size { panic("a read past the catalog's end") }
+    if not Storage.can_read(@number) { fail Unreadable {} }
+    @first + index * @gap
+  }
+}
+
+type Layout = interleaved | all_tied | one_after_another | last_catalog_first
+
+fn grid_of(layout: Layout, count: Size, size: Size) -> Grid<Series> {
+  Grid.new(List.filled_by(count, number => match layout {
+    :interleaved => Series { number, size, first: number, gap: count }
+    :all_tied => Series { number, size, first: 0, gap: 0 }
+    :one_after_another => Series { number, size, first: number * size, gap: 1 }
+    :last_catalog_first => Series { number, size, first: -number * size, gap: 1 }
+  }))
+}
+
+// What a full merge of such a grid has at a position.
+fn entry_at(layout: Layout, count: Size, size: Size, position: Size) -> Entry {
+  match layout {
+    :interleaved => Entry { catalog: position % count, index: position / count }
+    :all_tied | :one_after_another => Entry { catalog: position / size, index: position % size }
+    :last_catalog_first => Entry { catalog: count - 1 - position / size, index: position % size }
+  }
+}
+
+test "a jump reads a few titles of each catalog per halving, up to the largest grid" {
+  layout = each(Layout.all)
+  levels = each(10, 20, 51)
+  size = 1 << levels
+  grid = grid_of(layout, 32, size)
+  for start in [0, 1, size, grid.size / 3, grid.size / 2, grid.size - 41, grid.size - 40] {
+    before = Storage.reads
+    page = try grid.page(start, 40)
+    expect Storage.reads - before <= 3 * 32 * levels
+    expect page.entries == List.filled_by(40, i => entry_at(layout, 32, size, start + i))
+    expect grid.position_of(page.entries[0]) == start
+  }
+}
+
+test "a neighboring page reads only its own titles, and one more of each other catalog" {
+  grid = grid_of(:interleaved, 32, 1_000_000)
+  page = try grid.page(20_000_000, 40)
+  before = Storage.reads
+  _ = if each(true, false) { grid.page_after(page, 40) } else { grid.page_before(page, 40) }
+  expect Storage.reads - before == 40 + 31
+}
+
+test "switching a catalog on searches only that one, and switching it off reads nothing" {
+  var grid = grid_of(:interleaved, 32, 1_000_000)
+  expect grid.focus_at(20_000_000)
+  before = Storage.reads
+  grid.switch(5, false)
+  expect Storage.reads == before
+  grid.switch(5, true)
+  expect Storage.reads - before <= 21
+}
+
+test "a catalog that can't be read any more can be switched off, even with the focus in it" {
+  var grid = grid_of(:interleaved, 3, 100)
+  expect grid.focus_at(31)
+  page = try grid.page(31, 4)
+  Storage.unplugged = 1
+  expect grid.page(200, 4) fails Unreadable {}
+
+  grid.switch(1, false)
+  expect grid.focus() == Focus { entry: Entry { catalog: 2, index: 10 }, position: 21 }
+  expect grid.page_after(page, 4)?.start == 23 and grid.page_before(page, 4)?.start == 17
+  expect grid.page(150, 4)?.entries.size == 4
+}
+
+type Change = focus_at | focus_on | set_switches
+
+test "whichever read fails, the call fails and the grid is as it was" {
+  change = each(Change.all)
+  var grid = grid_of(:interleaved, 3, 100)
+  grid.switch(2, false)
+  before = copy grid
+
+  for nth in 1..1000 {
+    Storage.fails_at_read = Storage.reads + nth
+    match change {
+      :focus_at => _ = grid.focus_at(150)
+      :focus_on => _ = grid.focus_on(Entry { catalog: 1, index: 70 })
+      :set_switches => grid.set_switches([false, true, true])
+    } catch _ {
+      expect grid.focus() == before.focus()
+      expect grid.switches == before.switches and grid.size == before.size
+      expect grid.page(0, 300)?.entries == before.page(0, 300)?.entries
+      continue
+    }
+
+    // It succeeded, so it mustn't have got as far as the read that fails.
+    expect nth > 1 and (try Storage.fails_at_read) > Storage.reads
+    expect grid.focus() != before.focus()
+    return
+  }
+
+  panic("the call never succeeded")
+}
