@@ -149,3 +149,17 @@ pub fn Grid.set_switches(edit self, take switches: List<Bool>) fails C.Failure {
   @sizes = sizes
   @switches = switches
 }
+
+// Returns the index of the first title whose key is less than the one before it, or none if the
+// catalog is sorted. It reads the whole catalog, which is why a grid doesn't check for itself.
+pub fn find_unsorted<C: Catalog>(titles: C) -> Size? fails C.Failure {
+  if titles.title_count() == 0 { return none }
+  var previous = titles.key_at(0)
+  for index in 1..titles.title_count() {
+    key = titles.key_at(index)
+    if key < previous { return index }
+    previous = key
+  }
+
+  none
+}

@@ -1,0 +1,37 @@
+import mergedlists { Grid, Page, find_unsorted }
+
+test "find_unsorted points to the first title that's out of order" (titles: List<u8>) {
+  if find_unsorted(titles) is some(index) {
+    expect titles[..index].is_sorted() and titles[index] < titles[index - 1]
+  } else {
+    expect titles.is_sorted()
+  }
+}
+
+type Step = jump(u8) | next | previous | focus_at(u8) | switch(u8, Bool)
+
+test "with unsorted catalogs, pages and the focus still name titles that are shown" (
+  titles: List<List<u8>>,
+  steps: List<Step>,
+) {
+  var grid = Grid.new(titles + [[2, 1]])
+  var page = try grid.page(0, 3)
+  for step in steps {
+    match step {
+      :jump(place) => page = checked(grid, grid.page(place, 3)) else page
+      :next => page = checked(grid, grid.page_after(page, 3)) else page
+      :previous => page = checked(grid, grid.page_before(page, 3)) else page
+      :focus_at(place) => _ = grid.focus_at(place)
+      :switch(pick, is_on) => grid.switch(Int(pick) % grid.catalogs.size, is_on)
+    }
+
+    if grid.focus() is some(focus) {
+      expect grid.shows(focus.entry) and focus.position < grid.size
+    }
+  }
+}
+
+fn checked(grid: Grid<List<u8>>, take page: Page?) -> Page? {
+  if page is some(found) { expect found.entries.all(entry => grid.shows(entry)) }
+  page
+}
