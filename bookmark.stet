@@ -3,6 +3,7 @@
 import ./catalog { Catalog, Entry }
 import ./merge
 import ./selection
+import ./tournament { Direction }
 
 // The place just before a title.
 pub type Bookmark {
@@ -25,7 +26,7 @@ pub fn Bookmark.new(entry: Entry, cut: [Size], sizes: [Size]) -> Bookmark {
 // shown.
 pub fn nearest<C: Catalog>(catalogs: [C], sizes: [Size], take cut: List<Size>) -> Bookmark?
     fails C.Failure {
-  direction: merge.Direction = if cut == sizes { :backward } else { :forward }
+  direction: Direction = if cut == sizes { :backward } else { :forward }
   var found: Entry? = none
   merge.walk(catalogs, sizes, edit cut, direction, 1, 1, entry => found = entry)
   Bookmark.new(try found, cut, sizes)

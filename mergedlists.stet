@@ -9,6 +9,7 @@ import ./bookmark { Bookmark }
 import ./catalog
 import ./merge
 import ./selection
+import ./tournament { Direction }
 
 pub trait Catalog = catalog.Catalog
 pub type Entry = catalog.Entry
@@ -69,7 +70,7 @@ pub fn Grid.page_before(self, page: Page, count: Size) -> Page? fails C.Failure 
 }
 
 // Merges the page that begins or ends at a cut.
-fn Grid.page_from(self, take cut: List<Size>, direction: merge.Direction, count: Size) -> Page?
+fn Grid.page_from(self, take cut: List<Size>, direction: Direction, count: Size) -> Page?
     fails C.Failure {
   var far_cut = copy cut, entries = List<Entry>()
   merge.walk(@catalogs, @sizes, edit far_cut, direction, count, 1, entry => entries.push(entry))

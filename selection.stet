@@ -6,6 +6,7 @@
 
 import ./catalog { Catalog, Entry }
 import ./merge
+import ./tournament { Direction }
 
 // Returns the cut that has `position` titles before it.
 //
@@ -28,7 +29,7 @@ pub fn cut_at<C: Catalog>(catalogs: [C], sizes: [Size], position: Size) -> List<
     }
 
     blocks = blocks_to_move(sizes, cut, stride, position)
-    direction: merge.Direction = if blocks > 0 { :forward } else { :backward }
+    direction: Direction = if blocks > 0 { :forward } else { :backward }
     merge.walk(catalogs, sizes, edit cut, direction, blocks.abs(), stride, entry => pivot = entry)
   }
 
@@ -78,5 +79,6 @@ fn blocks_to_move(sizes: [Size], cut: [Size], stride: Size, position: Size) -> I
 fn precedes<C: Catalog>(catalogs: [C], probe: Entry, entry: Entry, key: C.Key) -> Bool
     fails C.Failure {
   if probe.catalog == entry.catalog { return probe.index < entry.index }
-  merge.is_before(catalogs[probe.catalog].key_at(probe.index), probe.catalog, key, entry.catalog)
+  probe_key = catalogs[probe.catalog].key_at(probe.index)
+  if probe.catalog < entry.catalog { not (key < probe_key) } else { probe_key < key }
 }
