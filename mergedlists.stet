@@ -14,6 +14,9 @@ import ./tournament { Direction }
 pub trait Catalog = catalog.Catalog
 pub type Entry = catalog.Entry
 
+// A merge of this many titles for each catalog compares about as many keys as a search does.
+const max_steps_per_catalog = 4
+
 // The combined order of the catalogs that are switched on, with the focus on one title. A call
 // fails only if reading a catalog does, and then it changes nothing.
 pub type Grid<C: Catalog> {
@@ -50,6 +53,18 @@ pub fn Grid.new(take catalogs: List<C>) -> Grid<C> fails C.Failure {
 // Returns how many titles each catalog has before a position, or none if that's not in 0..=size.
 pub fn Grid.counts_before(self, position: Int) -> List<Size>? fails C.Failure {
   if not (0 <= position <= @size) { return none }
+
+  // Scrolling stays close to the focus, and a short merge from there reads less than a search does.
+  if @size > 0 and @focused is some(focused) {
+    distance = position - focused.position
+    if distance.abs() <= max_steps_per_catalog * @sizes.size {
+      var cut = focused.cut_before(@catalogs, @sizes)
+      direction: Direction = if distance > 0 { :forward } else { :backward }
+      merge.walk(@catalogs, @sizes, edit cut, direction, distance.abs(), 1, _ => {})
+      return cut
+    }
+  }
+
   selection.cut_at(@catalogs, @sizes, position)
 }
 

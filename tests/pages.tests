@@ -1,4 +1,5 @@
 import mergedlists { Entry, Grid }
+import random
 import ../plain { Letter, count_by_catalog, merge_of_switched_on, sorted_catalogs, switches_from }
 
 test "a page draws on every catalog, and ties go to the earlier one" {
@@ -44,5 +45,19 @@ test "every page is the same slice of a full merge" (
     } else {
       expect expected.is_empty()
     }
+  }
+}
+
+// These are long enough to have pages both near the focus and far from it.
+test "a page is the same wherever the focus is" {
+  var rng = random.new(each(0..20))
+  catalogs = List.filled_by(6, _ => List.filled_by(rng.below(90), _ => rng.below(50)).sorted())
+  switches = List.filled_by(6, _ => rng.below(4) > 0)
+  all = merge_of_switched_on(catalogs, switches)
+  var grid = Grid.new(catalogs)
+  expect grid.focus_at(rng.below(grid.size))
+  grid.set_switches(switches)
+  for start in 0..all.size {
+    expect grid.page(start, 7)?.entries == all[start..].first_items(7)
   }
 }

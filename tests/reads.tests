@@ -73,6 +73,16 @@ test "a neighboring page reads only its own titles, and one more of each other c
   expect Storage.reads - before == 40 + 31
 }
 
+test "moving the focus to a nearby title needs no search" {
+  var grid = grid_of(:interleaved, 32, 1_000_000)
+  expect grid.focus_at(20_000_000)
+  before = Storage.reads
+  position = 20_000_000 + each(-8, -1, 1, 8)
+  expect grid.focus_at(position)
+  expect Storage.reads - before <= 2 * 32 + 8
+  expect grid.focus()?.entry == entry_at(:interleaved, 32, 1_000_000, position)
+}
+
 test "switching a catalog on searches only that one, and switching it off reads nothing" {
   var grid = grid_of(:interleaved, 32, 1_000_000)
   expect grid.focus_at(20_000_000)
