@@ -125,6 +125,8 @@ pub fn Grid.focus(self) -> Focus? {
 
 // Moves the focus to a position. If there's no title there, it stays, and this returns false.
 pub fn Grid.focus_at(edit self, position: Int) -> Bool fails C.Failure {
+  claim if fails { identical(self, old self) }
+
   page = @page(position, 1) else return false
   @focused = page.first
   true
@@ -132,6 +134,8 @@ pub fn Grid.focus_at(edit self, position: Int) -> Bool fails C.Failure {
 
 // Moves the focus to a title. If that isn't shown, it stays, and this returns false.
 pub fn Grid.focus_on(edit self, entry: Entry) -> Bool fails C.Failure {
+  claim if fails { identical(self, old self) }
+
   if not @shows(entry) { return false }
   @focused = Bookmark.new(entry, selection.cut_before(@catalogs, @sizes, entry), @sizes)
   true
@@ -150,6 +154,10 @@ pub fn Grid.switch(edit self, catalog: Size, is_on: Bool) fails C.Failure {
 // Like switch, for all the catalogs at once, so that the focus moves at most once.
 pub fn Grid.set_switches(edit self, take switches: List<Bool>) fails C.Failure {
   require switches.size == @catalogs.size
+  claim if fails { identical(self, old self) }
+  claim if succeeds and (old @focused) is some(before) and @shows(before.entry) {
+    @focus() is some(after) and after.entry == before.entry
+  }
 
   var sizes = List<Size>()
   for i, titles in @catalogs {
