@@ -15,5 +15,5 @@
 - Titles that tie within one catalog keep the order that they have there.
 - Paging goes on from a title, and not from a position. So after a switch, the next page begins with the first shown title that follows the old page's last one, even if that one is now hidden.
 - Paging back to the start gives a short page, and not a full one that overlaps.
-- A new grid has every catalog on, and the focus on its first title.
+- A grid that has never had a focus gives it to the first title that's shown.
 - Once the focus has moved off a hidden title, it doesn't go back when that title returns.

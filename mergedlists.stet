@@ -41,13 +41,21 @@ pub type Page {
   last: Bookmark,
 }
 
-// Starts with every catalog on, and the focus on the first title. Each catalog has to be sorted,
-// and together they can have up to 2^56 titles.
-pub fn Grid.new(take catalogs: List<C>) -> Grid<C> fails C.Failure {
-  sizes = catalogs.map(titles => titles.title_count())
-  switches = List.filled(sizes.size, true)
-  focused = bookmark.nearest(catalogs, sizes, List.filled(sizes.size, 0))
-  Grid { size: sizes.sum(), catalogs, switches, sizes, focused }
+// Starts with the focus on the first title, and every catalog on unless `switches` says otherwise.
+// Each catalog has to be sorted, and those that are on can have up to 2^56 titles between them.
+pub fn Grid.new(take catalogs: List<C>, take switches: List<Bool>? = none) -> Grid<C>
+    fails C.Failure {
+  count = catalogs.size
+  var grid = Grid {
+    catalogs,
+    switches: List.filled(count, false),
+    sizes: List.filled(count, 0),
+    size: 0,
+    focused: none,
+  }
+
+  grid.set_switches(switches else List.filled(count, true))
+  grid
 }
 
 // Returns how many titles each catalog has before a position, or none if that's not in 0..=size.
@@ -152,10 +160,14 @@ pub fn Grid.switch(edit self, catalog: Size, is_on: Bool) fails C.Failure {
 }
 
 // Like switch, for all the catalogs at once, so that the focus moves at most once.
-pub fn Grid.set_switches(edit self, take switches: List<Bool>) fails C.Failure {
+//
+// Finding the focus's place in a catalog that comes on may read the focused title, even if its own
+// catalog is off. If that's gone for good, pass `keeps_focus: false` to start at the first title.
+pub fn Grid.set_switches(edit self, take switches: List<Bool>, keeps_focus: Bool = true)
+    fails C.Failure {
   require switches.size == @catalogs.size
   claim if fails { identical(self, old self) }
-  claim if succeeds and (old @focused) is some(before) and @shows(before.entry) {
+  claim if succeeds and keeps_focus and (old @focused) is some(before) and @shows(before.entry) {
     @focus() is some(after) and after.entry == before.entry
   }
 
@@ -164,9 +176,11 @@ pub fn Grid.set_switches(edit self, take switches: List<Bool>) fails C.Failure {
     sizes.push(if switches[i] { titles.title_count() } else { 0 })
   }
 
-  // This is the only step that can fail, so it comes before any change.
-  if @focused is some(before) and before.after_switch(@catalogs, sizes) is some(after) {
-    @focused = after
+  // Only these reads can fail, so they come before any change.
+  if keeps_focus and @focused is some(before) {
+    if before.after_switch(@catalogs, sizes) is some(after) { @focused = after }
+  } else {
+    @focused = bookmark.nearest(@catalogs, sizes, List.filled(sizes.size, 0))
   }
 
   @size = sizes.sum()

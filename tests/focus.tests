@@ -41,6 +41,13 @@ test "an empty grid has no focus, but remembers where it was" {
   expect grid.focus() == focus(0, 2, position: 2)
 }
 
+test "a grid that starts with nothing on gives the focus to the first title that comes" {
+  var grid = Grid<List<Int>>.new([[1], [2, 3]], switches: [false, false])
+  expect grid.focus() is none
+  grid.switch(1, true)
+  expect grid.focus() == focus(1, 0, position: 0)
+}
+
 type Step = focus_at(i8) | focus_on(u8) | switch(u8, Bool) | set_switches(u8)
 
 test "the focus is where a full merge would put it" (

@@ -106,6 +106,26 @@ test "a catalog that can't be read any more can be switched off, even with the f
   expect grid.page(150, 4)?.entries.size == 4
 }
 
+test "a grid can start with a catalog that can't be read, if that's off" {
+  catalogs = copy grid_of(:interleaved, 3, 100).catalogs
+  Storage.unplugged = 0
+  expect Grid.new(catalogs) fails Unreadable {}
+  grid = Grid.new(catalogs, switches: [false, true, true])
+  expect grid.focus() == Focus { entry: Entry { catalog: 1, index: 0 }, position: 0 }
+}
+
+test "when the only catalog that was on is unplugged, another can come on from its top" {
+  var grid = grid_of(:interleaved, 2, 100)
+  grid.switch(1, false)
+  expect grid.focus_at(50)
+  Storage.unplugged = 0
+  grid.switch(0, false)
+  expect grid.switch(1, true) fails Unreadable {}
+
+  grid.set_switches([false, true], keeps_focus: false)
+  expect grid.focus() == Focus { entry: Entry { catalog: 1, index: 0 }, position: 0 }
+}
+
 type Change = focus_at | focus_on | set_switches
 
 test "whichever read fails, the call fails and the grid is as it was" {
