@@ -10,6 +10,9 @@ pub trait Catalog {
   type Key: Ordered
   type Failure
 
+  // Says that reading a key is cheap and can't fail, so a grid may read more keys to save time.
+  const is_in_memory: Bool = false
+
   title_count(self) -> Size
 
   // The index is always less than title_count().
@@ -17,11 +20,13 @@ pub trait Catalog {
 }
 
 pub List<T: Ordered> is Catalog {
+  is_in_memory = true
   fn title_count(self) -> Size { @size }
   fn key_at(self, index: Size) -> read T { self[index] }
 }
 
 pub Slice<T: Ordered> is Catalog {
+  is_in_memory = true
   fn title_count(self) -> Size { @size }
   fn key_at(self, index: Size) -> read T { self[index] }
 }

@@ -7,15 +7,17 @@ pub module
 
 import ./bookmark { Bookmark }
 import ./catalog
-import ./merge
+import ./cursor { Cursor }
 import ./selection
-import ./tournament { Direction }
 
 pub trait Catalog = catalog.Catalog
 pub type Entry = catalog.Entry
 
 // A merge of this many titles for each catalog compares about as many keys as a search does.
 const max_steps_per_catalog = 4
+
+// Starting a merge compares a key of each catalog, so the focus merges a few rows ahead of itself.
+const focus_lookahead = 16
 
 // The combined order of the catalogs that are switched on, with the focus on one title. A call
 // fails only if reading a catalog does, and then it changes nothing.
@@ -37,8 +39,8 @@ pub type Page {
   // The position that the first entry had when the page was made.
   pub readonly start: Size,
   pub readonly entries: List<Entry>,
-  first: Bookmark,
-  last: Bookmark,
+  // It's just before the first entry.
+  cursor: Cursor,
 }
 
 // Starts with the focus on the first title, and every catalog on unless `switches` says otherwise.
@@ -61,50 +63,58 @@ pub fn Grid.new(take catalogs: List<C>, take switches: List<Bool>? = none) -> Gr
 // Returns how many titles each catalog has before a position, or none if that's not in 0..=size.
 pub fn Grid.counts_before(self, position: Int) -> List<Size>? fails C.Failure {
   if not (0 <= position <= @size) { return none }
+  @cursor_at(position, position, position).cut
+}
 
+// Returns a cursor at `position` that has merged start..end.
+fn Grid.cursor_at(self, position: Size, start: Size, end: Size) -> Cursor fails C.Failure {
   // Scrolling stays close to the focus, and a short merge from there reads less than a search does.
   if @size > 0 and @focused is some(focused) {
-    distance = position - focused.position
-    if distance.abs() <= max_steps_per_catalog * @sizes.size {
-      var cut = focused.cut_before(@catalogs, @sizes)
-      direction: Direction = if distance > 0 { :forward } else { :backward }
-      merge.walk(@catalogs, @sizes, edit cut, direction, distance.abs(), 1, _ => {})
-      return cut
+    if focused.cursor.distance_to(start, end) <= max_steps_per_catalog * @sizes.size {
+      return focused.cursor.merged(@catalogs, position, start, end)
     }
   }
 
-  selection.cut_at(@catalogs, @sizes, position)
+  found = Cursor.new(@sizes, selection.cut_at(@catalogs, @sizes, start))
+  found.merged(@catalogs, position, start, end)
 }
 
 // Returns `count` titles from `start`, or fewer at the end. It's none if that gives no title.
 pub fn Grid.page(self, start: Int, count: Size) -> Page? fails C.Failure {
-  @page_from(try @counts_before(start), :forward, count)
+  if not (0 <= start < @size) or count == 0 { return none }
+  end = min(start + count, @size)
+  Page.new(@cursor_at(start, start, end), end - start)
 }
 
 // Returns up to `count` titles that follow a page's last one, or none if there aren't any. It needs
 // no search, and if catalogs have been switched since, it still goes on from that title.
 pub fn Grid.page_after(self, page: Page, count: Size) -> Page? fails C.Failure {
-  @page_from(page.last.cut_after(@catalogs, @sizes), :forward, count)
+  end = page.start + page.entries.size
+  if page.cursor.sizes == @sizes { return @page_between(page.cursor, end, end + count) }
+
+  cursor = page.cursor.after_switch(@catalogs, @sizes, end, page.entries[page.entries.size - 1])
+  @page_between(cursor, cursor.position, cursor.position + count)
 }
 
 // Like page_after, for the titles that lead up to a page's first one.
 pub fn Grid.page_before(self, page: Page, count: Size) -> Page? fails C.Failure {
-  @page_from(page.first.cut_before(@catalogs, @sizes), :backward, count)
-}
-
-// Merges the page that begins or ends at a cut.
-fn Grid.page_from(self, take cut: List<Size>, direction: Direction, count: Size) -> Page?
-    fails C.Failure {
-  var far_cut = copy cut, entries = List<Entry>()
-  merge.walk(@catalogs, @sizes, edit far_cut, direction, count, 1, entry => entries.push(entry))
-  if direction is :backward {
-    entries.reverse()
-    swap(edit cut, edit far_cut)
+  if page.cursor.sizes == @sizes {
+    return @page_between(page.cursor, page.start - count, page.start)
   }
 
-  first = Bookmark.new(try entries.first(), cut, @sizes)
-  last = Bookmark.new(try entries.last(), far_cut, @sizes)
-  Page { start: first.position, entries, first, last }
+  cursor = page.cursor.after_switch(@catalogs, @sizes, page.start, page.entries[0])
+  @page_between(cursor, cursor.position - count, cursor.position)
+}
+
+// Merges as much of from..to as is in the grid, by going on from a cursor that's next to it.
+fn Grid.page_between(self, cursor: Cursor, from: Int, to: Int) -> Page? fails C.Failure {
+  (start, end) = (max(from, 0), min(to, @size))
+  if start == end { return none }
+  Page.new(cursor.merged(@catalogs, start, start, end), end - start)
+}
+
+fn Page.new(take cursor: Cursor, count: Size) -> Page {
+  Page { start: cursor.position, entries: cursor.entries(count), cursor }
 }
 
 // Whether there's such a title, and its catalog is on.
@@ -128,15 +138,27 @@ pub fn Grid.position_of_key(self, key: C.Key) -> Size fails C.Failure {
 pub fn Grid.focus(self) -> Focus? {
   if @size == 0 { return none }
   focused = @focused else panic("a grid that shows titles has a focus")
-  Focus { entry: focused.entry, position: focused.position }
+  Focus { entry: focused.entry, position: focused.cursor.position }
 }
 
 // Moves the focus to a position. If there's no title there, it stays, and this returns false.
 pub fn Grid.focus_at(edit self, position: Int) -> Bool fails C.Failure {
   claim if fails { identical(self, old self) }
 
-  page = @page(position, 1) else return false
-  @focused = page.first
+  if not (0 <= position < @size) { return false }
+  if edit @focused is some(focused) and focused.cursor.has_merged(position) {
+    focused.move_to(position)
+    return true
+  }
+
+  ahead = if C.is_in_memory { focus_lookahead } else { 0 }
+  (start, end) = if @focus() is some(focus) and position < focus.position {
+    (max(position - ahead, 0), position + 1)
+  } else {
+    (position, min(position + 1 + ahead, @size))
+  }
+
+  @focused = Bookmark.new(@cursor_at(position, start, end))
   true
 }
 
@@ -145,7 +167,7 @@ pub fn Grid.focus_on(edit self, entry: Entry) -> Bool fails C.Failure {
   claim if fails { identical(self, old self) }
 
   if not @shows(entry) { return false }
-  @focused = Bookmark.new(entry, selection.cut_before(@catalogs, @sizes, entry), @sizes)
+  @focused = Bookmark.of(entry, Cursor.new(@sizes, selection.cut_before(@catalogs, @sizes, entry)))
   true
 }
 
@@ -180,7 +202,7 @@ pub fn Grid.set_switches(edit self, take switches: List<Bool>, keeps_focus: Bool
   if keeps_focus and @focused is some(before) {
     if before.after_switch(@catalogs, sizes) is some(after) { @focused = after }
   } else {
-    @focused = bookmark.nearest(@catalogs, sizes, List.filled(sizes.size, 0))
+    @focused = bookmark.nearest(@catalogs, Cursor.new(sizes, List.filled(sizes.size, 0)))
   }
 
   @size = sizes.sum()

@@ -83,6 +83,16 @@ test "moving the focus to a nearby title needs no search" {
   expect grid.focus()?.entry == entry_at(:interleaved, 32, 1_000_000, position)
 }
 
+test "going back over the same titles reads nothing" {
+  var grid = grid_of(:interleaved, 32, 1_000_000)
+  expect grid.focus_at(20_000_000) and grid.focus_at(20_000_008)
+  page = try grid.page(10_000_000, 40)
+  next = try grid.page_after(page, 40)
+  before = Storage.reads
+  expect grid.focus_at(20_000_003) and grid.page_before(next, 40)?.entries == page.entries
+  expect Storage.reads == before
+}
+
 test "switching a catalog on searches only that one, and switching it off reads nothing" {
   var grid = grid_of(:interleaved, 32, 1_000_000)
   expect grid.focus_at(20_000_000)
