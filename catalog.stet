@@ -17,18 +17,23 @@ pub trait Catalog {
 
   // The index is always less than title_count().
   key_at(self, index: Size) -> Self.Key fails Self.Failure
+
+  // A hint that this key will soon be read. The index may be out of range.
+  prefetch_key(self, _index: Int) {}
 }
 
 pub List<T: Ordered> is Catalog {
   is_in_memory = true
   fn title_count(self) -> Size { @size }
   fn key_at(self, index: Size) -> read T { self[index] }
+  fn prefetch_key(self, index: Int) { @prefetch(index) }
 }
 
 pub Slice<T: Ordered> is Catalog {
   is_in_memory = true
   fn title_count(self) -> Size { @size }
   fn key_at(self, index: Size) -> read T { self[index] }
+  fn prefetch_key(self, index: Int) { @prefetch(index) }
 }
 
 // A title, by the number of its catalog and its index there. Switching catalogs doesn't change it.

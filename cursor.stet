@@ -3,7 +3,7 @@
 
 import ./catalog { Catalog, Entry }
 import ./merge
-import ./selection
+import ./selection { Ranges }
 
 // How many merged titles are kept on each side of those that were asked for.
 const margin = 80
@@ -50,7 +50,8 @@ pub fn Cursor.merged<C: Catalog>(
   order.reserve_exact(missing_before + @order.size + missing_after)
   if missing_before > 0 {
     var cut = @cut_at(@start())
-    merge.walk(catalogs, @sizes, edit cut, :backward, missing_before, 1, e => order.push(e.catalog))
+    top = List<Size>.filled(cut.size, 0)
+    merge.walk(catalogs, top, edit cut, :backward, missing_before, 1, e => order.push(e.catalog))
     order.reverse()
   }
 
@@ -136,7 +137,7 @@ pub fn Cursor.after_switch<C: Catalog>(
 
   to_search = List<Size>.filled_by(sizes.size, i => if @sizes[i] == 0 { sizes[i] } else { 0 })
   if to_search.any(size => size > 0) {
-    for catalog, count in selection.cut_before(catalogs, to_search, neighbor) {
+    for catalog, count in selection.cut_before(catalogs, Ranges.whole(to_search), neighbor) {
       cut[catalog] += count
     }
 

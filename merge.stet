@@ -7,25 +7,25 @@
 import ./catalog { Catalog, Entry }
 import ./tournament { Direction, Tournament }
 
-// Moves the cut past `steps` titles, or as many as there are, and visits each as it's passed.
+// Moves the cut past `steps` titles, but not past the cut `limit`, and visits each as it's passed.
 //
 // With a stride of more than 1, each catalog is seen as blocks of that many titles, and the last
 // title of a block stands for it. A shorter block at a catalog's end is left out.
 pub fn walk<C: Catalog>(
   catalogs: [C],
-  sizes: [Size],
+  limit: [Size],
   edit cut: [Size],
   direction: Direction,
   steps: Int,
   stride: Size,
   visit: fn(Entry),
 ) fails C.Failure {
-  if steps == 0 or sizes.is_empty() { return }
+  if steps == 0 or limit.is_empty() { return }
 
   var keys = List<C.Key?>()
-  keys.reserve(sizes.size)
-  for catalog, size in sizes {
-    keys.push(next_key(catalogs[catalog], cut[catalog], size, direction, stride))
+  keys.reserve(limit.size)
+  for catalog, bound in limit {
+    keys.push(next_key(catalogs[catalog], cut[catalog], bound, direction, stride))
   }
 
   var heads = Tournament.new(keys, direction)
@@ -37,7 +37,7 @@ pub fn walk<C: Catalog>(
     // A read may be slow, so nothing is read for a step that won't be taken.
     if step == steps { break }
     heads.replace_winner(
-      next_key(catalogs[catalog], cut[catalog], sizes[catalog], direction, stride)
+      next_key(catalogs[catalog], cut[catalog], limit[catalog], direction, stride)
     )
   }
 }
@@ -46,12 +46,13 @@ pub fn walk<C: Catalog>(
 fn next_key<C: Catalog>(
   titles: C,
   count: Size,
-  size: Size,
+  bound: Size,
   direction: Direction,
   stride: Size,
 ) -> C.Key? fails C.Failure {
   index = next_index(count, direction, stride)
-  if 0 <= index < size { titles.key_at(index) } else { none }
+  has_block = if direction is :forward { index < bound } else { index >= bound }
+  if has_block { titles.key_at(index) } else { none }
 }
 
 fn next_index(count: Size, direction: Direction, stride: Size) -> Int {

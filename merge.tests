@@ -8,7 +8,8 @@ fn passed(
   stride: Size = 1,
 ) -> List<Entry> {
   var entries = List<Entry>()
-  walk(catalogs, sizes_of(catalogs), edit cut, direction, steps, stride, e => entries.push(e))
+  limit = if direction is :forward { sizes_of(catalogs) } else { List<Size>.filled(cut.size, 0) }
+  walk(catalogs, limit, edit cut, direction, steps, stride, e => entries.push(e))
   entries
 }
 

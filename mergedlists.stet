@@ -8,13 +8,11 @@ pub module
 import ./bookmark { Bookmark }
 import ./catalog
 import ./cursor { Cursor }
-import ./selection
+import ./landmarks { Landmarks }
+import ./selection { Ranges }
 
 pub trait Catalog = catalog.Catalog
 pub type Entry = catalog.Entry
-
-// A merge of this many titles for each catalog compares about as many keys as a search does.
-const max_steps_per_catalog = 4
 
 // Starting a merge compares a key of each catalog, so the focus merges a few rows ahead of itself.
 const focus_lookahead = 16
@@ -28,6 +26,7 @@ pub type Grid<C: Catalog> {
   sizes: List<Size>,
   // How many titles are shown in all.
   pub readonly size: Size,
+  landmarks: Landmarks,
   // The focused title. While no title is shown, it's the one that had the focus last.
   focused: Bookmark?,
 }
@@ -48,11 +47,13 @@ pub type Page {
 pub fn Grid.new(take catalogs: List<C>, take switches: List<Bool>? = none) -> Grid<C>
     fails C.Failure {
   count = catalogs.size
+  landmarks = Landmarks.new(catalogs)
   var grid = Grid {
     catalogs,
     switches: List.filled(count, false),
     sizes: List.filled(count, 0),
     size: 0,
+    landmarks,
     focused: none,
   }
 
@@ -68,15 +69,21 @@ pub fn Grid.counts_before(self, position: Int) -> List<Size>? fails C.Failure {
 
 // Returns a cursor at `position` that has merged start..end.
 fn Grid.cursor_at(self, position: Size, start: Size, end: Size) -> Cursor fails C.Failure {
-  // Scrolling stays close to the focus, and a short merge from there reads less than a search does.
-  if @size > 0 and @focused is some(focused) {
-    if focused.cursor.distance_to(start, end) <= max_steps_per_catalog * @sizes.size {
-      return focused.cursor.merged(@catalogs, position, start, end)
-    }
+  // From this far away, a merge costs about as much as a search. In memory that cost is the keys
+  // that are compared, and otherwise it's those that are read.
+  reach = @sizes.size * if C.is_in_memory { 1 } else { 4 }
+  if @size > 0 and @focused is some(focused) and focused.cursor.distance_to(start, end) <= reach {
+    return focused.cursor.merged(@catalogs, position, start, end)
   }
 
-  found = Cursor.new(@sizes, selection.cut_at(@catalogs, @sizes, start))
-  found.merged(@catalogs, position, start, end)
+  cut = if C.is_in_memory {
+    ranges = @landmarks.around_position(@sizes, start)
+    selection.cut_near(@catalogs, ranges, start - reach, end + reach)
+  } else {
+    selection.cut_at(@catalogs, Ranges.whole(@sizes), start)
+  }
+
+  Cursor.new(@sizes, cut).merged(@catalogs, position, start, end)
 }
 
 // Returns `count` titles from `start`, or fewer at the end. It's none if that gives no title.
@@ -125,13 +132,22 @@ pub fn Grid.shows(self, entry: Entry) -> Bool {
 // Returns a title's position, or none if it isn't shown.
 pub fn Grid.position_of(self, entry: Entry) -> Size? fails C.Failure {
   if not @shows(entry) { return none }
-  selection.cut_before(@catalogs, @sizes, entry).sum()
+  @cut_before(entry).sum()
+}
+
+fn Grid.cut_before(self, entry: Entry) -> List<Size> fails C.Failure {
+  selection.cut_before(@catalogs, @landmarks.around_title(@sizes, entry), entry)
 }
 
 // Returns the position of the first title whose key is at least this one, or `size` if there's no
 // such title. It suits a jump to a letter.
 pub fn Grid.position_of_key(self, key: C.Key) -> Size fails C.Failure {
-  selection.cut_where(@sizes, probe => @catalogs[probe.catalog].key_at(probe.index) < key).sum()
+  ranges = @landmarks.around_change(@sizes, title => @is_before_key(title, key))
+  selection.cut_where(@catalogs, ranges, title => @is_before_key(title, key)).sum()
+}
+
+fn Grid.is_before_key(self, title: Entry, key: C.Key) -> Bool fails C.Failure {
+  @catalogs[title.catalog].key_at(title.index) < key
 }
 
 // Returns the focused title and its position. It's none only if no title is shown.
@@ -167,7 +183,7 @@ pub fn Grid.focus_on(edit self, entry: Entry) -> Bool fails C.Failure {
   claim if fails { identical(self, old self) }
 
   if not @shows(entry) { return false }
-  @focused = Bookmark.of(entry, Cursor.new(@sizes, selection.cut_before(@catalogs, @sizes, entry)))
+  @focused = Bookmark.of(entry, Cursor.new(@sizes, @cut_before(entry)))
   true
 }
 

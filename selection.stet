@@ -1,82 +1,157 @@
 // Finds a cut without merging up to it. merge.stet says what a cut and `sizes` are.
 //
-// Each search here narrows a range in every catalog at once. With a given stride, a catalog's count
-// is known to lie in cut[catalog]..cut[catalog] + stride, and each round halves the stride. The
-// reads of one round don't depend on each other, so their cache misses overlap.
+// Each search here narrows a range in every catalog at once. The reads of one round don't depend on
+// each other, so their cache misses overlap.
 
 import ./catalog { Catalog, Entry }
 import ./merge
 import ./tournament { Direction }
 
+// A few guesses are almost always enough, unless the catalogs cover different parts of the order.
+const max_guesses = 3
+
+// Two cuts, with the one that's wanted between them.
+pub data Ranges { low: List<Size>, high: List<Size> } where low.size == high.size
+
+pub fn Ranges.whole(sizes: [Size]) -> Ranges {
+  Ranges { low: List.filled(sizes.size, 0), high: sizes }
+}
+
+fn Ranges.width(self, catalog: Size) -> Size { @high[catalog] - @low[catalog] }
+
+// Returns the catalog that has the widest range.
+fn Ranges.widest(self) -> Size {
+  var widest: Size = 0
+  for catalog in 1..@low.size {
+    if @width(catalog) > @width(widest) { widest = catalog }
+  }
+
+  widest
+}
+
+// Returns a cut whose position is in from..=to.
+//
+// It guesses that the catalogs are evenly mixed, and splits the ranges at the title that would then
+// be in the middle. If that keeps missing, cut_at finishes the job.
+pub fn cut_near<C: Catalog>(catalogs: [C], take ranges: Ranges, from: Int, to: Int) -> List<Size>
+    fails C.Failure {
+  require catalogs.size == ranges.low.size
+  require from <= to, ranges.low.sum() <= to, from <= ranges.high.sum()
+  tested claim if succeeds { from <= result.sum() <= to }
+
+  middle = from + (to - from) / 2
+  for guess in 0..=max_guesses {
+    (first, last) = (ranges.low.sum(), ranges.high.sum())
+    if first >= from { return ranges.low }
+    if last <= to { return ranges.high }
+    if guess == max_guesses { break }
+
+    catalog = ranges.widest()
+    offset = i128(middle - first) * i128(ranges.width(catalog)) / i128(last - first)
+    pivot = Entry { catalog, index: ranges.low[catalog] + Int(offset) }
+    cut = cut_before(catalogs, ranges, pivot)
+    if cut.sum() <= to { ranges.low = cut } else { ranges.high = cut }
+  }
+
+  cut_at(catalogs, ranges, middle)
+}
+
 // Returns the cut that has `position` titles before it.
 //
-// The ranges close in on a pivot, which is a guess at the title that's there. They also bound the
-// pivot's own position, and when that rules out the one that's wanted, a merge of whole blocks
-// moves the pivot. It's never more than about two blocks for each catalog away. So k catalogs of n
-// titles take O(k log n) reads and O(k log k log n) comparisons, wherever the position is.
-pub fn cut_at<C: Catalog>(catalogs: [C], sizes: [Size], position: Size) -> List<Size>
+// With a given stride, a catalog's count is known to lie in cut[catalog]..cut[catalog] + stride,
+// and each round halves the stride. The ranges close in on a pivot, which is a guess at the title
+// that's there. They also bound the pivot's own position, and when that rules out the one that's
+// wanted, a merge of whole blocks moves the pivot. It's never more than about two blocks for each
+// catalog away. So k catalogs of n titles take O(k log n) reads and O(k log k log n) comparisons,
+// wherever the position is.
+pub fn cut_at<C: Catalog>(catalogs: [C], ranges: Ranges, position: Size) -> List<Size>
     fails C.Failure {
-  require catalogs.size == sizes.size, position <= sizes.sum()
+  require catalogs.size == ranges.low.size, ranges.low.sum() <= position <= ranges.high.sum()
   tested claim if succeeds { result.sum() == position }
 
-  var cut = List<Size>.filled(sizes.size, 0)
-  var pivot: Entry? = none  // At first it's before every title.
-  for level in reverse 0..level_count(sizes) {
-    stride = 1 << level
-    if pivot is some(entry) {
-      key = catalogs[entry.catalog].key_at(entry.index)
-      halve(sizes, edit cut, stride, probe => precedes(catalogs, probe, entry, key))
-    }
+  var cut = copy ranges.low
+  if cut.is_empty() { return cut }
 
-    blocks = blocks_to_move(sizes, cut, stride, position)
+  var pivot: Entry? = none  // At first it's before every title.
+  for level in reverse 0..u64(ranges.width(ranges.widest())).bit_width() {
+    stride = 1 << level
+    if pivot is some(entry) { halve(catalogs, ranges.high, edit cut, stride, entry) }
+
+    blocks = blocks_to_move(ranges.high, cut, stride, position)
     direction: Direction = if blocks > 0 { :forward } else { :backward }
-    merge.walk(catalogs, sizes, edit cut, direction, blocks.abs(), stride, entry => pivot = entry)
+    limit = if blocks > 0 { ranges.high[..] } else { ranges.low[..] }
+    merge.walk(catalogs, limit, edit cut, direction, blocks.abs(), stride, entry => pivot = entry)
   }
 
   cut
 }
 
-// Returns the cut just before a title, whose own catalog needn't take part.
-pub fn cut_before<C: Catalog>(catalogs: [C], sizes: [Size], entry: Entry) -> List<Size>
-    fails C.Failure {
-  key = catalogs[entry.catalog].key_at(entry.index)
-  cut_where(sizes, probe => precedes(catalogs, probe, entry, key))
-}
-
-// Returns the cut after the titles that pass a test. Those must come before the ones that don't.
-pub fn cut_where<E>(sizes: [Size], is_before: fn(Entry) -> Bool fails E) -> List<Size> fails E {
-  var cut = List<Size>.filled(sizes.size, 0)
-  for level in reverse 0..level_count(sizes) { halve(sizes, edit cut, 1 << level, is_before) }
-  cut
-}
-
-// How often the longest catalog has to be halved.
-fn level_count(sizes: [Size]) -> Int { u64(sizes.max() else 0).bit_width() }
-
 // Narrows each range from twice the stride to the stride, by testing the title in its middle.
-fn halve<E>(sizes: [Size], edit cut: [Size], stride: Size, is_before: fn(Entry) -> Bool fails E)
-    fails E {
-  for catalog, size in sizes {
+fn halve<C: Catalog>(catalogs: [C], high: [Size], edit cut: [Size], stride: Size, pivot: Entry)
+    fails C.Failure {
+  key = catalogs[pivot.catalog].key_at(pivot.index)
+  for catalog, limit in high {
     index = cut[catalog] + stride - 1
-    if index < size {
-      cut[catalog] += stride * Int(is_before(Entry { catalog, index }))
+    if index < limit {
+      cut[catalog] += stride * Int(precedes(catalogs, Entry { catalog, index }, pivot, key))
     }
   }
 }
 
 // Returns 0 if the pivot may be at `position`. Otherwise it returns how many blocks would bring the
 // middle of the ranges there, which is negative to go back. With a stride of 1 that's exact.
-fn blocks_to_move(sizes: [Size], cut: [Size], stride: Size, position: Size) -> Int {
+fn blocks_to_move(high: [Size], cut: [Size], stride: Size, position: Size) -> Int {
   var shortfall: Int = position, slack = 0
   for catalog, count in cut {
     shortfall -= count
-    slack += min(stride - 1, sizes[catalog] - count)
+    slack += min(stride - 1, high[catalog] - count)
   }
 
   if 0 <= shortfall <= slack { 0 } else { (shortfall - slack / 2) / stride }
 }
 
-fn precedes<C: Catalog>(catalogs: [C], probe: Entry, entry: Entry, key: C.Key) -> Bool
+// Returns the cut just before a title, whose own catalog needn't take part.
+pub fn cut_before<C: Catalog>(catalogs: [C], ranges: Ranges, entry: Entry) -> List<Size>
+    fails C.Failure {
+  key = catalogs[entry.catalog].key_at(entry.index)
+  cut_where(catalogs, ranges, probe => precedes(catalogs, probe, entry, key))
+}
+
+// A range that a binary search still has to narrow.
+type Search { catalog: Size, low: Size, width: Size }
+
+// Returns the cut after the titles that pass a test. Those must come before the ones that don't.
+pub fn cut_where<C: Catalog, E>(
+  catalogs: [C],
+  ranges: Ranges,
+  is_before: fn(Entry) -> Bool fails E,
+) -> List<Size> fails E {
+  var cut = copy ranges.low
+  var searches = List.filled(cut.size, Search { catalog: 0, low: 0, width: 0 }), open = 0
+  for catalog, low in cut {
+    width = ranges.width(catalog)
+    catalogs[catalog].prefetch_key(low + width / 2)
+    searches[open] = Search { catalog, low, width }
+    open += Int(width > 0)
+  }
+
+  // Nothing can predict a test, or which searches it ends, so neither is a branch.
+  while open > 0 {
+    for i in 0..replace(edit open, 0) {
+      Search { catalog, low, width } = searches[i]
+      passed = Int(is_before(Entry { catalog, index: low + width / 2 }))
+      rest = Search { catalog, low: low + (width / 2 + 1) * passed, width: (width - passed) / 2 }
+      catalogs[catalog].prefetch_key(rest.low + rest.width / 2)
+      cut[catalog] = rest.low
+      searches[open] = rest
+      open += Int(rest.width > 0)
+    }
+  }
+
+  cut
+}
+
+inline fn precedes<C: Catalog>(catalogs: [C], probe: Entry, entry: Entry, key: C.Key) -> Bool
     fails C.Failure {
   if probe.catalog == entry.catalog { return probe.index < entry.index }
   probe_key = catalogs[probe.catalog].key_at(probe.index)

@@ -6,17 +6,17 @@ fn expect_every_cut(catalogs: [List<Int>]) {
   sizes = sizes_of(catalogs)
   var expected = count_by_catalog([], catalogs.size)
   for position, entry in full_merge(catalogs) {
-    expect cut_at(catalogs, sizes, position) == expected
-    expect cut_before(catalogs, sizes, entry) == expected
+    expect cut_at(catalogs, Ranges.whole(sizes), position) == expected
+    expect cut_before(catalogs, Ranges.whole(sizes), entry) == expected
     expected[entry.catalog] += 1
   }
 
-  expect cut_at(catalogs, sizes, sizes.sum()) == expected
+  expect cut_at(catalogs, Ranges.whole(sizes), sizes.sum()) == expected
 }
 
 test "a cut through a tie takes the earlier catalogs first" {
   catalogs: List<List<Int>> = [[1, 5, 5], [5, 5, 9], [0, 5]]
-  expect cut_at(catalogs, sizes_of(catalogs), 5) == [3, 1, 1]
+  expect cut_at(catalogs, Ranges.whole(sizes_of(catalogs)), 5) == [3, 1, 1]
 }
 
 test "no catalogs, or only empty ones, have one cut" {
@@ -61,7 +61,33 @@ test "catalogs that aren't sorted still give a cut of the right size" (
 ) {
   sizes = sizes_of(catalogs)
   position = Int(place) % (sizes.sum() + 1)
-  cut = cut_at(catalogs, sizes, position)
+  cut = cut_at(catalogs, Ranges.whole(sizes), position)
   expect cut.sum() == position
   for catalog, count in cut { expect count <= sizes[catalog] }
+}
+
+test "a search between two cuts finds a full merge's cut" (seed: u32) {
+  var rng = random.new(seed)
+  key_count = [1, 7, 100_000][rng.below(3)]
+  shift = [0, 3000, 100_000, -100_000][rng.below(4)]
+  catalogs = List.filled_by(1 + rng.below(20), catalog => {
+    List
+      .filled_by(rng.below(1 << rng.below(9)), _ => rng.below(key_count) + catalog * shift)
+      .sorted()
+  })
+
+  all = full_merge(catalogs)
+  [low, from, to, high] = List.filled_by(4, _ => rng.below(all.size + 1)).sorted() else return
+  ranges = Ranges {
+    low: count_by_catalog(all[..low], catalogs.size),
+    high: count_by_catalog(all[..high], catalogs.size),
+  }
+
+  expected = count_by_catalog(all[..from], catalogs.size)
+  expect cut_at(catalogs, ranges, from) == expected
+  expect cut_near(catalogs, ranges, from, from) == expected
+  if from < high { expect cut_before(catalogs, ranges, all[from]) == expected }
+
+  near = cut_near(catalogs, ranges, from, to)
+  expect from <= near.sum() <= to and near == count_by_catalog(all[..near.sum()], catalogs.size)
 }

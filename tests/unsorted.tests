@@ -1,4 +1,5 @@
 import mergedlists { Grid, Page, find_unsorted }
+import random
 
 test "find_unsorted points to the first title that's out of order" (titles: List<u8>) {
   if find_unsorted(titles) is some(index) {
@@ -14,8 +15,20 @@ test "with unsorted catalogs, pages and the focus still name titles that are sho
   titles: List<List<u8>>,
   steps: List<Step>,
 ) {
-  var grid = Grid.new(titles + [[2, 1]])
-  var page = try grid.page(0, 3)
+  expect_shown_titles(titles, steps)
+}
+
+test "so they do with unsorted catalogs that are long enough to have landmarks" (
+  seed: u32,
+  steps: List<Step>,
+) {
+  var rng = random.new(seed)
+  expect_shown_titles(List.filled_by(4, _ => rng.bytes(rng.below(400))), steps)
+}
+
+fn expect_shown_titles(titles: [List<u8>], steps: [Step]) {
+  var grid = Grid.new(titles.list() + [[2, 1]])
+  var page = grid.page(0, 3) else panic("the grid has titles")
   for step in steps {
     match step {
       :jump(place) => page = checked(grid, grid.page(place, 3)) else page
