@@ -18,6 +18,9 @@ pub trait Catalog {
   // The index is always less than title_count().
   key_at(self, index: Size) -> Self.Key fails Self.Failure
 
+  // It has to agree with `<`.
+  is_key_less(key: Self.Key, other: Self.Key) -> Bool { key < other }
+
   // A hint that this key will soon be read. The index may be out of range.
   prefetch_key(self, _index: Int) {}
 }
@@ -26,6 +29,7 @@ pub List<T: Ordered> is Catalog {
   is_in_memory = true
   fn title_count(self) -> Size { @size }
   fn key_at(self, index: Size) -> read T { self[index] }
+  fn is_key_less(key: read T, other: read T) -> Bool { is_less<T>(key, other) }
   fn prefetch_key(self, index: Int) { @prefetch(index) }
 }
 
@@ -33,8 +37,12 @@ pub Slice<T: Ordered> is Catalog {
   is_in_memory = true
   fn title_count(self) -> Size { @size }
   fn key_at(self, index: Size) -> read T { self[index] }
+  fn is_key_less(key: read T, other: read T) -> Bool { is_less<T>(key, other) }
   fn prefetch_key(self, index: Int) { @prefetch(index) }
 }
+
+// `<` on two `read T`s first tests them for equality, which doubles its time.
+inline fn is_less<T: Ordered>(item: T, other: T) -> Bool { item < other }
 
 // A title, by the number of its catalog and its index there. Switching catalogs doesn't change it.
 pub data Entry { catalog: Size, index: Size }

@@ -5,8 +5,8 @@ import ./catalog { Catalog, Entry }
 import ./merge
 import ./selection { Ranges }
 
-// The order is halved at most this often, which gives 255 landmarks. More gain little.
-const max_halvings = 8
+// The order is halved at most this often, which gives 1,023 landmarks.
+const max_halvings = 10
 
 // Landmarks are at least about this many titles apart, for each catalog.
 const min_spacing = 16

@@ -34,8 +34,9 @@ test "the ranges hold the cut that's wanted, and are narrow" (seed: u32) {
   }
 }
 
-test "short catalogs have no landmarks, and long ones never more than 255" {
-  (size, count) = each((0, 0), (31, 0), (32, 1), (4095, 127), (4096, 255), (100_000, 255))
+test "short catalogs have no landmarks, and long ones never more than 1,023" {
+  (size, count) =
+    each((0, 0), (31, 0), (32, 1), (4095, 127), (4096, 255), (16_384, 1023), (99_999, 1023))
   catalogs = [List.filled_by(size, i => i)]
   landmarks = Landmarks.new(catalogs)
   expect landmarks.titles.size == count and landmarks.counts.size == count

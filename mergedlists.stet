@@ -142,12 +142,11 @@ fn Grid.cut_before(self, entry: Entry) -> List<Size> fails C.Failure {
 // Returns the position of the first title whose key is at least this one, or `size` if there's no
 // such title. It suits a jump to a letter.
 pub fn Grid.position_of_key(self, key: C.Key) -> Size fails C.Failure {
-  ranges = @landmarks.around_change(@sizes, title => @is_before_key(title, key))
-  selection.cut_where(@catalogs, ranges, title => @is_before_key(title, key)).sum()
-}
+  ranges = @landmarks.around_change(@sizes, title => {
+    C.is_key_less(@catalogs[title.catalog].key_at(title.index), key)
+  })
 
-fn Grid.is_before_key(self, title: Entry, key: C.Key) -> Bool fails C.Failure {
-  @catalogs[title.catalog].key_at(title.index) < key
+  selection.cut_before_key(@catalogs, ranges, key, 0).sum()
 }
 
 // Returns the focused title and its position. It's none only if no title is shown.

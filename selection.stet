@@ -3,6 +3,7 @@
 // Each search here narrows a range in every catalog at once. The reads of one round don't depend on
 // each other, so their cache misses overlap.
 
+import hint
 import ./catalog { Catalog, Entry }
 import ./merge
 import ./tournament { Direction }
@@ -93,7 +94,13 @@ fn halve<C: Catalog>(catalogs: [C], high: [Size], edit cut: [Size], stride: Size
   for catalog, limit in high {
     index = cut[catalog] + stride - 1
     if index < limit {
-      cut[catalog] += stride * Int(precedes(catalogs, Entry { catalog, index }, pivot, key))
+      passed = if catalog == pivot.catalog {
+        index < pivot.index
+      } else {
+        is_before(catalogs, catalog, index, key, pivot.catalog)
+      }
+
+      cut[catalog] += stride * Int(passed)
     }
   }
 }
@@ -111,49 +118,67 @@ fn blocks_to_move(high: [Size], cut: [Size], stride: Size, position: Size) -> In
 }
 
 // Returns the cut just before a title, whose own catalog needn't take part.
-pub fn cut_before<C: Catalog>(catalogs: [C], ranges: Ranges, entry: Entry) -> List<Size>
+pub fn cut_before<C: Catalog>(catalogs: [C], take ranges: Ranges, entry: Entry) -> List<Size>
     fails C.Failure {
-  key = catalogs[entry.catalog].key_at(entry.index)
-  cut_where(catalogs, ranges, probe => precedes(catalogs, probe, entry, key))
+  own = entry.index.clamp(ranges.low[entry.catalog], ranges.high[entry.catalog])
+  ranges.low[entry.catalog] = own
+  ranges.high[entry.catalog] = own
+  cut_before_key(catalogs, ranges, catalogs[entry.catalog].key_at(entry.index), entry.catalog)
 }
 
-// A range that a binary search still has to narrow.
-type Search { catalog: Size, low: Size, width: Size }
+// A binary search of one catalog, which has `width` titles left, with `middle` the next to test.
+type Search { catalog: Size, middle: Size, width: Size, passed: Int = 0 }
 
-// Returns the cut after the titles that pass a test. Those must come before the ones that don't.
-pub fn cut_where<C: Catalog, E>(
+// Returns the cut before the first title that's at least `key`, as if that were in catalog `tied`.
+// So the titles that tie with it are before the cut if they're in an earlier catalog.
+pub fn cut_before_key<C: Catalog>(
   catalogs: [C],
-  ranges: Ranges,
-  is_before: fn(Entry) -> Bool fails E,
-) -> List<Size> fails E {
-  var cut = copy ranges.low
-  var searches = List.filled(cut.size, Search { catalog: 0, low: 0, width: 0 }), open = 0
-  for catalog, low in cut {
+  take ranges: Ranges,
+  key: C.Key,
+  tied: Size,
+) -> List<Size> fails C.Failure {
+  var searches = List.filled(catalogs.size, Search { catalog: 0, middle: 0, width: 0 }), open = 0
+  for catalog, low in ranges.low {
     width = ranges.width(catalog)
+    searches[open] = Search { catalog, middle: low + width / 2, width }
     catalogs[catalog].prefetch_key(low + width / 2)
-    searches[open] = Search { catalog, low, width }
     open += Int(width > 0)
   }
 
   // Nothing can predict a test, or which searches it ends, so neither is a branch.
+  var cut = take ranges.low
   while open > 0 {
+    test_middles(catalogs, edit searches[..open], key, tied)
     for i in 0..replace(edit open, 0) {
-      Search { catalog, low, width } = searches[i]
-      passed = Int(is_before(Entry { catalog, index: low + width / 2 }))
-      rest = Search { catalog, low: low + (width / 2 + 1) * passed, width: (width - passed) / 2 }
-      catalogs[catalog].prefetch_key(rest.low + rest.width / 2)
-      cut[catalog] = rest.low
-      searches[open] = rest
-      open += Int(rest.width > 0)
+      Search { catalog, middle, width, passed } = searches[i]
+      cut[catalog] += (middle + 1 - cut[catalog]) * passed
+      rest = (width - passed) >> 1
+      next = cut[catalog] + (rest >> 1)
+      searches[open] = Search { catalog, middle: next, width: rest }
+      catalogs[catalog].prefetch_key(next)
+      open += Int(rest > 0)
     }
   }
 
   cut
 }
 
-inline fn precedes<C: Catalog>(catalogs: [C], probe: Entry, entry: Entry, key: C.Key) -> Bool
+// The shorter this loop is, the more of its cache misses the processor can wait for at once.
+fn test_middles<C: Catalog>(catalogs: [C], edit searches: [Search], key: C.Key, tied: Size)
     fails C.Failure {
-  if probe.catalog == entry.catalog { return probe.index < entry.index }
-  probe_key = catalogs[probe.catalog].key_at(probe.index)
-  if probe.catalog < entry.catalog { not (key < probe_key) } else { probe_key < key }
+  hint.no_inline()
+  for edit search in searches {
+    search.passed = Int(is_before(catalogs, search.catalog, search.middle, key, tied))
+  }
+}
+
+inline fn is_before<C: Catalog>(
+  catalogs: [C],
+  catalog: Size,
+  index: Size,
+  key: C.Key,
+  tied: Size,
+) -> Bool fails C.Failure {
+  probe = catalogs[catalog].key_at(index)
+  if catalog < tied { not C.is_key_less(key, probe) } else { C.is_key_less(probe, key) }
 }
