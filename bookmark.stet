@@ -2,6 +2,7 @@
 
 import ./catalog { Catalog, Entry }
 import ./cursor { Cursor }
+import ./tournament { Bracket }
 
 // The cursor is just before the title.
 pub type Bookmark { pub readonly entry: Entry, pub readonly cursor: Cursor }
@@ -20,14 +21,23 @@ pub fn Bookmark.move_to(edit self, position: Size) {
 
 // Marks the first title after a cursor, or else the last one before it. It's none if no title is
 // shown.
-pub fn nearest<C: Catalog>(catalogs: [C], cursor: Cursor) -> Bookmark? fails C.Failure {
+pub fn nearest<C: Catalog>(catalogs: [C], bracket: Bracket, cursor: Cursor) -> Bookmark?
+    fails C.Failure {
   position = try Size.of(min(cursor.position, cursor.sizes.sum() - 1))
-  Bookmark.new(cursor.merged(catalogs, position, position, position + 1))
+  Bookmark.new(cursor.merged(catalogs, bracket, position, position, position + 1))
 }
 
 // Marks the same title among the catalogs that are now on, or the nearest if it isn't shown.
-pub fn Bookmark.after_switch<C: Catalog>(self, catalogs: [C], sizes: [Size]) -> Bookmark?
-    fails C.Failure {
+pub fn Bookmark.after_switch<C: Catalog>(
+  self,
+  catalogs: [C],
+  bracket: Bracket,
+  sizes: [Size],
+) -> Bookmark? fails C.Failure {
   cursor = @cursor.after_switch(catalogs, sizes, @cursor.position, @entry)
-  if sizes[@entry.catalog] > 0 { Bookmark.of(@entry, cursor) } else { nearest(catalogs, cursor) }
+  if sizes[@entry.catalog] > 0 {
+    Bookmark.of(@entry, cursor)
+  } else {
+    nearest(catalogs, bracket, cursor)
+  }
 }

@@ -4,6 +4,7 @@
 import ./catalog { Catalog, Entry }
 import ./merge
 import ./selection { Ranges }
+import ./tournament { Bracket }
 
 // How many merged titles are kept on each side of those that were asked for.
 const margin = 80
@@ -39,6 +40,7 @@ pub fn Cursor.distance_to(self, start: Size, end: Size) -> Int {
 pub fn Cursor.merged<C: Catalog>(
   self,
   catalogs: [C],
+  bracket: Bracket,
   position: Size,
   start: Size,
   end: Size,
@@ -51,14 +53,32 @@ pub fn Cursor.merged<C: Catalog>(
   if missing_before > 0 {
     var cut = @cut_at(@start())
     top = List<Size>.filled(cut.size, 0)
-    merge.walk(catalogs, top, edit cut, :backward, missing_before, 1, e => order.push(e.catalog))
+    merge.walk(
+      catalogs,
+      bracket,
+      top,
+      edit cut,
+      :backward,
+      missing_before,
+      1,
+      e => order.push(e.catalog),
+    )
     order.reverse()
   }
 
   order.extend(@order)
   if missing_after > 0 {
     var cut = @cut_at(@end())
-    merge.walk(catalogs, @sizes, edit cut, :forward, missing_after, 1, e => order.push(e.catalog))
+    merge.walk(
+      catalogs,
+      bracket,
+      @sizes,
+      edit cut,
+      :forward,
+      missing_after,
+      1,
+      e => order.push(e.catalog),
+    )
   }
 
   var moved = Cursor {

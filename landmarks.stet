@@ -4,6 +4,7 @@
 import ./catalog { Catalog, Entry }
 import ./merge
 import ./selection { Ranges }
+import ./tournament { Bracket }
 
 // The order is halved at most this often, which gives 1,023 landmarks.
 const max_halvings = 10
@@ -19,7 +20,7 @@ pub type Landmarks {
 }
 
 // There are none if the catalogs aren't in memory, or one is too long for a u32 to count.
-pub fn Landmarks.new<C: Catalog>(catalogs: [C]) -> Landmarks fails C.Failure {
+pub fn Landmarks.new<C: Catalog>(catalogs: [C], bracket: Bracket) -> Landmarks fails C.Failure {
   var landmarks = Landmarks {}
   if not C.is_in_memory or catalogs.is_empty() { return landmarks }
   sizes = catalogs.map(titles => titles.title_count())
@@ -29,12 +30,17 @@ pub fn Landmarks.new<C: Catalog>(catalogs: [C]) -> Landmarks fails C.Failure {
   if halvings == 0 { return landmarks }
   landmarks.titles.reserve_exact((1 << halvings) - 1)
   landmarks.counts.reserve_exact(((1 << halvings) - 1) * sizes.size)
-  landmarks.add_between(catalogs, Ranges.whole(sizes), halvings)
+  landmarks.add_between(catalogs, bracket, Ranges.whole(sizes), halvings)
   landmarks
 }
 
-fn Landmarks.add_between<C: Catalog>(edit self, catalogs: [C], ranges: Ranges, halvings: Int)
-    fails C.Failure {
+fn Landmarks.add_between<C: Catalog>(
+  edit self,
+  catalogs: [C],
+  bracket: Bracket,
+  ranges: Ranges,
+  halvings: Int,
+) fails C.Failure {
   decreases halvings
 
   if halvings <= 0 { return }
@@ -42,13 +48,22 @@ fn Landmarks.add_between<C: Catalog>(edit self, catalogs: [C], ranges: Ranges, h
   // Roughly the middle will do, and is much quicker to find.
   first = ranges.low.sum()
   span = ranges.high.sum() - first
-  cut = selection.cut_near(catalogs, ranges, first + span * 7 / 16, first + span * 9 / 16)
+  cut = selection.cut_near(catalogs, bracket, ranges, first + span * 7 / 16, first + span * 9 / 16)
 
-  @add_between(catalogs, Ranges { low: copy ranges.low, high: copy cut }, halvings - 1)
+  @add_between(catalogs, bracket, Ranges { low: copy ranges.low, high: copy cut }, halvings - 1)
   for count in cut { @counts.push(u32(count)) }
   var after = copy cut
-  merge.walk(catalogs, ranges.high, edit after, :forward, 1, 1, entry => @titles.push(entry))
-  @add_between(catalogs, Ranges { low: cut, high: copy ranges.high }, halvings - 1)
+  merge.walk(
+    catalogs,
+    bracket,
+    ranges.high,
+    edit after,
+    :forward,
+    1,
+    1,
+    entry => @titles.push(entry),
+  )
+  @add_between(catalogs, bracket, Ranges { low: cut, high: copy ranges.high }, halvings - 1)
 }
 
 // Returns ranges that hold the cut at a position.

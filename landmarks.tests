@@ -16,7 +16,7 @@ test "the ranges hold the cut that's wanted, and are narrow" (seed: u32) {
     List.filled_by(300 + rng.below(300), _ => rng.below(key_count)).sorted()
   })
 
-  landmarks = Landmarks.new(catalogs)
+  landmarks = Landmarks.new(catalogs, merge.bracket_for(catalogs))
   off = rng.below(6)
   sizes = List<Size>.filled_by(5, i => if i == off { 0 } else { catalogs[i].size })
   shown = full_merge(catalogs).filter(entry => entry.catalog != off)
@@ -38,7 +38,7 @@ test "short catalogs have no landmarks, and long ones never more than 1,023" {
   (size, count) =
     each((0, 0), (31, 0), (32, 1), (4095, 127), (4096, 255), (16_384, 1023), (99_999, 1023))
   catalogs = [List.filled_by(size, i => i)]
-  landmarks = Landmarks.new(catalogs)
+  landmarks = Landmarks.new(catalogs, merge.bracket_for(catalogs))
   expect landmarks.titles.size == count and landmarks.counts.size == count
   expect holds(landmarks.around_position(sizes_of(catalogs), size), [size])
 }

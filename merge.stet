@@ -5,7 +5,16 @@
 // titles of each catalog take part, which is 0 for one that's switched off.
 
 import ./catalog { Catalog, Entry }
-import ./tournament { Direction, Tournament }
+import ./tournament { Bracket, Direction, Tournament }
+
+// Favors the long catalogs. Any that isn't in memory may be off, and unable to give its size.
+pub fn bracket_for<C: Catalog>(catalogs: [C]) -> Bracket {
+  Bracket.new(catalogs.map(titles => if C.is_in_memory {
+    F64(titles.title_count() + 1)
+  } else {
+    1.0
+  }))
+}
 
 // Moves the cut past `steps` titles, but not past the cut `limit`, and visits each as it's passed.
 //
@@ -13,6 +22,7 @@ import ./tournament { Direction, Tournament }
 // title of a block stands for it. A shorter block at a catalog's end is left out.
 pub fn walk<C: Catalog>(
   catalogs: [C],
+  bracket: Bracket,
   limit: [Size],
   edit cut: [Size],
   direction: Direction,
@@ -22,23 +32,31 @@ pub fn walk<C: Catalog>(
 ) fails C.Failure {
   if steps == 0 or limit.is_empty() { return }
 
-  var keys = List<C.Key?>()
-  keys.reserve(limit.size)
-  for catalog, bound in limit {
-    keys.push(next_key(catalogs[catalog], cut[catalog], bound, direction, stride))
+  sign = if direction is :forward { 1 } else { -1 }
+  for catalog, count in cut {
+    index = next_index(count, direction, stride)
+    catalogs[catalog].prefetch_key(index)
+    catalogs[catalog].prefetch_key(index + 2 * sign)
   }
 
-  var heads = Tournament.new(keys, direction)
+  keys = List<C.Key?>.filled_by(limit.size, catalog => {
+    next_key(catalogs[catalog], cut[catalog], limit[catalog], direction, stride)
+  })
+
+  var heads = Tournament<C.Key>.new(bracket, keys, direction, (a, b) => C.is_key_less(a, b))
   for step in 1..=steps {
     catalog = heads.winner() else break
     visit(Entry { catalog, index: next_index(cut[catalog], direction, stride) })
-    cut[catalog] += if direction is :forward { stride } else { -stride }
+    cut[catalog] += sign * stride
 
     // A read may be slow, so nothing is read for a step that won't be taken.
     if step == steps { break }
-    heads.replace_winner(
-      next_key(catalogs[catalog], cut[catalog], limit[catalog], direction, stride)
-    )
+    key = next_key(catalogs[catalog], cut[catalog], limit[catalog], direction, stride)
+    if stride == 1 and key is not none {
+      catalogs[catalog].prefetch_following(next_index(cut[catalog], direction, 1), sign)
+    }
+
+    heads.replace_winner(key, (a, b) => C.is_key_less(a, b))
   }
 }
 

@@ -9,7 +9,16 @@ fn passed(
 ) -> List<Entry> {
   var entries = List<Entry>()
   limit = if direction is :forward { sizes_of(catalogs) } else { List<Size>.filled(cut.size, 0) }
-  walk(catalogs, limit, edit cut, direction, steps, stride, e => entries.push(e))
+  walk(
+    catalogs,
+    bracket_for(catalogs),
+    limit,
+    edit cut,
+    direction,
+    steps,
+    stride,
+    e => entries.push(e),
+  )
   entries
 }
 

@@ -9,7 +9,9 @@ import ./bookmark { Bookmark }
 import ./catalog
 import ./cursor { Cursor }
 import ./landmarks { Landmarks }
+import ./merge
 import ./selection { Ranges }
+import ./tournament { Bracket }
 
 pub trait Catalog = catalog.Catalog
 pub type Entry = catalog.Entry
@@ -26,6 +28,7 @@ pub type Grid<C: Catalog> {
   sizes: List<Size>,
   // How many titles are shown in all.
   pub readonly size: Size,
+  bracket: Bracket,
   landmarks: Landmarks,
   // The focused title. While no title is shown, it's the one that had the focus last.
   focused: Bookmark?,
@@ -47,12 +50,14 @@ pub type Page {
 pub fn Grid.new(take catalogs: List<C>, take switches: List<Bool>? = none) -> Grid<C>
     fails C.Failure {
   count = catalogs.size
-  landmarks = Landmarks.new(catalogs)
+  bracket = merge.bracket_for(catalogs)
+  landmarks = Landmarks.new(catalogs, bracket)
   var grid = Grid {
     catalogs,
     switches: List.filled(count, false),
     sizes: List.filled(count, 0),
     size: 0,
+    bracket,
     landmarks,
     focused: none,
   }
@@ -73,17 +78,17 @@ fn Grid.cursor_at(self, position: Size, start: Size, end: Size) -> Cursor fails 
   // that are compared, and otherwise it's those that are read.
   reach = @sizes.size * if C.is_in_memory { 1 } else { 4 }
   if @size > 0 and @focused is some(focused) and focused.cursor.distance_to(start, end) <= reach {
-    return focused.cursor.merged(@catalogs, position, start, end)
+    return focused.cursor.merged(@catalogs, @bracket, position, start, end)
   }
 
   cut = if C.is_in_memory {
     ranges = @landmarks.around_position(@sizes, start)
-    selection.cut_near(@catalogs, ranges, start - reach, end + reach)
+    selection.cut_near(@catalogs, @bracket, ranges, start - reach, end + reach)
   } else {
-    selection.cut_at(@catalogs, Ranges.whole(@sizes), start)
+    selection.cut_at(@catalogs, @bracket, Ranges.whole(@sizes), start)
   }
 
-  Cursor.new(@sizes, cut).merged(@catalogs, position, start, end)
+  Cursor.new(@sizes, cut).merged(@catalogs, @bracket, position, start, end)
 }
 
 // Returns `count` titles from `start`, or fewer at the end. It's none if that gives no title.
@@ -117,7 +122,7 @@ pub fn Grid.page_before(self, page: Page, count: Size) -> Page? fails C.Failure 
 fn Grid.page_between(self, cursor: Cursor, from: Int, to: Int) -> Page? fails C.Failure {
   (start, end) = (max(from, 0), min(to, @size))
   if start == end { return none }
-  Page.new(cursor.merged(@catalogs, start, start, end), end - start)
+  Page.new(cursor.merged(@catalogs, @bracket, start, start, end), end - start)
 }
 
 fn Page.new(take cursor: Cursor, count: Size) -> Page {
@@ -215,9 +220,9 @@ pub fn Grid.set_switches(edit self, take switches: List<Bool>, keeps_focus: Bool
 
   // Only these reads can fail, so they come before any change.
   if keeps_focus and @focused is some(before) {
-    if before.after_switch(@catalogs, sizes) is some(after) { @focused = after }
+    if before.after_switch(@catalogs, @bracket, sizes) is some(after) { @focused = after }
   } else {
-    @focused = bookmark.nearest(@catalogs, Cursor.new(sizes, List.filled(sizes.size, 0)))
+    @focused = bookmark.nearest(@catalogs, @bracket, Cursor.new(sizes, List.filled(sizes.size, 0)))
   }
 
   @size = sizes.sum()

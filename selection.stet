@@ -6,7 +6,7 @@
 import hint
 import ./catalog { Catalog, Entry }
 import ./merge
-import ./tournament { Direction }
+import ./tournament { Bracket, Direction }
 
 // A few guesses are almost always enough, unless the catalogs cover different parts of the order.
 const max_guesses = 3
@@ -34,8 +34,13 @@ fn Ranges.widest(self) -> Size {
 //
 // It guesses that the catalogs are evenly mixed, and splits the ranges at the title that would then
 // be in the middle. If that keeps missing, cut_at finishes the job.
-pub fn cut_near<C: Catalog>(catalogs: [C], take ranges: Ranges, from: Int, to: Int) -> List<Size>
-    fails C.Failure {
+pub fn cut_near<C: Catalog>(
+  catalogs: [C],
+  bracket: Bracket,
+  take ranges: Ranges,
+  from: Int,
+  to: Int,
+) -> List<Size> fails C.Failure {
   require catalogs.size == ranges.low.size
   require from <= to, ranges.low.sum() <= to, from <= ranges.high.sum()
   tested claim if succeeds { from <= result.sum() <= to }
@@ -54,7 +59,7 @@ pub fn cut_near<C: Catalog>(catalogs: [C], take ranges: Ranges, from: Int, to: I
     if cut.sum() <= to { ranges.low = cut } else { ranges.high = cut }
   }
 
-  cut_at(catalogs, ranges, middle)
+  cut_at(catalogs, bracket, ranges, middle)
 }
 
 // Returns the cut that has `position` titles before it.
@@ -65,8 +70,12 @@ pub fn cut_near<C: Catalog>(catalogs: [C], take ranges: Ranges, from: Int, to: I
 // wanted, a merge of whole blocks moves the pivot. It's never more than about two blocks for each
 // catalog away. So k catalogs of n titles take O(k log n) reads and O(k log k log n) comparisons,
 // wherever the position is.
-pub fn cut_at<C: Catalog>(catalogs: [C], ranges: Ranges, position: Size) -> List<Size>
-    fails C.Failure {
+pub fn cut_at<C: Catalog>(
+  catalogs: [C],
+  bracket: Bracket,
+  ranges: Ranges,
+  position: Size,
+) -> List<Size> fails C.Failure {
   require catalogs.size == ranges.low.size, ranges.low.sum() <= position <= ranges.high.sum()
   tested claim if succeeds { result.sum() == position }
 
@@ -81,7 +90,16 @@ pub fn cut_at<C: Catalog>(catalogs: [C], ranges: Ranges, position: Size) -> List
     blocks = blocks_to_move(ranges.high, cut, stride, position)
     direction: Direction = if blocks > 0 { :forward } else { :backward }
     limit = if blocks > 0 { ranges.high[..] } else { ranges.low[..] }
-    merge.walk(catalogs, limit, edit cut, direction, blocks.abs(), stride, entry => pivot = entry)
+    merge.walk(
+      catalogs,
+      bracket,
+      limit,
+      edit cut,
+      direction,
+      blocks.abs(),
+      stride,
+      entry => pivot = entry,
+    )
   }
 
   cut

@@ -4,19 +4,21 @@ import ./plain { Letter, count_by_catalog, full_merge, sizes_of, sorted_catalogs
 // Compares the cut at each position, and the cut before each title, with a full merge.
 fn expect_every_cut(catalogs: [List<Int>]) {
   sizes = sizes_of(catalogs)
+  bracket = merge.bracket_for(catalogs)
   var expected = count_by_catalog([], catalogs.size)
   for position, entry in full_merge(catalogs) {
-    expect cut_at(catalogs, Ranges.whole(sizes), position) == expected
+    expect cut_at(catalogs, bracket, Ranges.whole(sizes), position) == expected
     expect cut_before(catalogs, Ranges.whole(sizes), entry) == expected
     expected[entry.catalog] += 1
   }
 
-  expect cut_at(catalogs, Ranges.whole(sizes), sizes.sum()) == expected
+  expect cut_at(catalogs, bracket, Ranges.whole(sizes), sizes.sum()) == expected
 }
 
 test "a cut through a tie takes the earlier catalogs first" {
   catalogs: List<List<Int>> = [[1, 5, 5], [5, 5, 9], [0, 5]]
-  expect cut_at(catalogs, Ranges.whole(sizes_of(catalogs)), 5) == [3, 1, 1]
+  bracket = merge.bracket_for(catalogs)
+  expect cut_at(catalogs, bracket, Ranges.whole(sizes_of(catalogs)), 5) == [3, 1, 1]
 }
 
 test "no catalogs, or only empty ones, have one cut" {
@@ -60,8 +62,9 @@ test "catalogs that aren't sorted still give a cut of the right size" (
   place: u8,
 ) {
   sizes = sizes_of(catalogs)
+  bracket = merge.bracket_for(catalogs)
   position = Int(place) % (sizes.sum() + 1)
-  cut = cut_at(catalogs, Ranges.whole(sizes), position)
+  cut = cut_at(catalogs, bracket, Ranges.whole(sizes), position)
   expect cut.sum() == position
   for catalog, count in cut { expect count <= sizes[catalog] }
 }
@@ -77,6 +80,7 @@ test "a search between two cuts finds a full merge's cut" (seed: u32) {
   })
 
   all = full_merge(catalogs)
+  bracket = merge.bracket_for(catalogs)
   [low, from, to, high] = List.filled_by(4, _ => rng.below(all.size + 1)).sorted() else return
   ranges = Ranges {
     low: count_by_catalog(all[..low], catalogs.size),
@@ -84,10 +88,10 @@ test "a search between two cuts finds a full merge's cut" (seed: u32) {
   }
 
   expected = count_by_catalog(all[..from], catalogs.size)
-  expect cut_at(catalogs, ranges, from) == expected
-  expect cut_near(catalogs, ranges, from, from) == expected
+  expect cut_at(catalogs, bracket, ranges, from) == expected
+  expect cut_near(catalogs, bracket, ranges, from, from) == expected
   if from < high { expect cut_before(catalogs, ranges, all[from]) == expected }
 
-  near = cut_near(catalogs, ranges, from, to)
+  near = cut_near(catalogs, bracket, ranges, from, to)
   expect from <= near.sum() <= to and near == count_by_catalog(all[..near.sum()], catalogs.size)
 }

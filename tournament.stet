@@ -1,61 +1,113 @@
 // A tree of losers, which keeps track of which of several keys comes first. Replacing that key
-// takes one comparison for each level of the tree, and comparisons are most of a merge's time.
+// takes one comparison for each match that its player is in, and those are most of a merge's time.
+
+import hint
 
 pub type Direction = forward | backward
 
-// Player p is leaf keys.size + p of a tree in which node n has the children 2n and 2n + 1.
-pub type Tournament<K: Ordered> {
+// Who meets whom. Node p is player p, and the matches' nodes follow, with the final last.
+pub type Bracket {
+  // The two nodes whose winners meet in each match.
+  matches: List<(Int, Int)>,
+  // The match that each node's winner goes on to, which for the last node is matches.size.
+  next_match: List<Int>,
+}
+
+// It's a Huffman tree, so a player who wins often, as its weight says, has few matches to replay.
+pub fn Bracket.new(weights: [F64]) -> Bracket {
+  var waiting = Heap<(F64, Int)>()
+  for player, weight in weights { waiting.push((weight, player), is_lighter) }
+
+  var matches = List<(Int, Int)>()
+  var next_match = List.filled(max(2 * weights.size - 1, 0), weights.size - 1)
+  while waiting.pop(is_lighter) is some(left) and waiting.pop(is_lighter) is some(right) {
+    next_match[left.1] = matches.size
+    next_match[right.1] = matches.size
+    waiting.push((left.0 + right.0, weights.size + matches.size), is_lighter)
+    matches.push((left.1, right.1))
+  }
+
+  Bracket { matches, next_match }
+}
+
+fn is_lighter(node: (F64, Int), other: (F64, Int)) -> Bool { node < other }
+
+pub type Tournament<K> {
+  bracket: read Bracket,
   direction: Direction,
   // A player with no key loses to any that has one.
   keys: List<K?>,
-  // The player that lost at each inner node. Node 0 has the winner.
-  nodes: List<Size>,
+  // The player that lost each match.
+  losers: List<Int>,
+  leader: Int,
 }
 
 // Going forward, the least key wins, and then the lowest player. Going backward, it's the reverse.
-pub fn Tournament.new(take keys: List<K?>, direction: Direction) -> Tournament<K> {
-  require keys.size > 0
+pub fn Tournament.new(
+  bracket: Bracket,
+  take keys: List<K?>,
+  direction: Direction,
+  is_less: fn(K, K) -> Bool,
+) -> Tournament<K> {
+  from bracket, keys
+  require keys.size == bracket.matches.size + 1
 
-  count = keys.size
-  var tournament = Tournament { direction, keys, nodes: List.filled(count, 0) }
-  var winners = List<Size>.filled_by(2 * count, node => max(node - count, 0))
-  for node in reverse 1..count {
-    (left, right) = (winners[2 * node], winners[2 * node + 1])
-    (winner, loser) = if tournament.beats(left, right) { (left, right) } else { (right, left) }
-    winners[node] = winner
-    tournament.nodes[node] = loser
+  var winners = List.filled_by(2 * keys.size - 1, node => node)
+  var losers = List.filled(keys.size - 1, 0)
+  for number, (left, right) in bracket.matches {
+    (winner, loser) = play(keys, winners[left], winners[right], direction, is_less)
+    winners[keys.size + number] = winner
+    losers[number] = loser
   }
 
-  tournament.nodes[0] = winners[1]
-  tournament
+  Tournament { bracket, direction, keys, losers, leader: winners[winners.size - 1] }
 }
 
 // Returns the player whose key comes first, or none if no player has one.
 pub fn Tournament.winner(self) -> Size? {
-  if @keys[@nodes[0]] is none { none } else { @nodes[0] }
+  if @keys[@leader] is none { none } else { @leader }
 }
 
 // Gives the winner its next key, and plays its matches again.
-pub fn Tournament.replace_winner(edit self, take key: K?) {
-  var winner = @nodes[0]
-  @keys[winner] = key
-  var node = (@keys.size + winner) / 2
-  while node > 0 {
-    rival = @nodes[node]
-    is_beaten = Int(@beats(rival, winner))
-
-    // Nothing can predict who wins, so the two are swapped without a branch.
-    @nodes[node] = rival + (winner - rival) * is_beaten
-    winner += (rival - winner) * is_beaten
-    node /= 2
-  }
-
-  @nodes[0] = winner
+pub fn Tournament.replace_winner(edit self, take key: K?, is_less: fn(K, K) -> Bool) {
+  @keys[@leader] = key
+  @leader = replay(@keys, @bracket.next_match, edit @losers, @leader, @direction, is_less)
 }
 
-inline fn Tournament.beats(self, player: Size, rival: Size) -> Bool {
+fn replay<K>(
+  keys: [K?],
+  next_match: [Int],
+  edit losers: [Int],
+  player: Int,
+  direction: Direction,
+  is_less: fn(K, K) -> Bool,
+) -> Int {
+  hint.no_inline()
+  var leader = player, number = next_match[player]
+  later = next_match[keys.size..][..losers.size]
+  while 0 <= number < losers.size {
+    (winner, loser) = play(keys, leader, losers[number], direction, is_less)
+    leader = winner
+    losers[number] = loser
+    number = later[number]
+  }
+
+  leader
+}
+
+// Returns the winner and the loser.
+inline fn play<K>(
+  keys: [K?],
+  player: Int,
+  rival: Int,
+  direction: Direction,
+  is_less: fn(K, K) -> Bool,
+) -> (Int, Int) {
   (low, high) = (min(player, rival), max(player, rival))
-  low_key = @keys[low] else return player == high
-  high_key = @keys[high] else return player == low
-  ((high_key < low_key) == (player == high)) == (@direction is :forward)
+  low_key = keys[low] else return (high, low)
+  high_key = keys[high] else return (low, high)
+
+  // Nothing can predict who wins, so the two are swapped without a branch.
+  change = (low ^ high) & -Int(is_less(high_key, low_key) == (direction is :forward))
+  (low ^ change, high ^ change)
 }

@@ -3,10 +3,12 @@ type Key = Int where 0 <= it < 4
 test "the winner is always the first of the keys, with ties going by player" (
   first_keys: List<Key?>,
   next_keys: List<Key?>,
+  weights: List<u8>,
   direction: Direction,
 ) {
   var keys = first_keys + [none]
-  var tournament = Tournament.new(keys, direction)
+  bracket = Bracket.new(List.filled_by(keys.size, player => F64(weights.get(player) else 1)))
+  var tournament = Tournament<Key>.new(bracket, keys, direction, (a, b) => a < b)
   for key in next_keys {
     var players = List<(Int, Int)>()
     for player, held in keys {
@@ -16,6 +18,11 @@ test "the winner is always the first of the keys, with ties going by player" (
     first = if direction is :forward { players.min() } else { players.max() }
     expect tournament.winner() == first.map(pair => pair.1)
     keys[tournament.winner() else return] = key
-    tournament.replace_winner(key)
+    tournament.replace_winner(key, (a, b) => a < b)
   }
+}
+
+test "the heaviest player only plays the final" {
+  bracket = Bracket.new([1.0, 9.0, 2.0, 2.0])
+  expect bracket.matches == [(0, 2), (3, 4), (5, 1)]
 }
