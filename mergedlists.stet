@@ -11,10 +11,12 @@ import ./cursor { Cursor }
 import ./landmarks { Landmarks }
 import ./merge
 import ./selection { Ranges }
+import ./titles
 import ./tournament { Bracket }
 
 pub trait Catalog = catalog.Catalog
 pub type Entry = catalog.Entry
+pub type Titles = titles.Titles
 
 // Starting a merge compares a key of each catalog, so the focus merges a few rows ahead of itself.
 const focus_lookahead = 16

@@ -1,6 +1,6 @@
 // Times a viewer who browses 48 catalogs with a million titles in all.
 //
-// Usage: browse [ROUNDS [CATALOGS [TITLES]]]
+// Usage: browse [ROUNDS [CATALOGS [TITLES [packed]]]]
 // It prints a checksum of every answer, so that two builds can be compared, and logs the times.
 
 import mergedlists { Catalog, Entry, Grid, Page }
@@ -94,21 +94,28 @@ fn argument(index: Size, default: Size) -> Size {
   Size.of(arg.to_int() else -1) else panic("an argument has to be a count")
 }
 
-fn main() {
+fn Viewer.time<C: Catalog>(edit self, take catalogs: List<C>, find: fn(Grid<C>, Text) -> Size)
+    fails C.Failure {
   rounds = argument(0, 100_000)
-  var viewer = Viewer { rng: random.new(1) }
-  catalogs = library.random_catalogs(edit viewer.rng, argument(1, 48), argument(2, 1_000_000))
-
   began = Clock.monotonic()
   var grid = Grid.new(catalogs)
   made = Clock.monotonic()
-  for _ in 0..rounds {
-    viewer.browse(edit grid, (shown, letter) => shown.position_of_key(letter))
-  }
-
+  for _ in 0..rounds { @browse(edit grid, find) }
   elapsed = Clock.monotonic() - made
 
-  Console.print("{viewer.checksum}")
+  Console.print("{@checksum}")
   each_round = F64(elapsed.micros()) / F64(rounds)
   Log.line("{(made - began).micros()} us to make the grid, {each_round.to_fixed(2)} us a round")
+}
+
+fn main() {
+  (catalog_count, title_count) = (argument(1, 48), argument(2, 1_000_000))
+  var viewer = Viewer { rng: random.new(1) }
+  if Env.args() is [_, _, _, "packed"] {
+    catalogs = library.random_packed(edit viewer.rng, catalog_count, title_count)
+    viewer.time(catalogs, (grid, letter) => grid.position_of_key(letter))
+  } else {
+    catalogs = library.random_lists(edit viewer.rng, catalog_count, title_count)
+    viewer.time(catalogs, (grid, letter) => grid.position_of_key(letter))
+  }
 }

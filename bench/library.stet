@@ -1,6 +1,7 @@
 // Makes up sorted catalogs of titles. Their sizes are very uneven, many titles have the same
 // opening words, and about a third of them are carried by more than one catalog.
 
+import mergedlists { Titles }
 import random { Rng }
 
 const min_title_size = 5
@@ -29,12 +30,12 @@ fn random_title(edit rng: Rng, words: [Text]) -> Text {
 }
 
 // Catalog n has a share of about 1/n of the titles, before the catalogs are shuffled.
-pub fn random_catalogs(edit rng: Rng, catalog_count: Size, title_count: Size) -> List<List<Text>> {
+fn deal(edit rng: Rng, catalog_count: Size, title_count: Size, add: fn(Size, Str)) {
   words = List.filled_by(5000, _ => random_word(edit rng))
   var weights = List.filled_by(catalog_count, n => 1.0 / F64(n + 1))
   rng.shuffle(edit weights)
 
-  var catalogs = List.filled(catalog_count, List<Text>()), left = title_count
+  var left = title_count
   while left > 0 {
     title = random_title(edit rng, words)
     copies = min(left, if rng.chance(1.0 / 3.0) { 2 + rng.below(2) } else { 1 })
@@ -43,14 +44,26 @@ pub fn random_catalogs(edit rng: Rng, catalog_count: Size, title_count: Size) ->
       carriers.push_unique(rng.weighted(weights) else panic("there's a catalog"))
     }
 
-    for catalog in carriers { catalogs[catalog].push(title) }
+    for catalog in carriers { add(catalog, title) }
     left -= carriers.size
   }
+}
 
+pub fn random_lists(edit rng: Rng, catalog_count: Size, title_count: Size) -> List<List<Text>> {
+  var catalogs = List.filled(catalog_count, List<Text>())
+  deal(edit rng, catalog_count, title_count, (catalog, title) => catalogs[catalog].push(title))
   for edit titles in catalogs {
     titles.sort()
     titles.shrink_to_fit()
   }
 
+  catalogs
+}
+
+// Makes the same titles as random_lists.
+pub fn random_packed(edit rng: Rng, catalog_count: Size, title_count: Size) -> List<Titles> {
+  var catalogs = List.filled(catalog_count, Titles.new())
+  deal(edit rng, catalog_count, title_count, (catalog, title) => catalogs[catalog].push(title))
+  for edit titles in catalogs { titles = titles.sorted() }
   catalogs
 }

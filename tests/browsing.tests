@@ -1,7 +1,7 @@
 // Long sessions on long catalogs, in which every answer is compared with a full merge. A grid takes
 // other paths for catalogs that are in memory, so each kind is tried.
 
-import mergedlists { Catalog, Entry, Focus, Grid }
+import mergedlists { Catalog, Entry, Focus, Grid, Titles }
 import random { Rng }
 import ../plain { count_by_catalog, full_merge }
 
@@ -108,4 +108,31 @@ test "browsing catalogs that aren't in memory gives what a full merge has" (seed
   numbers = random_catalogs(edit rng)
   var grid = Grid.new(numbers.map(titles => Stored { titles }))
   expect_a_full_merge(edit rng, numbers, edit grid, (shown, key) => shown.position_of_key(key))
+}
+
+// Spells a number so that the texts are in the numbers' order. Each digit is a word, and the words
+// have long common prefixes, bytes that are zero or over 127, and sizes on both sides of 8.
+const words: List<Text> = [
+  "\u{0}",
+  "\u{1}\u{0}",
+  "\u{1}\u{1}",
+  "The Last Day",
+  "The Last Night in a Long, Long Week",
+  "The Last Night in a Long, Long Year",
+  "Up",
+  "é",
+]
+
+fn spelled(number: Int) -> Text {
+  digits = (number + (1 << 21)).to_radix(8, 8)
+  digits.bytes.map(digit => words[digit - '0']).join("").trim_end_chars("\u{0}")
+}
+
+test "browsing packed titles gives what a full merge has" (seed: u32) {
+  var rng = random.new(seed)
+  numbers = random_catalogs(edit rng)
+  var grid = Grid.new(numbers.map(titles => Titles.of(titles.map(spelled))))
+  expect_a_full_merge(edit rng, numbers, edit grid, (shown, key) => {
+    shown.position_of_key(spelled(key))
+  })
 }
