@@ -18,14 +18,20 @@ pub trait Catalog {
   // The index is always less than title_count().
   key_at(self, index: Size) -> Self.Key fails Self.Failure
 
+  // The rest are for the package's own catalogs, and only make them faster.
+
   // It has to agree with `<`.
-  is_key_less(key: Self.Key, other: Self.Key) -> Bool { key < other }
+  internal is_key_less(key: Self.Key, other: Self.Key) -> Bool { key < other }
 
   // A hint that this key will soon be read. The index may be out of range.
-  prefetch_key(self, _index: Int) {}
+  internal prefetch_key(self, _index: Int) {}
+
+  // The same hint a little later, when what the first one loaded can be used to find the key's
+  // text.
+  internal prefetch_text(self, _index: Int) {}
 
   // A hint that a merge has read this key, and will go on by `step`, which is 1 or -1.
-  prefetch_following(self, _index: Size, _step: Int) {}
+  internal prefetch_following(self, _index: Size, _step: Int) {}
 }
 
 pub List<T: Ordered> is Catalog {

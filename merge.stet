@@ -33,46 +33,35 @@ pub fn walk<C: Catalog>(
   if steps == 0 or limit.is_empty() { return }
 
   sign = if direction is :forward { 1 } else { -1 }
+  offset = if direction is :forward { stride - 1 } else { -1 }  // From a count to its next index.
   for catalog, count in cut {
-    index = next_index(count, direction, stride)
-    catalogs[catalog].prefetch_key(index)
-    catalogs[catalog].prefetch_key(index + 2 * sign)
+    catalogs[catalog].prefetch_key(count + offset)
+    catalogs[catalog].prefetch_key(count + offset + 2 * sign)
   }
 
+  for catalog, count in cut { catalogs[catalog].prefetch_text(count + offset) }
   keys = List<C.Key?>.filled_by(limit.size, catalog => {
-    next_key(catalogs[catalog], cut[catalog], limit[catalog], direction, stride)
+    key_within(catalogs[catalog], cut[catalog] + offset, limit[catalog], direction)
   })
 
   var heads = Tournament<C.Key>.new(bracket, keys, direction, (a, b) => C.is_key_less(a, b))
   for step in 1..=steps {
     catalog = heads.winner() else break
-    visit(Entry { catalog, index: next_index(cut[catalog], direction, stride) })
+    visit(Entry { catalog, index: cut[catalog] + offset })
     cut[catalog] += sign * stride
 
     // A read may be slow, so nothing is read for a step that won't be taken.
     if step == steps { break }
-    key = next_key(catalogs[catalog], cut[catalog], limit[catalog], direction, stride)
-    if stride == 1 and key is not none {
-      catalogs[catalog].prefetch_following(next_index(cut[catalog], direction, 1), sign)
-    }
-
+    titles = catalogs[catalog]
+    index = cut[catalog] + offset
+    key = key_within(titles, index, limit[catalog], direction)
+    if stride == 1 and key is not none { titles.prefetch_following(index, sign) }
     heads.replace_winner(key, (a, b) => C.is_key_less(a, b))
   }
 }
 
-// Reads the key that stands for a catalog's next block, if it has one.
-fn next_key<C: Catalog>(
-  titles: C,
-  count: Size,
-  bound: Size,
-  direction: Direction,
-  stride: Size,
-) -> C.Key? fails C.Failure {
-  index = next_index(count, direction, stride)
-  has_block = if direction is :forward { index < bound } else { index >= bound }
-  if has_block { titles.key_at(index) } else { none }
-}
-
-fn next_index(count: Size, direction: Direction, stride: Size) -> Int {
-  if direction is :forward { count + stride - 1 } else { count - 1 }
+// Reads a key, unless it's past the bound.
+inline fn key_within<C: Catalog>(titles: C, index: Int, bound: Size, direction: Direction) -> C.Key?
+    fails C.Failure {
+  if (index < bound) == (direction is :forward) { titles.key_at(index) } else { none }
 }

@@ -185,6 +185,7 @@ pub fn cut_before_key<C: Catalog>(
 fn test_middles<C: Catalog>(catalogs: [C], edit searches: [Search], key: C.Key, tied: Size)
     fails C.Failure {
   hint.no_inline()
+  for search in searches { catalogs[search.catalog].prefetch_text(search.middle) }
   for edit search in searches {
     search.passed = Int(is_before(catalogs, search.catalog, search.middle, key, tied))
   }

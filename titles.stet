@@ -63,6 +63,13 @@ pub Titles is Catalog {
   fn is_key_less(key: [u8], other: [u8]) -> Bool { key.less(other) }
   fn prefetch_key(self, index: Int) { @starts.prefetch(index) }
 
+  fn prefetch_text(self, index: Int) {
+    if @starts.get(index) is some(start) {
+      @text.bytes.prefetch(start)
+      @text.bytes.prefetch(Int(start) + 24)
+    }
+  }
+
   fn prefetch_following(self, index: Size, step: Int) {
     start = Int(@starts[index])
     @text.bytes.prefetch(start + step * cache_line)

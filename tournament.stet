@@ -82,7 +82,7 @@ fn replay<K>(
   direction: Direction,
   is_less: fn(K, K) -> Bool,
 ) -> Int {
-  hint.no_inline()
+  hint.no_inline()  // Inside a merge, this loop would be short of registers.
   var leader = player, number = next_match[player]
   later = next_match[keys.size..][..losers.size]
   while 0 <= number < losers.size {
