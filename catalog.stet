@@ -40,7 +40,7 @@ pub List<T: Ordered> is Catalog {
   fn key_at(self, index: Size) -> read T { self[index] }
   fn is_key_less(key: read T, other: read T) -> Bool { is_less<T>(key, other) }
   fn prefetch_key(self, index: Int) { @prefetch(index) }
-  fn prefetch_following(self, index: Size, step: Int) { warm_up(self, index + step, step) }
+  fn prefetch_following(self, index: Size, step: Int) { @prefetch(index + 4 * step) }
 }
 
 pub Slice<T: Ordered> is Catalog {
@@ -49,19 +49,11 @@ pub Slice<T: Ordered> is Catalog {
   fn key_at(self, index: Size) -> read T { self[index] }
   fn is_key_less(key: read T, other: read T) -> Bool { is_less<T>(key, other) }
   fn prefetch_key(self, index: Int) { @prefetch(index) }
-  fn prefetch_following(self, index: Size, step: Int) { warm_up(self, index + step, step) }
+  fn prefetch_following(self, index: Size, step: Int) { @prefetch(index + 4 * step) }
 }
 
 // `<` on two `read T`s first tests them for equality, which doubles its time.
 inline fn is_less<T: Ordered>(item: T, other: T) -> Bool { item < other }
-
-// Loads what an item points to, such as a Text's bytes. Generic code can only do that by comparing
-// it, and the answer goes into a hint so that the comparison isn't optimized away.
-inline fn warm_up<T: Ordered>(items: [T], index: Int, step: Int) {
-  if 0 <= index < items.size {
-    items.prefetch(index + 3 * step + Int(items[index] < items[0]))
-  }
-}
 
 // A title, by the number of its catalog and its index there. Switching catalogs doesn't change it.
 pub data Entry { catalog: Size, index: Size }

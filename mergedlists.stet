@@ -78,7 +78,7 @@ pub fn Grid.counts_before(self, position: Int) -> List<Size>? fails C.Failure {
 fn Grid.cursor_at(self, position: Size, start: Size, end: Size) -> Cursor fails C.Failure {
   // From this far away, a merge costs about as much as a search. In memory that cost is the keys
   // that are compared, and otherwise it's those that are read.
-  reach = @sizes.size * if C.is_in_memory { 1 } else { 4 }
+  reach = if C.is_in_memory { @sizes.size + 32 } else { 4 * @sizes.size }
   if @size > 0 and @focused is some(focused) and focused.cursor.distance_to(start, end) <= reach {
     return focused.cursor.merged(@catalogs, @bracket, position, start, end)
   }
