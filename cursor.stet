@@ -47,48 +47,25 @@ pub fn Cursor.merged<C: Catalog>(
 ) -> Cursor fails C.Failure {
   require start <= position <= end
 
-  (missing_before, missing_after) = (max(@start() - start, 0), max(end - @end(), 0))
+  // How many titles are missing on each side.
+  (before, after) = (max(@start() - start, 0), max(end - @end(), 0))
   var order = List<Size>()
-  order.reserve_exact(missing_before + @order.size + missing_after)
-  if missing_before > 0 {
+  order.reserve_exact(before + @order.size + after)
+  if before > 0 {
     var cut = @cut_at(@start())
     top = List<Size>.filled(cut.size, 0)
-    merge.walk(
-      catalogs,
-      bracket,
-      top,
-      edit cut,
-      :backward,
-      missing_before,
-      1,
-      e => order.push(e.catalog),
-    )
+    merge.walk(catalogs, bracket, top, edit cut, :backward, before, 1, e => order.push(e.catalog))
     order.reverse()
   }
 
   order.extend(@order)
-  if missing_after > 0 {
+  if after > 0 {
     var cut = @cut_at(@end())
-    merge.walk(
-      catalogs,
-      bracket,
-      @sizes,
-      edit cut,
-      :forward,
-      missing_after,
-      1,
-      e => order.push(e.catalog),
-    )
+    merge.walk(catalogs, bracket, @sizes, edit cut, :forward, after, 1, e => order.push(e.catalog))
   }
 
-  var moved = Cursor {
-    sizes: @sizes,
-    cut: @cut,
-    position: @position,
-    order,
-    behind: @behind + missing_before,
-  }
-
+  behind = before + @behind
+  var moved = Cursor { sizes: @sizes, cut: @cut, position: @position, order, behind }
   moved.move_to(position)
   moved.keep_only(start - margin, end + margin)
   moved

@@ -50,19 +50,11 @@ fn Landmarks.add_between<C: Catalog>(
   span = ranges.high.sum() - first
   cut = selection.cut_near(catalogs, bracket, ranges, first + span * 7 / 16, first + span * 9 / 16)
 
+  // allow(deep-input): it goes no deeper than max_halvings.
   @add_between(catalogs, bracket, Ranges { low: copy ranges.low, high: copy cut }, halvings - 1)
   for count in cut { @counts.push(u32(count)) }
   var after = copy cut
-  merge.walk(
-    catalogs,
-    bracket,
-    ranges.high,
-    edit after,
-    :forward,
-    1,
-    1,
-    entry => @titles.push(entry),
-  )
+  merge.walk(catalogs, bracket, ranges.high, edit after, :forward, 1, 1, e => @titles.push(e))
   @add_between(catalogs, bracket, Ranges { low: cut, high: copy ranges.high }, halvings - 1)
 }
 

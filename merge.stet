@@ -9,11 +9,8 @@ import ./tournament { Bracket, Direction, Tournament }
 
 // Favors the long catalogs. Any that isn't in memory may be off, and unable to give its size.
 pub fn bracket_for<C: Catalog>(catalogs: [C]) -> Bracket {
-  Bracket.new(catalogs.map(titles => if C.is_in_memory {
-    F64(titles.title_count() + 1)
-  } else {
-    1.0
-  }))
+  if not C.is_in_memory { return Bracket.new(List.filled(catalogs.size, 1.0)) }
+  Bracket.new(catalogs.map(titles => F64(titles.title_count() + 1)))
 }
 
 // Moves the cut past `steps` titles, but not past the cut `limit`, and visits each as it's passed.

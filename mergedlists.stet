@@ -16,6 +16,8 @@ import ./tournament { Bracket }
 
 pub trait Catalog = catalog.Catalog
 pub type Entry = catalog.Entry
+
+// A catalog of text that's packed into one block. It's smaller and faster than a List of Text.
 pub type Titles = titles.Titles
 
 // Starting a merge compares a key of each catalog, so the focus merges a few rows ahead of itself.
@@ -49,6 +51,7 @@ pub type Page {
 
 // Starts with the focus on the first title, and every catalog on unless `switches` says otherwise.
 // Each catalog has to be sorted, and those that are on can have up to 2^56 titles between them.
+// If they're in memory, it also finds some landmarks, by up to about a thousand short searches.
 pub fn Grid.new(take catalogs: List<C>, take switches: List<Bool>? = none) -> Grid<C>
     fails C.Failure {
   count = catalogs.size

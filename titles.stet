@@ -27,6 +27,7 @@ fn Titles.with_room(count: Size, text_size: Size) -> Titles {
   titles
 }
 
+// Adds a title at the end.
 pub fn Titles.push(edit self, title: Str) {
   require @text_size() + title.size <= u32.max_value()
 

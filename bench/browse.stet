@@ -1,6 +1,6 @@
 // Times a viewer who browses 48 catalogs with a million titles in all.
 //
-// Usage: browse [ROUNDS [CATALOGS [TITLES [packed]]]]
+// Usage: browse [ROUNDS [CATALOGS [TITLES [lists | packed]]]]
 // It prints a checksum of every answer, so that two builds can be compared, and logs the times.
 
 import mergedlists { Catalog, Entry, Grid, Page }
