@@ -3,7 +3,6 @@
 // Each search here narrows a range in every catalog at once. The reads of one round don't depend on
 // each other, so their cache misses overlap.
 
-import hint
 import ./catalog { Catalog, Entry }
 import ./merge
 import ./tournament { Bracket, Direction }
@@ -184,7 +183,6 @@ pub fn cut_before_key<C: Catalog>(
 // The shorter this loop is, the more of its cache misses the processor can wait for at once.
 fn test_middles<C: Catalog>(catalogs: [C], edit searches: [Search], key: C.Key, tied: Size)
     fails C.Failure {
-  hint.no_inline()
   for search in searches { catalogs[search.catalog].prefetch_text(search.middle) }
   for edit search in searches {
     search.passed = Int(is_before(catalogs, search.catalog, search.middle, key, tied))

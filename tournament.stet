@@ -1,8 +1,6 @@
 // A tree of losers, which keeps track of which of several keys comes first. Replacing that key
 // takes one comparison for each match that its player is in, and those are most of a merge's time.
 
-import hint
-
 pub type Direction = forward | backward
 
 // Who meets whom. Node p is player p, and the matches' nodes follow, with the final last.
@@ -82,7 +80,6 @@ fn replay<K>(
   direction: Direction,
   is_less: fn(K, K) -> Bool,
 ) -> Int {
-  hint.no_inline()  // Inside a merge, this loop would be short of registers.
   var leader = player, number = next_match[player]
   later = next_match[keys.size..][..losers.size]
   while 0 <= number < losers.size {
