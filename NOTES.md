@@ -3,6 +3,7 @@
 ## Open questions
 - SPEC.md doesn't say where the focus goes when every catalog is switched off. For now there's no focus, and the grid remembers the title that had it last. When titles come back, the focus goes to that one, or to the nearest following one, or else to the last.
 - SPEC.md only has titles disappear when their catalog is switched off. So a catalog's contents are taken not to change while a grid has it, and new contents need a new grid.
+- SPEC.md says that a jump "merges only the visible page", on a device with little memory. For catalogs in memory, that's taken to allow a fixed number of landmarks, and merging a few dozen titles beside the page. It's taken to rule out an index of every title, though that would be much faster.
 
 ## Rules that must always hold
 1. Every page is the same slice of a full merge of the catalogs that are on, and titles that tie come in catalog order.
@@ -17,3 +18,4 @@
 - Paging back to the start gives a short page, and not a full one that overlaps.
 - A grid that has never had a focus gives it to the first title that's shown.
 - Once the focus has moved off a hidden title, it doesn't go back when that title returns.
+- Only catalogs that say `is_in_memory`, as Lists, slices and `Titles` do, are read ahead of the focus, or read for landmarks. Those are read even while they're off.

@@ -38,21 +38,36 @@ Positions count from 0, among the catalogs that are on. An `Entry` names a title
 | `switch(catalog, is_on)`, `set_switches(switches)` | Switch catalogs. If the focused title disappears, the focus goes to the nearest following one, or else to the last. |
 
 ## Catalogs
-A sorted List or slice is a catalog. To sort by something other than the whole item, or to leave the titles in a file, give your own type the trait `Catalog`, with `title_count` and `key_at`, as the demo does. If `key_at` can fail, the grid's calls pass that failure on.
+A sorted List or slice is a catalog. To sort by something other than the whole item, or to leave the titles in a file, give your own type the trait `Catalog`, with `title_count` and `key_at`, as the demo does. If `key_at` can fail, the grid's calls pass that failure on. If it's cheap and can't fail, also write `is_in_memory = true` there, and the grid will be as quick to jump as with Lists.
+
+For text, `Titles` is a catalog that's smaller and faster than a `List<Text>`. It takes 4 bytes for each title beyond its text, and holds up to 4 GiB of text. Make one with `Titles.of(list)`, or with `Titles.new()` and `push`, and call `sorted()` if the titles aren't in order yet. `size()` and `at(index)` read it.
 
 - A grid doesn't check that its catalogs are sorted, since that would read them all, and it gives wrong pages if they aren't. `find_unsorted(catalog)` checks one. Text compares by its bytes, so use a folded key to ignore case.
 - A catalog mustn't change while a grid has it.
 - A catalog that can no longer be read can still be switched off. The grid then reads it only to place one of its titles (the focus, or a page's edge) in a catalog that comes on. To avoid that, pass `keeps_focus: false` to `set_switches`, and ask for the page by its position.
 
 ## Speed
-A jump narrows a range in every catalog at once. For k catalogs of n titles, it reads O(k log n) keys, and needs a few numbers and one key for each catalog. bench/main.stet has 48 catalogs with a million titles of text in all, and pages of 40. On one core of an x86-64 server:
+A jump narrows a range in every catalog at once. For k catalogs of n titles, it reads O(k log n) keys, and needs a few numbers and one key for each catalog.
+
+- If the catalogs are in memory, `Grid.new` finds up to 1,023 landmarks, and a search starts from the two nearest. Each takes 4 bytes for each catalog, and 16 more. For the load below that's 210 KB, and 10 to 20 ms. A jump may then merge a few dozen titles beside its page, to save a second search.
+- The focus and each page remember up to 80 merged titles on each side, so going back over those reads nothing.
+- A page near the focus needs no search. So to jump and move the focus, move the focus first.
+
+bench/browse.stet has 48 catalogs with a million titles of text in all. Each round jumps to a page of 40, puts the focus in it and moves it 20 times, turns 5 pages, asks for a title's position, and switches a catalog. On one core of a busy x86-64 server, where times vary by 20% or more:
+
+| Catalogs | A round | Memory while browsing | Peak, as the titles are made up |
+|-|-:|-:|-:|
+| `List<Text>` | 110 µs | 66 MB | 78 MB |
+| `Titles` | 80 µs | 39 MB | 53 MB |
+
+Nearly all of that memory is the titles themselves. bench/main.stet times single calls, on Lists of shorter titles:
 
 | Call | Time |
 |-|-:|
-| Jump to a random page | 70 µs |
-| The page after a random one | 15 µs |
-| A title's position | 30 µs |
-| Move the focus by one | 1.5 µs |
+| Jump to a random page | 27 µs |
+| The page after a random one | 12 µs |
+| A title's position | 11 µs |
+| Move the focus by one, back and forth | 15 ns |
 
 A program that jumps around 64 computed catalogs, with 2^56 titles in all, peaks at under 1 MB.
 
@@ -60,4 +75,4 @@ A program that jumps around 64 computed catalogs, with 2^56 titles in all, peaks
 - If a read fails in `set_switches`, `focus_at` or `focus_on`, the grid is left exactly as it was.
 - If the focused title is still shown after `set_switches`, it still has the focus, unless you passed `keeps_focus: false`. Its new position is only tested.
 
-The rest is only tested. Pages, paging, positions and where the focus goes are compared with a plain full merge, on generated catalogs that are full of ties. Jumps are also tried on grids of up to 2^56 titles, with a limit on how many keys they read. Indexes, sums and the number of switches are checked at run time, where the compiler hasn't shown them to be safe.
+The rest is only tested. Pages, paging, positions and where the focus goes are compared with a plain full merge, on generated catalogs that are full of ties, and in long sessions on Lists, `Titles` and catalogs that aren't in memory. Jumps are also tried on grids of up to 2^56 titles, with a limit on how many keys they read. Indexes, sums and the number of switches are checked at run time, where the compiler hasn't shown them to be safe.
