@@ -1,4 +1,4 @@
-// Catalogs that aren't in memory: how often they're read, and what happens when a read fails.
+// How often catalogs are read, in memory or not, and what happens when a read fails.
 
 import mergedlists { Catalog, Entry, Focus, Grid }
 
@@ -33,13 +33,32 @@ Series is Catalog {
 
 type Layout = interleaved | all_tied | one_after_another | last_catalog_first
 
-fn grid_of(layout: Layout, count: Size, size: Size) -> Grid<Series> {
-  Grid.new(List.filled_by(count, number => match layout {
+fn catalogs_of(layout: Layout, count: Size, size: Size) -> List<Series> {
+  List.filled_by(count, number => match layout {
     :interleaved => Series { number, size, first: number, gap: count }
     :all_tied => Series { number, size, first: 0, gap: 0 }
     :one_after_another => Series { number, size, first: number * size, gap: 1 }
     :last_catalog_first => Series { number, size, first: -number * size, gap: 1 }
-  }))
+  })
+}
+
+fn grid_of(layout: Layout, count: Size, size: Size) -> Grid<Series> {
+  Grid.new(catalogs_of(layout, count, size))
+}
+
+// A Series that says it's in memory, and so gets landmarks and longer merges.
+data Resident { series: Series }
+
+Resident is Catalog {
+  is_in_memory = true
+  fn title_count(self) -> Size { @series.size }
+  fn key_at(self, index: Size) -> Int {
+    @series.key_at(index) catch _ { panic("it's in memory") }
+  }
+}
+
+fn resident_grid(take catalogs: List<Series>) -> Grid<Resident> {
+  Grid.new(catalogs.map(series => Resident { series }))
 }
 
 // What a full merge of such a grid has at a position.
@@ -63,6 +82,65 @@ test "a jump reads a few titles of each catalog per halving, up to the largest g
     expect page.entries == List.filled_by(40, i => entry_at(layout, 32, size, start + i))
     expect grid.position_of(page.entries[0]) == start
   }
+}
+
+// Makes each kind of jump to places all over a grid of 8 catalogs, with 2^levels titles in each.
+fn expect_short_jumps<C: Catalog>(edit grid: Grid<C>, layout: Layout, levels: Int) fails C.Failure {
+  // In memory, a search may first make three guesses, each with one read per halving.
+  reads_per_halving = if C.is_in_memory { 6 } else { 3 }
+  size = 1 << levels
+  for start in [700, size, grid.size - 40, grid.size / 3, 0, grid.size / 2, size / 2] {
+    entry = entry_at(layout, 8, size, start)
+    for call in 0..5 {
+      before = Storage.reads
+      match call {
+        0 => {
+          expected = List.filled_by(40, i => entry_at(layout, 8, size, start + i))
+          expect grid.page(start, 40)?.entries == expected
+        }
+        1 => expect grid.counts_before(start).map(counts => counts.sum()) == start
+        2 => expect grid.position_of(entry) == start
+        3 => expect grid.focus_at(start) and grid.focus()?.entry == entry
+        else => expect grid.focus_on(entry) and grid.focus()?.position == start
+      }
+
+      // That allows for the page, and a few dozen titles beside it.
+      expect Storage.reads - before <= reads_per_halving * 8 * levels + 100
+    }
+  }
+}
+
+test "every kind of jump reads a few titles of each catalog per halving" {
+  layout = each(Layout.all)
+  levels = each(12, 20)
+  var grid = grid_of(layout, 8, 1 << levels)
+  expect_short_jumps(edit grid, layout, levels)
+}
+
+// From 2^32 titles on, a catalog is too long for a landmark to count.
+test "so it does in memory, with landmarks or without, up to the largest grid" {
+  layout = each(Layout.all)
+  levels = each(12, 31, 32, 53)
+  var grid = resident_grid(catalogs_of(layout, 8, 1 << levels))
+  expect_short_jumps(edit grid, layout, levels)
+}
+
+test "a catalog in memory can have about 2^32 titles, beside a short one" {
+  size = (1 << 32) + each(-1, 0, 1, 1 << 32)
+  long = Series { number: 0, size, first: 0, gap: 1 }
+  short = Series { number: 1, size: 2, first: size - 1, gap: 1 }
+  var grid = resident_grid([long, short])
+  last = Entry { catalog: 0, index: size - 1 }
+  expect grid.page(size - 1, 2)?.entries == [last, Entry { catalog: 1, index: 0 }]
+  expect grid.position_of_key(size) == size + 1 and grid.focus_on(last)
+
+  grid.switch(0, false)
+  expect grid.focus() == Focus { entry: Entry { catalog: 1, index: 0 }, position: 0 }
+}
+
+test "finding the landmarks takes a short search for each, however long the catalogs are" {
+  grid = resident_grid(catalogs_of(each(Layout.all), 8, 1 << 31))
+  expect grid.size == 8 << 31 and Storage.reads <= 1023 * 6 * 8 * 31
 }
 
 test "a neighboring page reads only its own titles, and one more of each other catalog" {
