@@ -1,0 +1,13 @@
+import ./plain { sizes_of }
+
+test "however far a cursor goes, it remembers at most 80 titles on each side" {
+  step = each(-200, -40, -1, 1, 40, 200)
+  catalogs = List.filled_by(3, _ => List.filled_by(20_000, i => i))
+  bracket = merge.bracket_for(catalogs)
+  var cursor = Cursor.new(sizes_of(catalogs), [10_000, 10_000, 10_000])
+  for _ in 0..120 {
+    start = cursor.position + step
+    cursor = cursor.merged(catalogs, bracket, start, start, start + 40)
+    expect cursor.behind <= 80 and cursor.order.size - cursor.behind <= 40 + 80
+  }
+}
