@@ -10,22 +10,112 @@ pub type Bracket {
   // The match that each node's winner goes on to, which for the last node is matches.size.
   next_match: List<Int>,
 }
+  // It's a tree. Each match is between two earlier nodes, and each node but the last is in one.
+  claim @next_match.size == 2 * @matches.size + 1 or (@next_match.size == 0 and @matches.size == 0)
+  claim every number in 0..@matches.size {
+    is_match(@matches, @next_match, @matches.size + 1, number)
+  }
+  claim every node in 0..2 * @matches.size { is_in_a_match(@matches, @next_match, node) }
+  claim @next_match.size == 0 or @next_match[2 * @matches.size] == @matches.size
+
+spec fn is_match(matches: [(Int, Int)], next_match: [Int], players: Int, number: Int) -> Bool {
+  (left, right) = matches.get(number) else return false
+  left != right
+    and 0 <= left < players + number
+    and 0 <= right < players + number
+    and next_match.get(left) == number
+    and next_match.get(right) == number
+}
+
+spec fn is_in_a_match(matches: [(Int, Int)], next_match: [Int], node: Int) -> Bool {
+  next_match.get(node) is some(number)
+    and matches.get(number) is some(pair)
+    and (pair.0 == node or pair.1 == node)
+}
 
 // It's a Huffman tree, so a player who wins often, as its weight says, has few matches to replay.
 pub fn Bracket.new(weights: [F64]) -> Bracket {
-  var waiting = Heap<(F64, Int)>()
-  for player, weight in weights { waiting.push((weight, player), is_lighter) }
+  var waiting = Waiting {}
+  for player, weight in weights {
+    invariant waiting.heap.size == player
+    invariant every node: Int { waiting.times(node) == Int(0 <= node < player) }
+
+    waiting.push(weight, player)
+  }
 
   var matches = List<(Int, Int)>()
   var next_match = List.filled(max(2 * weights.size - 1, 0), weights.size - 1)
-  while waiting.pop(is_lighter) is some(left) and waiting.pop(is_lighter) is some(right) {
-    next_match[left.1] = matches.size
-    next_match[right.1] = matches.size
-    waiting.push((left.0 + right.0, weights.size + matches.size), is_lighter)
-    matches.push((left.1, right.1))
+  while waiting.heap.size > 1 {
+    // A node is waiting if it isn't in a match yet.
+    spec nodes = weights.size + matches.size
+    spec no_match = weights.size - 1
+
+    invariant waiting.heap.size + matches.size == weights.size
+    invariant waiting.heap.size > 0 or nodes == 0
+    invariant next_match.size == max(2 * weights.size - 1, 0)
+    invariant every number in 0..matches.size {
+      is_match(matches, next_match, weights.size, number)
+    }
+
+    invariant every node in max(nodes - 1, 0)..next_match.size { next_match[node] == no_match }
+    invariant every node in 0..nodes {
+      next_match[node] == no_match or is_in_a_match(matches, next_match, node)
+    }
+
+    invariant every node: Int {
+      waiting.times(node) == Int(0 <= node < nodes and next_match[node] == no_match)
+    }
+
+    (left_weight, left) = waiting.pop()
+    (right_weight, right) = waiting.pop()
+    prove left != right and 0 <= left < nodes and 0 <= right < nodes
+    prove next_match[left] == no_match and next_match[right] == no_match
+    next_match[left] = matches.size
+    next_match[right] = matches.size
+    waiting.push(left_weight + right_weight, weights.size + matches.size)
+    matches.push((left, right))
+  }
+
+  prove every node in 0..2 * matches.size { waiting.times(node) == 0 } by {
+    waiting.two_of(node, 2 * matches.size)
   }
 
   Bracket { matches, next_match }
+}
+
+// Some nodes and their weights, with the lightest first.
+type Waiting { heap: Heap<(F64, Int)> = Heap() }
+
+spec fn Waiting.times(self, node: Int) -> Int {
+  opaque
+
+  claim result >= 0
+
+  @heap.items().count(pair => pair.1 == node)
+}
+
+proof fn Waiting.two_of(self, node: Int, other: Int) {
+  claim node == other or @times(node) + @times(other) <= @heap.size
+
+  counts_overlap(@heap.items(), pair => pair.1 == node, pair => pair.1 == other)
+}
+
+fn Waiting.push(edit self, weight: F64, node: Int) {
+  claim @heap.size == old @heap.size + 1
+  claim every other: Int {
+    @times(other) == (old self).times(other) + Int(other == node)
+  }
+
+  @heap.push((weight, node), is_lighter)
+}
+
+fn Waiting.pop(edit self) -> (F64, Int) {
+  claim @heap.size == old @heap.size - 1 and (old self).times(result.1) > 0
+  claim every other: Int {
+    @times(other) == (old self).times(other) - Int(other == result.1)
+  }
+
+  @heap.pop(is_lighter) else panic("a node is waiting")
 }
 
 fn is_lighter(node: (F64, Int), other: (F64, Int)) -> Bool { node < other }
