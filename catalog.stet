@@ -20,8 +20,11 @@ pub trait Catalog {
 
   // The rest are for the package's own catalogs, and only make them faster.
 
-  // It has to agree with `<`.
-  internal is_key_less(key: Self.Key, other: Self.Key) -> Bool { key < other }
+  internal is_key_less(key: Self.Key, other: Self.Key) -> Bool {
+    claim result == (key < other)
+
+    key < other
+  }
 
   // A hint that this key will soon be read. The index may be out of range.
   internal prefetch_key(self, _index: Int) {}

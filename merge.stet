@@ -41,7 +41,7 @@ pub fn walk<C: Catalog>(
     key_within(catalogs[catalog], cut[catalog] + offset, limit[catalog], direction)
   })
 
-  var heads = Tournament<C.Key>.new(bracket, keys, direction, (a, b) => C.is_key_less(a, b))
+  var heads = Tournament<C>.new(bracket, keys, direction)
   for step in 1..=steps {
     catalog = heads.winner() else break
     visit(Entry { catalog, index: cut[catalog] + offset })
@@ -53,7 +53,7 @@ pub fn walk<C: Catalog>(
     index = cut[catalog] + offset
     key = key_within(titles, index, limit[catalog], direction)
     if stride == 1 and key is not none { titles.prefetch_following(index, sign) }
-    heads.replace_winner(key, (a, b) => C.is_key_less(a, b))
+    heads.replace_winner(key)
   }
 }
 

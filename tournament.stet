@@ -1,6 +1,10 @@
 // A tree of losers, which keeps track of which of several keys comes first. Replacing that key
 // takes one comparison for each match that its player is in, and those are most of a merge's time.
 
+part proofs/tournament
+
+import ./catalog { Catalog }
+
 pub type Direction = forward | backward
 
 // Who meets whom. Node p is player p, and the matches' nodes follow, with the final last.
@@ -120,30 +124,52 @@ fn Waiting.pop(edit self) -> (F64, Int) {
 
 fn is_lighter(node: (F64, Int), other: (F64, Int)) -> Bool { node < other }
 
-pub type Tournament<K> {
+pub type Tournament<C: Catalog> {
   bracket: read Bracket,
-  direction: Direction,
-  // A player with no key loses to any that has one.
-  keys: List<K?>,
+  pub readonly direction: Direction,
+  pub readonly keys: List<C.Key?>,
   // The player that lost each match.
   losers: List<Int>,
-  leader: Int,
+  pub readonly leader: Int,
 }
+  claim @keys.size == @bracket.players() and @losers.size == @keys.size - 1
+  claim @leader == @bracket.winner(@keys, @direction, @bracket.root())
+  claim every number, loser in @losers { loser == @bracket.loser(@keys, @direction, number) }
 
 // Going forward, the least key wins, and then the lowest player. Going backward, it's the reverse.
+// A player with no key loses to any that has one.
+pub spec fn beats<K: Ordered>(keys: [K?], direction: Direction, player: Int, rival: Int) -> Bool {
+  opaque
+
+  if not (0 <= player < keys.size and 0 <= rival < keys.size) { return false }
+  rival_key = keys[rival] else return keys[player] is not none or player >= rival
+  key = keys[player] else return false
+  match direction {
+    :forward => key < rival_key or (not (rival_key < key) and player <= rival)
+    :backward => rival_key < key or (not (key < rival_key) and player >= rival)
+  }
+}
+
 pub fn Tournament.new(
   bracket: Bracket,
-  take keys: List<K?>,
+  take keys: List<C.Key?>,
   direction: Direction,
-  is_less: fn(K, K) -> Bool,
-) -> Tournament<K> {
+) -> Tournament<C> {
   from bracket, keys
   require keys.size == bracket.matches.size + 1
+  claim identical(result.keys, keys) and result.direction == direction
 
   var winners = List.filled_by(2 * keys.size - 1, node => node)
   var losers = List.filled(keys.size - 1, 0)
   for number, (left, right) in bracket.matches {
-    (winner, loser) = play(keys, winners[left], winners[right], direction, is_less)
+    invariant every node in 0..keys.size + number {
+      winners[node] == bracket.winner(keys, direction, node)
+    }
+
+    invariant every done in 0..number { losers[done] == bracket.loser(keys, direction, done) }
+
+    proof bracket.match_is_played(keys, direction, number)
+    (winner, loser) = play<C>(keys, winners[left], winners[right], direction)
     winners[keys.size + number] = winner
     losers[number] = loser
   }
@@ -153,29 +179,72 @@ pub fn Tournament.new(
 
 // Returns the player whose key comes first, or none if no player has one.
 pub fn Tournament.winner(self) -> Size? {
+  claim 0 <= @leader < @keys.size
+  claim every player in 0..@keys.size { beats(@keys, @direction, @leader, player) }
+  claim (result is none) == (@keys[@leader] is none)
+  claim if result is some(winner) { winner == @leader }
+
+  prove every player in 0..@keys.size { beats(@keys, @direction, @leader, player) } by {
+    @bracket.winner_beats_all(@keys, @direction, player)
+  }
+
   if @keys[@leader] is none { none } else { @leader }
 }
 
 // Gives the winner its next key, and plays its matches again.
-pub fn Tournament.replace_winner(edit self, take key: K?, is_less: fn(K, K) -> Bool) {
+pub fn Tournament.replace_winner(edit self, take key: C.Key?) {
+  claim @direction == old @direction
+  claim identical(@keys, (old @keys).with_item_at(old @leader, key))
+
+  spec before = @keys
   @keys[@leader] = key
-  @leader = replay(@keys, @bracket.next_match, edit @losers, @leader, @direction, is_less)
+  prove every number, loser in @losers {
+    loser == @bracket.loser_without(@keys, @direction, @leader, number)
+  } by {
+    @bracket.losers_outlast_winner(before, @keys, @direction, number)
+  }
+
+  @leader = replay<C>(@keys, @bracket, edit @losers, @leader, @direction)
 }
 
-fn replay<K>(
-  keys: [K?],
-  next_match: [Int],
+fn replay<C: Catalog>(
+  keys: [C.Key?],
+  bracket: Bracket,
   edit losers: [Int],
   player: Int,
   direction: Direction,
-  is_less: fn(K, K) -> Bool,
 ) -> Int {
-  var leader = player, number = next_match[player]
-  later = next_match[keys.size..][..losers.size]
+  proved require keys.size == bracket.players() and losers.size == keys.size - 1
+  proved require 0 <= player < keys.size
+  proved require every number, loser in losers {
+    loser == bracket.loser_without(keys, direction, player, number)
+  }
+
+  claim result == bracket.winner(keys, direction, bracket.root())
+  claim every number, loser in losers { loser == bracket.loser(keys, direction, number) }
+
+  var leader = player, number = bracket.next_match[player]
+  later = bracket.next_match[keys.size..][..losers.size]
+  spec var node = player
+  proof bracket.skipped_matches_stand(keys, direction, player, node)
   while 0 <= number < losers.size {
-    (winner, loser) = play(keys, leader, losers[number], direction, is_less)
+    invariant 0 <= node <= bracket.root() and bracket.is_under(player, node)
+    invariant keys.size + number == bracket.parent(node)
+    invariant leader == bracket.winner(keys, direction, node)
+    invariant every done in 0..min(number, losers.size) {
+      losers[done] == bracket.loser(keys, direction, done)
+    }
+
+    invariant every left in max(number, 0)..losers.size {
+      losers[left] == bracket.loser_without(keys, direction, player, left)
+    }
+
+    proof bracket.next_match_is_replayed(keys, direction, player, node)
+    (winner, loser) = play<C>(keys, leader, losers[number], direction)
     leader = winner
     losers[number] = loser
+    spec node = keys.size + number
+    proof bracket.skipped_matches_stand(keys, direction, player, node)
     number = later[number]
   }
 
@@ -183,18 +252,26 @@ fn replay<K>(
 }
 
 // Returns the winner and the loser.
-inline fn play<K>(
-  keys: [K?],
+inline fn play<C: Catalog>(
+  keys: [C.Key?],
   player: Int,
   rival: Int,
   direction: Direction,
-  is_less: fn(K, K) -> Bool,
 ) -> (Int, Int) {
+  proved require 0 <= player < keys.size, 0 <= rival < keys.size
+  claim result
+    == if beats(keys, direction, player, rival) { (player, rival) } else { (rival, player) }
+
   (low, high) = (min(player, rival), max(player, rival))
   low_key = keys[low] else return (high, low)
   high_key = keys[high] else return (low, high)
+  swapped_if(C.is_key_less(high_key, low_key) == (direction is :forward), low, high)
+}
 
-  // Nothing can predict who wins, so the two are swapped without a branch.
-  change = (low ^ high) & -Int(is_less(high_key, low_key) == (direction is :forward))
-  (low ^ change, high ^ change)
+// Nothing can predict who wins, so the two are swapped without a branch.
+inline fn swapped_if(swaps: Bool, first: Int, second: Int) -> (Int, Int) {
+  claim result == if swaps { (second, first) } else { (first, second) }
+
+  change = (first ^ second) & -Int(swaps)
+  (first ^ change, second ^ change)
 }

@@ -1,5 +1,13 @@
 type Key = Int where 0 <= it < 4
 
+// A tournament only needs its catalogs' type of key.
+data Keyed { titles: List<Key> }
+
+Keyed is Catalog {
+  fn title_count(self) -> Size { @titles.size }
+  fn key_at(self, index: Size) -> Key { @titles[index] }
+}
+
 test "the winner is always the first of the keys, with ties going by player" (
   first_keys: List<Key?>,
   next_keys: List<Key?>,
@@ -8,7 +16,7 @@ test "the winner is always the first of the keys, with ties going by player" (
 ) {
   var keys = first_keys + [none]
   bracket = Bracket.new(List.filled_by(keys.size, player => F64(weights.get(player) else 1)))
-  var tournament = Tournament<Key>.new(bracket, keys, direction, (a, b) => a < b)
+  var tournament = Tournament<Keyed>.new(bracket, keys, direction)
   for key in next_keys {
     var players = List<(Int, Int)>()
     for player, held in keys {
@@ -18,7 +26,7 @@ test "the winner is always the first of the keys, with ties going by player" (
     first = if direction is :forward { players.min() } else { players.max() }
     expect tournament.winner() == first.map(pair => pair.1)
     keys[tournament.winner() else return] = key
-    tournament.replace_winner(key, (a, b) => a < b)
+    tournament.replace_winner(key)
   }
 }
 
