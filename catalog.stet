@@ -13,10 +13,16 @@ pub trait Catalog {
   // Says that reading a key is cheap and can't fail, so a grid may read more keys to save time.
   const is_in_memory: Bool = false
 
+  // Every key, for claims to use. It's never run. A grid's answers are only proved for catalogs
+  // that give this, and the two members below then have to agree with it.
+  spec keys(self) -> [Self.Key]? { none }
+
   title_count(self) -> Size
+    claim if @keys() is some(keys) { result == keys.size }
 
   // The index is always less than title_count().
   key_at(self, index: Size) -> Self.Key fails Self.Failure
+    claim if succeeds and @keys() is some(keys) and index < keys.size { result == keys[index] }
 
   // The rest are for the package's own catalogs, and only make them faster.
 
@@ -39,6 +45,7 @@ pub trait Catalog {
 
 pub List<T: Ordered> is Catalog {
   is_in_memory = true
+  spec fn keys(self) -> [read T]? { self }
   fn title_count(self) -> Size { @size }
   fn key_at(self, index: Size) -> read T { self[index] }
   fn is_key_less(key: read T, other: read T) -> Bool { is_less<T>(key, other) }
@@ -48,6 +55,7 @@ pub List<T: Ordered> is Catalog {
 
 pub Slice<T: Ordered> is Catalog {
   is_in_memory = true
+  spec fn keys(self) -> [read T]? { self }
   fn title_count(self) -> Size { @size }
   fn key_at(self, index: Size) -> read T { self[index] }
   fn is_key_less(key: read T, other: read T) -> Bool { is_less<T>(key, other) }

@@ -10,6 +10,13 @@ pub type Titles {
   // Where each title starts, and then where the last one ends.
   starts: List<u32>,
 }
+  claim @starts.last() is some(end) and end == @text.size
+  claim every i in 1..@starts.size { @starts[i - 1] <= @starts[i] <= @text.size }
+
+// The bytes of each title.
+pub spec fn Titles.all(self) -> [[u8]] {
+  range_list(0, @starts.size - 1).map(index => @text.bytes[@starts[index]..@starts[index + 1]])
+}
 
 pub fn Titles.new() -> Titles { Titles { text: "", starts: [0] } }
 
@@ -30,6 +37,8 @@ fn Titles.with_room(count: Size, text_size: Size) -> Titles {
 // Adds a title at the end.
 pub fn Titles.push(edit self, title: Str) {
   require @text_size() + title.size <= u32.max_value()
+  claim @all().size == (old self).all().size + 1 and @all()[(old self).all().size] == title.bytes
+  claim every index, earlier in (old self).all() { @all()[index] == earlier }
 
   @text.add(title)
   @starts.push(u32(@text.size))
@@ -42,6 +51,7 @@ pub fn Titles.text_size(self) -> Size { @text.size }
 
 pub fn Titles.at(self, index: Size) -> Str {
   require index < @size()
+  claim result.bytes == @all()[index]
 
   @text[@starts[index]..@starts[index + 1]]
 }
@@ -57,6 +67,7 @@ pub fn Titles.sorted(self) -> Titles {
 
 pub Titles is Catalog {
   is_in_memory = true
+  spec fn keys(self) -> [[u8]]? { @all() }
   fn title_count(self) -> Size { @size() }
 
   // A Str would have both its ends checked for a split character, which can be a cache miss.
