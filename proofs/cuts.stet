@@ -1,0 +1,173 @@
+// What it means for some counts to be a cut, in terms of ranks. merge.stet says what a cut is.
+
+import ../catalog { Entry }
+import ./ranks { Ranks }
+
+pub spec fn zeros(count: Int) -> [Int] {
+  opaque
+
+  claim result.size == max(count, 0), every zero in result { zero == 0 }
+  claim result.sum() == 0
+
+  range_list(0, count).map(_ => 0)
+}
+
+pub spec fn is_between(low: [Int], cut: [Int], high: [Int]) -> Bool {
+  low.size == cut.size
+    and high.size == cut.size
+    and every c in 0..cut.size { 0 <= low[c] <= cut[c] <= high[c] }
+}
+
+// Whether the catalogs have this many titles.
+pub spec fn fits(ranks: Ranks, sizes: [Int]) -> Bool {
+  (ranks.catalog_count() == 0 or ranks.catalog_count() == sizes.size)
+    and every c in 0..sizes.size { 0 <= sizes[c] <= ranks.count(c) }
+}
+
+// Whether the catalogs are also sorted, so that no two titles have the same rank.
+pub spec fn is_exact(ranks: Ranks, sizes: [Int]) -> Bool {
+  fits(ranks, sizes) and ranks.catalog_count() == sizes.size
+}
+
+// Whether no title before the cut comes later than a title after it.
+pub spec fn is_cut(ranks: Ranks, sizes: [Int], cut: [Int]) -> Bool {
+  cut.size == sizes.size
+    and fits(ranks, sizes)
+    and (every c in 0..cut.size { 0 <= cut[c] <= sizes[c] })
+    and every c in 0..cut.size {
+      every d in 0..cut.size {
+        if cut[c] > 0 and cut[d] < sizes[d] { ranks.of(c, cut[c] - 1) <= ranks.of(d, cut[d]) }
+      }
+    }
+}
+
+// The same, among the titles from `low` to `high`, and with each catalog seen as blocks.
+pub spec fn is_cut_within(ranks: Ranks, low: [Int], high: [Int], cut: [Int], stride: Int) -> Bool {
+  is_between(low, cut, high) and fits(ranks, high) and every c in 0..cut.size {
+    every d in 0..cut.size {
+      if cut[c] > low[c] and cut[d] + stride <= high[d] {
+        ranks.of(c, cut[c] - 1) <= ranks.of(d, cut[d] + stride - 1)
+      }
+    }
+  }
+}
+
+// Whether it's such a cut, and a given rank lies between its two sides.
+pub spec fn splits_at(
+  ranks: Ranks,
+  low: [Int],
+  high: [Int],
+  cut: [Int],
+  stride: Int,
+  rank: Int,
+) -> Bool {
+  is_between(low, cut, high)
+    and fits(ranks, high)
+    and (every c in 0..cut.size {
+      if cut[c] > low[c] { ranks.of(c, cut[c] - 1) <= rank }
+    })
+    and every c in 0..cut.size {
+      if cut[c] + stride <= high[c] { rank <= ranks.of(c, cut[c] + stride - 1) }
+    }
+}
+
+// Whether a title's place is somewhere from `low` to `high`. The title needn't be shown.
+pub spec fn surround(ranks: Ranks, sizes: [Int], low: [Int], high: [Int], entry: Entry) -> Bool {
+  rank = ranks.of(entry.catalog, entry.index)
+  low.size == sizes.size
+    and high.size == sizes.size
+    and fits(ranks, sizes)
+    and entry.catalog < sizes.size
+    and entry.index < ranks.count(entry.catalog)
+    and low[entry.catalog] <= entry.index
+    and high[entry.catalog] >= min(entry.index, sizes[entry.catalog])
+    and (every c in 0..sizes.size { 0 <= low[c] <= sizes[c] and 0 <= high[c] <= sizes[c] })
+    and (every c in 0..sizes.size {
+      if low[c] > 0 { ranks.of(c, low[c] - 1) <= rank }
+    })
+    and every c in 0..sizes.size {
+      if high[c] < sizes[c] { rank <= ranks.of(c, high[c]) }
+    }
+}
+
+// Whether it's the cut just before a title, or where the title would be if it were shown.
+pub spec fn is_cut_before(ranks: Ranks, sizes: [Int], cut: [Int], entry: Entry) -> Bool {
+  surround(ranks, sizes, cut, cut, entry)
+}
+
+pub proof fn sums_in_order(low: [Int], high: [Int]) {
+  require low.size == high.size, every c in 0..low.size { low[c] <= high[c] }
+  decreases low.size
+  claim low.sum() <= high.sum()
+  claim if low.sum() == high.sum() {
+    every c in 0..low.size { low[c] == high[c] }
+  }
+
+  if low.size > 0 { sums_in_order(low[..low.size - 1], high[..low.size - 1]) }
+}
+
+// A cut between two cuts is one of the whole too.
+pub proof fn cuts_nest(
+  ranks: Ranks,
+  first: [Int],
+  last: [Int],
+  low: [Int],
+  high: [Int],
+  cut: [Int],
+) {
+  require is_cut_within(ranks, first, last, low, 1), is_cut_within(ranks, first, last, high, 1)
+  require is_cut_within(ranks, low, high, cut, 1)
+  claim is_cut_within(ranks, first, last, cut, 1)
+
+  prove every c in 0..cut.size {
+    every d in 0..cut.size {
+      if cut[c] > first[c] and cut[d] < last[d] { ranks.of(c, cut[c] - 1) <= ranks.of(d, cut[d]) }
+    }
+  } by {
+    if cut[c] > first[c] and cut[d] < last[d] {
+      if cut[c] == low[c] {
+        prove ranks.of(c, low[c] - 1) <= ranks.of(d, low[d])
+      } else {
+        if cut[d] == high[d] { prove ranks.of(c, high[c] - 1) <= ranks.of(d, high[d]) }
+      }
+    }
+  }
+}
+
+pub proof fn is_a_whole_cut(ranks: Ranks, sizes: [Int], low: [Int], high: [Int], cut: [Int]) {
+  claim if is_cut(ranks, sizes, low)
+      and is_cut(ranks, sizes, high)
+      and is_cut_within(ranks, low, high, cut, 1) {
+    is_cut(ranks, sizes, cut)
+  } by {
+    cuts_nest(ranks, zeros(sizes.size), sizes, low, high, cut)
+  }
+}
+
+// Of two cuts, one has all that the other has before it.
+pub proof fn cuts_in_order(ranks: Ranks, sizes: [Int], low: [Int], high: [Int]) {
+  require is_exact(ranks, sizes), is_cut(ranks, sizes, low), is_cut(ranks, sizes, high)
+  require low.sum() <= high.sum()
+  claim every c in 0..sizes.size { low[c] <= high[c] } by {
+    if low[c] > high[c] {
+      prove every d in 0..sizes.size { high[d] <= low[d] } by {
+        if high[d] > low[d] {
+          prove ranks.of(c, low[c] - 1) <= ranks.of(d, low[d])
+          prove ranks.of(d, high[d] - 1) <= ranks.of(c, high[c])
+          ranks.differ(c, high[c], d, low[d])
+        }
+      }
+
+      sums_in_order(high, low)
+    }
+  }
+}
+
+pub proof fn cuts_are_unique(ranks: Ranks, sizes: [Int], cut: [Int], other: [Int]) {
+  require is_exact(ranks, sizes), is_cut(ranks, sizes, cut), is_cut(ranks, sizes, other)
+  require cut.sum() == other.sum()
+  claim cut == other
+
+  cuts_in_order(ranks, sizes, cut, other)
+  cuts_in_order(ranks, sizes, other, cut)
+}

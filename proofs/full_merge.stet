@@ -1,0 +1,223 @@
+// A plain merge, which takes the first of the catalogs' next titles again and again. The lemmas
+// show that it's sorted and has each title once, and that any cut is one that it goes through.
+
+import ../catalog { Entry }
+import ./cuts {
+  cuts_are_unique, cuts_in_order, is_cut, is_cut_before, is_exact, sums_in_order, zeros,
+}
+import ./ranks { Ranks }
+
+// Whether a catalog's next title comes before the others'.
+pub spec fn is_next(ranks: Ranks, sizes: [Int], cut: [Int], catalog: Int) -> Bool {
+  cut.size == sizes.size
+    and 0 <= catalog < cut.size
+    and cut[catalog] < sizes[catalog]
+    and every d in 0..cut.size {
+      if cut[d] < sizes[d] { ranks.of(catalog, cut[catalog]) <= ranks.of(d, cut[d]) }
+    }
+}
+
+// Which of the first `count` catalogs has the next title, or -1 if they're all used up.
+spec fn next_among(ranks: Ranks, sizes: [Int], cut: [Int], count: Int) -> Int {
+  require cut.size == sizes.size, 0 <= count <= cut.size
+  decreases count
+  claim -1 <= result < count, if result >= 0 { cut[result] < sizes[result] }
+  claim every d in 0..count {
+    if cut[d] < sizes[d] {
+      result >= 0 and ranks.of(result, cut[result]) <= ranks.of(d, cut[d])
+    }
+  }
+
+  if count == 0 { return -1 }
+  (best, last) = (next_among(ranks, sizes, cut, count - 1), count - 1)
+  if cut[last] >= sizes[last] { return best }
+  if best >= 0 and ranks.of(best, cut[best]) <= ranks.of(last, cut[last]) { best } else { last }
+}
+
+// How many titles of each catalog the merge has taken after `position` steps.
+pub spec fn counts_at(ranks: Ranks, sizes: [Int], position: Int) -> [Int] {
+  opaque
+
+  decreases max(position, 0)
+  claim result.size == sizes.size
+
+  if position <= 0 { return zeros(sizes.size) }
+  cut = counts_at(ranks, sizes, position - 1)
+  catalog = next_among(ranks, sizes, cut, sizes.size)
+  if catalog < 0 { cut } else { cut.with_item_at(catalog, cut[catalog] + 1) }
+}
+
+// The title that it takes next.
+pub spec fn title_at(ranks: Ranks, sizes: [Int], position: Int) -> Entry {
+  opaque
+
+  cut = counts_at(ranks, sizes, position)
+  catalog = next_among(ranks, sizes, cut, sizes.size)
+  if not (0 <= catalog <= 1 << 56 and 0 <= cut[catalog] <= 1 << 56) {
+    return Entry { catalog: 0, index: 0 }
+  }
+
+  Entry { catalog: Size(catalog), index: Size(cut[catalog]) }
+}
+
+// Whether there's a merge of these, which needs an Entry to be able to name each title.
+pub spec fn can_merge(ranks: Ranks, sizes: [Int]) -> Bool {
+  is_exact(ranks, sizes) and sizes.size <= 1 << 56 and every size in sizes { size <= 1 << 56 }
+}
+
+proof fn next_keeps_a_cut(ranks: Ranks, sizes: [Int], cut: [Int], catalog: Int) {
+  require is_cut(ranks, sizes, cut), is_next(ranks, sizes, cut, catalog)
+  claim is_cut(ranks, sizes, cut.with_item_at(catalog, cut[catalog] + 1))
+}
+
+proof fn has_next(ranks: Ranks, sizes: [Int], cut: [Int]) {
+  require is_cut(ranks, sizes, cut), cut.sum() < sizes.sum()
+  claim is_next(ranks, sizes, cut, next_among(ranks, sizes, cut, sizes.size))
+
+  if next_among(ranks, sizes, cut, sizes.size) < 0 { sums_in_order(sizes, cut) }
+}
+
+pub proof fn counts_are_a_cut(ranks: Ranks, sizes: [Int], position: Int) {
+  require can_merge(ranks, sizes), 0 <= position <= sizes.sum()
+  decreases position
+  claim is_cut(ranks, sizes, counts_at(ranks, sizes, position))
+  claim counts_at(ranks, sizes, position).sum() == position
+
+  unfold counts_at(ranks, sizes, position)
+  if position > 0 {
+    cut = counts_at(ranks, sizes, position - 1)
+    counts_are_a_cut(ranks, sizes, position - 1)
+    has_next(ranks, sizes, cut)
+    next_keeps_a_cut(ranks, sizes, cut, next_among(ranks, sizes, cut, sizes.size))
+  }
+}
+
+// One step of the merge.
+pub proof fn takes_next(ranks: Ranks, sizes: [Int], position: Int) {
+  require can_merge(ranks, sizes), 0 <= position < sizes.sum()
+
+  spec cut = counts_at(ranks, sizes, position)
+  spec title = title_at(ranks, sizes, position)
+  claim is_next(ranks, sizes, cut, title.catalog) and title.index == cut[title.catalog]
+  claim counts_at(ranks, sizes, position + 1) == cut.with_item_at(title.catalog, title.index + 1)
+
+  counts_are_a_cut(ranks, sizes, position)
+  has_next(ranks, sizes, cut)
+  unfold title_at(ranks, sizes, position)
+  unfold counts_at(ranks, sizes, position + 1)
+}
+
+// However a cut was found, the merge goes through it.
+pub proof fn passes_through(ranks: Ranks, sizes: [Int], cut: [Int]) {
+  require can_merge(ranks, sizes), is_cut(ranks, sizes, cut)
+  claim 0 <= cut.sum() <= sizes.sum() and cut == counts_at(ranks, sizes, cut.sum())
+
+  sums_in_order(cut, sizes)
+  counts_are_a_cut(ranks, sizes, cut.sum())
+  cuts_are_unique(ranks, sizes, cut, counts_at(ranks, sizes, cut.sum()))
+}
+
+pub proof fn next_is_merged(ranks: Ranks, sizes: [Int], cut: [Int], catalog: Int) {
+  require can_merge(ranks, sizes), is_cut(ranks, sizes, cut), is_next(ranks, sizes, cut, catalog)
+
+  spec title = title_at(ranks, sizes, cut.sum())
+  claim 0 <= cut.sum() < sizes.sum() and title.catalog == catalog and title.index == cut[catalog]
+
+  passes_through(ranks, sizes, cut)
+  sums_in_order(cut, sizes)
+  takes_next(ranks, sizes, cut.sum())
+  ranks.differ(catalog, cut[catalog], title.catalog, title.index)
+}
+
+// The titles that a cut counts are those that the merge has before it.
+pub proof fn counts_the_earlier(ranks: Ranks, sizes: [Int], cut: [Int], position: Int) {
+  require can_merge(ranks, sizes), is_cut(ranks, sizes, cut), 0 <= position < sizes.sum()
+
+  spec title = title_at(ranks, sizes, position)
+  claim title.catalog < sizes.size and title.index < sizes[title.catalog]
+  claim (title.index < cut[title.catalog]) == (position < cut.sum())
+
+  takes_next(ranks, sizes, position)
+  if position < cut.sum() {
+    counts_are_a_cut(ranks, sizes, position + 1)
+    cuts_in_order(ranks, sizes, counts_at(ranks, sizes, position + 1), cut)
+  } else {
+    counts_are_a_cut(ranks, sizes, position)
+    cuts_in_order(ranks, sizes, cut, counts_at(ranks, sizes, position))
+  }
+}
+
+pub proof fn counts_are_before_title(ranks: Ranks, sizes: [Int], position: Int) {
+  require can_merge(ranks, sizes), 0 <= position < sizes.sum()
+  claim is_cut_before(
+    ranks,
+    sizes,
+    counts_at(ranks, sizes, position),
+    title_at(ranks, sizes, position),
+  )
+
+  counts_are_a_cut(ranks, sizes, position)
+  takes_next(ranks, sizes, position)
+}
+
+// The cut before a title counts just the titles that rank below it.
+pub proof fn counts_the_lower(ranks: Ranks, sizes: [Int], cut: [Int], entry: Entry, position: Int) {
+  require can_merge(ranks, sizes), is_cut_before(ranks, sizes, cut, entry)
+  require 0 <= position < sizes.sum()
+
+  spec title = title_at(ranks, sizes, position)
+  claim title.catalog < sizes.size and title.index < sizes[title.catalog]
+  claim (ranks.of(title.catalog, title.index) < ranks.of(entry.catalog, entry.index))
+    == (position < cut.sum())
+
+  prove is_cut(ranks, sizes, cut)
+  counts_the_earlier(ranks, sizes, cut, position)
+  ranks.differ(title.catalog, title.index, entry.catalog, entry.index)
+  if position < cut.sum() {
+    prove ranks.of(title.catalog, title.index) <= ranks.of(title.catalog, cut[title.catalog] - 1)
+  } else {
+    prove ranks.of(title.catalog, cut[title.catalog]) <= ranks.of(title.catalog, title.index)
+  }
+}
+
+pub proof fn title_follows_its_cut(ranks: Ranks, sizes: [Int], cut: [Int], entry: Entry) {
+  require can_merge(ranks, sizes), is_cut_before(ranks, sizes, cut, entry)
+  claim is_cut(ranks, sizes, cut)
+  claim if entry.index < sizes[entry.catalog] {
+    0 <= cut.sum() < sizes.sum() and title_at(ranks, sizes, cut.sum()) == entry
+  }
+
+  prove is_cut(ranks, sizes, cut)
+
+  if entry.index < sizes[entry.catalog] { next_is_merged(ranks, sizes, cut, entry.catalog) }
+}
+
+// Returns where the merge has a title, if it has taken that in its first `steps`.
+pub spec fn position_within(ranks: Ranks, sizes: [Int], entry: Entry, steps: Int) -> Int {
+  decreases max(steps, 0)
+
+  if steps <= 0 { return 0 }
+  if title_at(ranks, sizes, steps - 1) == entry {
+    steps - 1
+  } else {
+    position_within(ranks, sizes, entry, steps - 1)
+  }
+}
+
+pub proof fn takes_every_title(ranks: Ranks, sizes: [Int], entry: Entry, steps: Int) {
+  require can_merge(ranks, sizes), 0 <= steps <= sizes.sum(), entry.catalog < sizes.size
+  require entry.index < counts_at(ranks, sizes, steps)[entry.catalog]
+  decreases steps
+
+  spec position = position_within(ranks, sizes, entry, steps)
+  claim 0 <= position < steps and title_at(ranks, sizes, position) == entry
+
+  if steps == 0 {
+    unfold counts_at(ranks, sizes, steps)
+  } else {
+    takes_next(ranks, sizes, steps - 1)
+    if title_at(ranks, sizes, steps - 1) != entry {
+      takes_every_title(ranks, sizes, entry, steps - 1)
+    }
+  }
+}
