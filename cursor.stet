@@ -52,16 +52,14 @@ pub fn Cursor.merged<C: Catalog>(
   var order = List<Size>()
   order.reserve_exact(before + @order.size + after)
   if before > 0 {
-    var cut = @cut_at(@start())
-    top = List<Size>.filled(cut.size, 0)
-    merge.walk(catalogs, bracket, top, edit cut, :backward, before, 1, e => order.push(e.catalog))
-    order.reverse()
+    earlier = merge.titles_from(catalogs, bracket, @sizes, @cut_at(@start()), :backward, before)
+    for entry in reverse earlier { order.push(entry.catalog) }
   }
 
   order.extend(@order)
   if after > 0 {
-    var cut = @cut_at(@end())
-    merge.walk(catalogs, bracket, @sizes, edit cut, :forward, after, 1, e => order.push(e.catalog))
+    later = merge.titles_from(catalogs, bracket, @sizes, @cut_at(@end()), :forward, after)
+    for entry in later { order.push(entry.catalog) }
   }
 
   behind = before + @behind

@@ -54,7 +54,7 @@ fn Landmarks.add_between<C: Catalog>(
   @add_between(catalogs, bracket, Ranges { low: copy ranges.low, high: copy cut }, halvings - 1)
   for count in cut { @counts.push(u32(count)) }
   var after = copy cut
-  merge.walk(catalogs, bracket, ranges.high, edit after, :forward, 1, 1, e => @titles.push(e))
+  @titles.extend(merge.walk(catalogs, bracket, ranges.low, ranges.high, edit after, :forward, 1, 1))
   @add_between(catalogs, bracket, Ranges { low: cut, high: copy ranges.high }, halvings - 1)
 }
 

@@ -4,22 +4,11 @@ fn passed(
   catalogs: [List<Int>],
   edit cut: [Size],
   direction: Direction,
-  steps: Int,
+  steps: Size,
   stride: Size = 1,
 ) -> List<Entry> {
-  var entries = List<Entry>()
-  limit = if direction is :forward { sizes_of(catalogs) } else { List<Size>.filled(cut.size, 0) }
-  walk(
-    catalogs,
-    bracket_for(catalogs),
-    limit,
-    edit cut,
-    direction,
-    steps,
-    stride,
-    e => entries.push(e),
-  )
-  entries
+  top = List<Size>.filled(cut.size, 0)
+  walk(catalogs, bracket_for(catalogs), top, sizes_of(catalogs), edit cut, direction, steps, stride)
 }
 
 test "titles that tie come in catalog order, and backward in the opposite order" {

@@ -3,7 +3,6 @@
 // Generic code is proved for the types that it's given, so this gives a grid each kind of catalog.
 
 import ./mergedlists { Catalog, Entry, Grid, find_unsorted }
-import ./proofs/ranks { ranks_agree }
 
 // It may refuse any read, at any time.
 pub port Storage {
@@ -28,7 +27,6 @@ pub Stored is Catalog {
 // Makes every call once.
 fn browse<C: Catalog>(take catalogs: List<C>, position: Size, entry: Entry, key: C.Key)
     fails C.Failure {
-  proof ranks_agree(catalogs, 0, 0, 0, 0)
   _ = find_unsorted(catalogs[0])
   var grid = Grid.new(catalogs)
   page = grid.page(position, position) else return

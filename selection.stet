@@ -88,17 +88,17 @@ pub fn cut_at<C: Catalog>(
 
     blocks = blocks_to_move(ranges.high, cut, stride, position)
     direction: Direction = if blocks > 0 { :forward } else { :backward }
-    limit = if blocks > 0 { ranges.high[..] } else { ranges.low[..] }
-    merge.walk(
+    passed = merge.walk(
       catalogs,
       bracket,
-      limit,
+      ranges.low,
+      ranges.high,
       edit cut,
       direction,
       blocks.abs(),
       stride,
-      entry => pivot = entry,
     )
+    if passed.last() is some(entry) { pivot = entry }
   }
 
   cut

@@ -171,3 +171,23 @@ pub proof fn cuts_are_unique(ranks: Ranks, sizes: [Int], cut: [Int], other: [Int
   cuts_in_order(ranks, sizes, cut, other)
   cuts_in_order(ranks, sizes, other, cut)
 }
+
+// Whether a count is a whole number of blocks.
+pub spec fn is_aligned(count: Int, stride: Int) -> Bool {
+  opaque
+
+  claim if count == 0 or stride == 1 { result }
+
+  count == 0 or (stride > 0 and count % stride == 0)
+}
+
+pub proof fn blocks_follow(count: Int, stride: Int) {
+  require is_aligned(count, stride), count >= 0, stride > 0
+  claim is_aligned(count + stride, stride)
+  claim if count > 0 { count >= stride and is_aligned(count - stride, stride) }
+}
+
+pub proof fn blocks_halve(count: Int, stride: Int) {
+  require is_aligned(count, 2 * stride), count >= 0, stride > 0
+  claim is_aligned(count, stride) and is_aligned(count + stride, stride)
+}
