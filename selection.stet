@@ -3,8 +3,16 @@
 // Each search here narrows a range in every catalog at once. The reads of one round don't depend on
 // each other, so their cache misses overlap.
 
+part proofs/selection
+
 import ./catalog { Catalog, Entry }
-import ./merge
+import ./merge { is_at, is_on_blocks }
+import ./order { are_sorted, has_title, keys_in }
+import ./proofs/cuts {
+  blocks_halve, cuts_nest, fits, is_between, is_cut_before, is_cut_within, splits_at, sums_in_order,
+  surround, zeros,
+}
+import ./proofs/ranks { Ranks, keys_are_known, ranks_agree, ranks_of }
 import ./tournament { Bracket, Direction }
 
 // A few guesses are almost always enough, unless the catalogs cover different parts of the order.
@@ -14,6 +22,8 @@ const max_guesses = 3
 pub data Ranges { low: List<Size>, high: List<Size> } where low.size == high.size
 
 pub fn Ranges.whole(sizes: [Size]) -> Ranges {
+  claim result.low == zeros(sizes.size) and result.high == sizes
+
   Ranges { low: List.filled(sizes.size, 0), high: sizes }
 }
 
@@ -21,8 +31,18 @@ fn Ranges.width(self, catalog: Size) -> Size { @high[catalog] - @low[catalog] }
 
 // Returns the catalog that has the widest range.
 fn Ranges.widest(self) -> Size {
+  claim every c in 0..@low.size {
+    c == result or (result < @low.size and 0 <= @high[c] - @low[c] <= @high[result] - @low[result])
+  }
+
   var widest: Size = 0
   for catalog in 1..@low.size {
+    invariant widest < catalog
+    invariant every c in 0..min(catalog, @low.size) {
+      c == widest
+        or (widest < @low.size and 0 <= @high[c] - @low[c] <= @high[widest] - @low[widest])
+    }
+
     if @width(catalog) > @width(widest) { widest = catalog }
   }
 
@@ -42,10 +62,24 @@ pub fn cut_near<C: Catalog>(
 ) -> List<Size> fails C.Failure {
   require catalogs.size == ranges.low.size
   require from <= to, ranges.low.sum() <= to, from <= ranges.high.sum()
-  tested claim if succeeds { from <= result.sum() <= to }
+  spec ranks = ranks_of(catalogs)
+  spec low = (old ranges).low
+  spec high = (old ranges).high
+  spec are_ranges = is_between(low, low, high) and fits(ranks, high)
+  claim if succeeds { from <= result.sum() <= to }
+  claim if succeeds and are_ranges { is_cut_within(ranks, low, high, result, 1) }
 
   middle = from + (to - from) / 2
   for guess in 0..=max_guesses {
+    invariant ranges.low.sum() <= to
+      and from <= ranges.high.sum()
+      and ranges.low.size == catalogs.size
+    invariant if are_ranges {
+      is_between(ranges.low, ranges.low, ranges.high)
+        and is_cut_within(ranks, low, high, ranges.low, 1)
+        and is_cut_within(ranks, low, high, ranges.high, 1)
+    }
+
     (first, last) = (ranges.low.sum(), ranges.high.sum())
     if first >= from { return ranges.low }
     if last <= to { return ranges.high }
@@ -55,10 +89,17 @@ pub fn cut_near<C: Catalog>(
     offset = i128(middle - first) * i128(ranges.width(catalog)) / i128(last - first)
     pivot = Entry { catalog, index: ranges.low[catalog] + Int(offset) }
     cut = cut_before(catalogs, ranges, pivot)
+    proof if are_ranges {
+      prove pivot.index < ranges.high[catalog]
+      cuts_nest(ranks, low, high, ranges.low, ranges.high, cut)
+    }
+
     if cut.sum() <= to { ranges.low = cut } else { ranges.high = cut }
   }
 
-  cut_at(catalogs, bracket, ranges, middle)
+  cut = cut_at(catalogs, bracket, ranges, middle)
+  proof if are_ranges { cuts_nest(ranks, low, high, ranges.low, ranges.high, cut) }
+  cut
 }
 
 // Returns the cut that has `position` titles before it.
@@ -76,15 +117,34 @@ pub fn cut_at<C: Catalog>(
   position: Size,
 ) -> List<Size> fails C.Failure {
   require catalogs.size == ranges.low.size, ranges.low.sum() <= position <= ranges.high.sum()
-  tested claim if succeeds { result.sum() == position }
+  spec ranks = ranks_of(catalogs)
+  claim if succeeds { result.sum() == position }
+  claim if succeeds and fits(ranks, ranges.high) {
+    is_cut_within(ranks, ranges.low, ranges.high, result, 1)
+  }
 
   var cut = copy ranges.low
   if cut.is_empty() { return cut }
 
   var pivot: Entry? = none  // At first it's before every title.
-  for level in reverse 0..u64(ranges.width(ranges.widest())).bit_width() {
+  width = ranges.width(ranges.widest())
+  levels = u64(width).bit_width()
+  prove is_between(ranges.low, cut, ranges.high)
+  proof if levels == 0 { sums_in_order(ranges.high, ranges.low) }
+  for level in reverse 0..levels {
+    invariant is_on_blocks(ranges.low, ranges.high, cut, 1 << level)
+    invariant if pivot is none { cut == ranges.low }
+    invariant if pivot is some(entry) and fits(ranks, ranges.high) {
+      is_at(ranks, ranges.low, ranges.high, cut, 1 << level, entry)
+    }
+
+    invariant if level == 0 { cut.sum() == position }
+
     stride = 1 << level
-    if pivot is some(entry) { halve(catalogs, ranges.high, edit cut, stride, entry) }
+    prove 1 << (level + 1) == 2 * stride
+    if pivot is some(entry) { halve(catalogs, ranges, edit cut, stride, entry) }
+    prove is_on_blocks(ranges.low, ranges.high, cut, stride)
+    prove if fits(ranks, ranges.high) { is_cut_within(ranks, ranges.low, ranges.high, cut, stride) }
 
     blocks = blocks_to_move(ranges.high, cut, stride, position)
     direction: Direction = if blocks > 0 { :forward } else { :backward }
@@ -105,10 +165,30 @@ pub fn cut_at<C: Catalog>(
 }
 
 // Narrows each range from twice the stride to the stride, by testing the title in its middle.
-fn halve<C: Catalog>(catalogs: [C], high: [Size], edit cut: [Size], stride: Size, pivot: Entry)
+fn halve<C: Catalog>(catalogs: [C], ranges: Ranges, edit cut: [Size], stride: Size, pivot: Entry)
     fails C.Failure {
+  spec ranks = ranks_of(catalogs)
+  spec start = old cut
+  spec rank = ranks.of(pivot.catalog, pivot.index)
+  spec is_at_pivot = is_at(ranks, ranges.low, ranges.high, start, 2 * stride, pivot)
+  proved require catalogs.size == start.size
+    and is_on_blocks(ranges.low, ranges.high, start, 2 * stride)
+  claim if succeeds { is_on_blocks(ranges.low, ranges.high, cut, stride) }
+  claim if succeeds and is_at_pivot { is_at(ranks, ranges.low, ranges.high, cut, stride, pivot) }
+
   key = catalogs[pivot.catalog].key_at(pivot.index)
-  for catalog, limit in high {
+  for catalog, limit in ranges.high {
+    invariant every c in catalog..cut.size { cut[c] == start[c] }
+    invariant every c in 0..catalog {
+      cut[c] == start[c] or (cut[c] == start[c] + stride and cut[c] <= ranges.high[c])
+    }
+
+    invariant if is_at_pivot {
+      every c in 0..catalog {
+        is_halved(ranks, c, start[c] + stride - 1, ranges.high[c], cut[c] > start[c], rank)
+      }
+    }
+
     index = cut[catalog] + stride - 1
     if index < limit {
       passed = if catalog == pivot.catalog {
@@ -117,16 +197,36 @@ fn halve<C: Catalog>(catalogs: [C], high: [Size], edit cut: [Size], stride: Size
         is_before(catalogs, catalog, index, key, pivot.catalog)
       }
 
+      proof if is_at_pivot and catalog != pivot.catalog {
+        key_stands_for_title(catalogs, catalog, index, key, pivot)
+      }
+
+      prove if is_at_pivot { is_halved(ranks, catalog, index, limit, passed, rank) }
       cut[catalog] += stride * Int(passed)
     }
+  }
+
+  prove every c in 0..cut.size { cuts.is_aligned(cut[c] - ranges.low[c], stride) } by {
+    blocks_halve(start[c] - ranges.low[c], stride)
   }
 }
 
 // Returns 0 if the pivot may be at `position`. Otherwise it returns how many blocks would bring the
 // middle of the ranges there, which is negative to go back. With a stride of 1 that's exact.
 fn blocks_to_move(high: [Size], cut: [Size], stride: Size, position: Size) -> Int {
+  claim if stride == 1 and high.size == cut.size and every c in 0..cut.size { cut[c] <= high[c] } {
+    result == position - cut.sum()
+  }
+
   var shortfall: Int = position, slack = 0
   for catalog, count in cut {
+    invariant shortfall == position - cut[..catalog].sum()
+    invariant if stride == 1
+        and high.size == cut.size
+        and every c in 0..cut.size { cut[c] <= high[c] } {
+      slack == 0
+    }
+
     shortfall -= count
     slack += min(stride - 1, high[catalog] - count)
   }
@@ -137,10 +237,37 @@ fn blocks_to_move(high: [Size], cut: [Size], stride: Size, position: Size) -> In
 // Returns the cut just before a title, whose own catalog needn't take part.
 pub fn cut_before<C: Catalog>(catalogs: [C], take ranges: Ranges, entry: Entry) -> List<Size>
     fails C.Failure {
+  spec ranks = ranks_of(catalogs)
+  spec low = (old ranges).low
+  spec high = (old ranges).high
+  spec rank = ranks.of(entry.catalog, entry.index)
+  spec is_a_title =
+    catalogs.size == low.size and fits(ranks, high) and entry.index < ranks.count(entry.catalog)
+  claim if succeeds { is_between(low, result, high) }
+  claim if succeeds {
+    entry.catalog < low.size
+      and result[entry.catalog] == entry.index.clamp(low[entry.catalog], high[entry.catalog])
+  }
+
+  claim if succeeds and is_a_title { splits_at(ranks, low, high, result, 1, rank) }
+
   own = entry.index.clamp(ranges.low[entry.catalog], ranges.high[entry.catalog])
   ranges.low[entry.catalog] = own
   ranges.high[entry.catalog] = own
-  cut_before_key(catalogs, ranges, catalogs[entry.catalog].key_at(entry.index), entry.catalog)
+  key = catalogs[entry.catalog].key_at(entry.index)
+  cut = cut_before_key(catalogs, ranges, key, entry.catalog)
+  prove is_between(low, cut, high)
+  prove every c in 0..cut.size {
+    if is_a_title and c != entry.catalog {
+      (cut[c] == low[c] or ranks.of(c, cut[c] - 1) <= rank)
+        and (cut[c] == high[c] or rank <= ranks.of(c, cut[c]))
+    }
+  } by {
+    key_stands_for_title(catalogs, c, cut[c] - 1, key, entry)
+    key_stands_for_title(catalogs, c, cut[c], key, entry)
+  }
+
+  cut
 }
 
 // A binary search of one catalog, which has `width` titles left, with `middle` the next to test.
@@ -154,23 +281,58 @@ pub fn cut_before_key<C: Catalog>(
   key: C.Key,
   tied: Size,
 ) -> List<Size> fails C.Failure {
+  spec low = (old ranges).low
+  spec high = (old ranges).high
+  claim if succeeds { is_between(low, result, high) }
+  claim if succeeds { are_narrowed(catalogs, low, high, result, result, key, tied) }
+
   var searches = List.filled(catalogs.size, Search { catalog: 0, middle: 0, width: 0 }), open = 0
-  for catalog, low in ranges.low {
+
+  // Where each catalog's range ends, and which of the searches is its own if that's still open.
+  spec var ends: [Int] = high
+  spec var slots: [Int] = zeros(high.size)
+  for catalog, first in ranges.low {
+    invariant 0 <= open <= catalog and slots.size == high.size
+    invariant every c in 0..catalog { low[c] <= high[c] }
+    invariant are_open(searches, 0, open, slots, low, high)
+    invariant every i in 0..min(open, searches.size) { searches[i].catalog < catalog }
+    invariant every c in 0..catalog { low[c] == high[c] or is_listed(searches, 0, open, slots, c) }
+
     width = ranges.width(catalog)
-    searches[open] = Search { catalog, middle: low + width / 2, width }
-    catalogs[catalog].prefetch_key(low + width / 2)
+    searches[open] = Search { catalog, middle: first + width / 2, width }
+    spec slots = slots.with_item_at(catalog, open)
+    catalogs[catalog].prefetch_key(first + width / 2)
     open += Int(width > 0)
   }
 
   // Nothing can predict a test, or which searches it ends, so neither is a branch.
   var cut = take ranges.low
   while open > 0 {
-    test_middles(catalogs, edit searches[..open], key, tied)
-    for i in 0..replace(edit open, 0) {
+    invariant are_narrowed(catalogs, low, high, cut, ends, key, tied) and slots.size == high.size
+    invariant are_open(searches, 0, open, slots, cut, ends)
+    invariant every c in 0..cut.size { cut[c] == ends[c] or is_listed(searches, 0, open, slots, c) }
+
+    count = replace(edit open, 0)
+    test_middles(catalogs, edit searches[..count], key, tied)
+    for i in 0..count {
+      invariant are_narrowed(catalogs, low, high, cut, ends, key, tied) and slots.size == high.size
+      invariant 0 <= open <= i and are_open(searches, 0, open, slots, cut, ends)
+      invariant are_open(searches, i, count, slots, cut, ends)
+      invariant every j in i..count { is_tested(catalogs, searches[j], key, tied) }
+      invariant every c in 0..cut.size {
+        cut[c] == ends[c]
+          or is_listed(searches, 0, open, slots, c)
+          or is_listed(searches, i, count, slots, c)
+      }
+
       Search { catalog, middle, width, passed } = searches[i]
+      prove catalog < cut.size and slots[catalog] == i and (passed == 0 or passed == 1)
       cut[catalog] += (middle + 1 - cut[catalog]) * passed
       rest = (width - passed) >> 1
       next = cut[catalog] + (rest >> 1)
+      prove cut[catalog] + rest == if passed == 1 { ends[catalog] } else { middle }
+      spec ends = ends.with_item_at(catalog, cut[catalog] + rest)
+      spec slots = slots.with_item_at(catalog, open)
       searches[open] = Search { catalog, middle: next, width: rest }
       catalogs[catalog].prefetch_key(next)
       open += Int(rest > 0)
@@ -183,6 +345,13 @@ pub fn cut_before_key<C: Catalog>(
 // The shorter this loop is, the more of its cache misses the processor can wait for at once.
 fn test_middles<C: Catalog>(catalogs: [C], edit searches: [Search], key: C.Key, tied: Size)
     fails C.Failure {
+  claim if succeeds {
+    every i, search in searches {
+      search == Search { ..(old searches)[i], passed: search.passed }
+        and is_tested(catalogs, search, key, tied)
+    }
+  }
+
   for search in searches { catalogs[search.catalog].prefetch_text(search.middle) }
   for edit search in searches {
     search.passed = Int(is_before(catalogs, search.catalog, search.middle, key, tied))
@@ -196,6 +365,8 @@ inline fn is_before<C: Catalog>(
   key: C.Key,
   tied: Size,
 ) -> Bool fails C.Failure {
+  claim if succeeds { may_answer(catalogs, catalog, index, key, tied, result) }
+
   probe = catalogs[catalog].key_at(index)
   if catalog < tied { not C.is_key_less(key, probe) } else { C.is_key_less(probe, key) }
 }
