@@ -67,6 +67,7 @@ pub fn walk<C: Catalog>(
   spec is_whole =
     is_from_a_cut and stride == 1 and can_merge(ranks, high) and low.all(count => count == 0)
   claim if succeeds and can_walk { is_on_blocks(low, high, cut, stride) }
+  claim if succeeds and result.is_empty() { cut == start }
 
   // It only stops early at a limit.
   claim if succeeds and can_walk and stride == 1 {
@@ -76,11 +77,7 @@ pub fn walk<C: Catalog>(
 
   // It ends at a cut, next to the last title that it passed.
   claim if succeeds and is_from_a_cut {
-    if result.last() is some(last) {
-      is_at(ranks, low, high, cut, stride, last)
-    } else {
-      cut == start
-    }
+    if result.last() is some(last) { is_at(ranks, low, high, cut, stride, last) }
   }
 
   // It passes what a full merge has there.
@@ -102,6 +99,7 @@ pub fn walk<C: Catalog>(
     Tournament<C>.new(bracket, first_keys(catalogs, limit, cut, direction, offset), direction)
   loop {
     invariant heads.direction == direction and passed.size < steps
+    invariant if passed.is_empty() { cut == start }
     invariant if can_walk { is_on_blocks(low, high, cut, stride) }
     invariant if can_walk {
       are_heads(catalogs, limit, cut, direction, offset, heads.keys)
@@ -112,11 +110,7 @@ pub fn walk<C: Catalog>(
     }
 
     invariant if is_from_a_cut {
-      if passed.last() is some(last) {
-        is_at(ranks, low, high, cut, stride, last)
-      } else {
-        cut == start
-      }
+      if passed.last() is some(last) { is_at(ranks, low, high, cut, stride, last) }
     }
 
     invariant if is_whole { are_merged(ranks, high, start.sum(), direction, passed) }
