@@ -30,7 +30,7 @@ test "the ranges hold the cut that's wanted, and are narrow" (seed: u32) {
 
     key = catalogs[entry.catalog][entry.index]
     lesser = count_by_catalog(shown.filter(e => catalogs[e.catalog][e.index] < key), 5)
-    expect holds(landmarks.around_change(sizes, e => catalogs[e.catalog][e.index] < key), lesser)
+    expect holds(landmarks.around_key(catalogs, sizes, key), lesser)
   }
 }
 

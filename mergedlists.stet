@@ -153,10 +153,7 @@ fn Grid.cut_before(self, entry: Entry) -> List<Size> fails C.Failure {
 // Returns the position of the first title whose key is at least this one, or `size` if there's no
 // such title. It suits a jump to a letter.
 pub fn Grid.position_of_key(self, key: C.Key) -> Size fails C.Failure {
-  ranges = @landmarks.around_change(@sizes, title => {
-    C.is_key_less(@catalogs[title.catalog].key_at(title.index), key)
-  })
-
+  ranges = @landmarks.around_key(@catalogs, @sizes, key)
   selection.cut_before_key(@catalogs, ranges, key, 0).sum()
 }
 

@@ -66,7 +66,7 @@ pub fn cut_near<C: Catalog>(
   spec low = (old ranges).low
   spec high = (old ranges).high
   spec are_ranges = is_between(low, low, high) and fits(ranks, high)
-  claim if succeeds { from <= result.sum() <= to }
+  claim if succeeds { from <= result.sum() <= to and result.size == low.size }
   claim if succeeds and are_ranges { is_cut_within(ranks, low, high, result, 1) }
 
   middle = from + (to - from) / 2
@@ -118,7 +118,7 @@ pub fn cut_at<C: Catalog>(
 ) -> List<Size> fails C.Failure {
   require catalogs.size == ranges.low.size, ranges.low.sum() <= position <= ranges.high.sum()
   spec ranks = ranks_of(catalogs)
-  claim if succeeds { result.sum() == position }
+  claim if succeeds { result.sum() == position and result.size == catalogs.size }
   claim if succeeds and fits(ranks, ranges.high) {
     is_cut_within(ranks, ranges.low, ranges.high, result, 1)
   }

@@ -1,6 +1,7 @@
 // What it means for some counts to be a cut, in terms of ranks. merge.stet says what a cut is.
 
-import ../catalog { Entry }
+import ../catalog { Catalog, Entry }
+import ../order { is_below }
 import ./ranks { Ranks }
 
 pub spec fn zeros(count: Int) -> [Int] {
@@ -41,7 +42,11 @@ pub spec fn is_cut(ranks: Ranks, sizes: [Int], cut: [Int]) -> Bool {
     }
 }
 
-// The same, among the titles from `low` to `high`, and with each catalog seen as blocks.
+pub spec fn are_cuts(ranks: Ranks, sizes: [Int], low: [Int], high: [Int]) -> Bool {
+  is_cut(ranks, sizes, low) and is_cut(ranks, sizes, high) and is_between(low, low, high)
+}
+
+// Like is_cut, among the titles from `low` to `high`, and with each catalog seen as blocks.
 pub spec fn is_cut_within(ranks: Ranks, low: [Int], high: [Int], cut: [Int], stride: Int) -> Bool {
   is_between(low, cut, high) and fits(ranks, high) and every c in 0..cut.size {
     every d in 0..cut.size {
@@ -93,6 +98,22 @@ pub spec fn surround(ranks: Ranks, sizes: [Int], low: [Int], high: [Int], entry:
 // Whether it's the cut just before a title, or where the title would be if it were shown.
 pub spec fn is_cut_before(ranks: Ranks, sizes: [Int], cut: [Int], entry: Entry) -> Bool {
   surround(ranks, sizes, cut, cut, entry)
+}
+
+// Whether the titles before `low` have lesser keys than this, and those from `high` on don't.
+pub spec fn surround_key<C: Catalog>(
+  catalogs: [C],
+  sizes: [Int],
+  low: [Int],
+  high: [Int],
+  key: C.Key,
+) -> Bool {
+  low.size == sizes.size and high.size == sizes.size and every c in 0..sizes.size {
+    0 <= low[c] <= sizes[c]
+      and 0 <= high[c] <= sizes[c]
+      and (low[c] == 0 or is_below(catalogs, c, low[c] - 1, key))
+      and (high[c] == sizes[c] or not is_below(catalogs, c, high[c], key))
+  }
 }
 
 pub proof fn sums_in_order(low: [Int], high: [Int]) {

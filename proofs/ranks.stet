@@ -4,7 +4,7 @@
 // most that one" holds for any catalogs, and only a proof that needs ranks to differ has to ask.
 
 import ../catalog { Catalog }
-import ../order { are_sorted, comes_before, has_title, is_sorted, keys_in }
+import ../order { are_sorted, comes_before, has_title, is_below, is_sorted, keys_in }
 
 // There's a row for each catalog, or else no rows.
 pub spec type Ranks { rows: List<List<Int>> }
@@ -98,6 +98,24 @@ pub proof fn ranks_agree<C: Catalog>(catalogs: [C], c: Int, i: Int, d: Int, j: I
     rank_is_counted(catalogs, d, j)
     counts_agree(catalogs, c, i, d, j)
   }
+}
+
+pub proof fn lower_ranks_are_below<C: Catalog>(
+  catalogs: [C],
+  c: Int,
+  i: Int,
+  d: Int,
+  j: Int,
+  key: C.Key,
+) {
+  require are_sorted(catalogs)
+  claim if has_title(catalogs, c, i)
+      and is_below(catalogs, d, j, key)
+      and ranks_of(catalogs).of(c, i) <= ranks_of(catalogs).of(d, j) {
+    is_below(catalogs, c, i, key)
+  }
+
+  ranks_agree(catalogs, d, j, c, i)
 }
 
 pub proof fn keys_are_known<C: Catalog>(catalogs: [C], catalog: Int) {
