@@ -1,8 +1,16 @@
 // A place in the combined order, which remembers what has been merged around it. So going back and
 // forth over the same titles compares nothing.
 
+part proofs/cursor
+
 import ./catalog { Catalog, Entry }
 import ./merge
+import ./proofs/cuts { is_cut, is_cut_below, splits_at, zeros }
+import ./proofs/full_merge {
+  can_merge, count_below, counts_are_a_cut, counts_at, counts_the_lower, next_is_merged,
+  passes_through, rank_gives_position, takes_next, title_at,
+}
+import ./proofs/ranks { Ranks, ranks_of }
 import ./selection { Ranges }
 import ./tournament { Bracket }
 
@@ -21,7 +29,31 @@ pub type Cursor {
   behind: Size,
 }
 
+// Whether its cut and its merged titles are those of a full merge of these catalogs.
+pub spec fn Cursor.is_true(self, ranks: Ranks) -> Bool {
+  are_switched(ranks, @sizes)
+    and @behind <= @order.size
+    and is_order(ranks, @sizes, @position - @behind, @order)
+    and @cut == counts_at(ranks, @sizes, @position)
+}
+
+// How many merged titles it keeps.
+pub spec fn Cursor.remembered(self) -> Int { @order.size }
+
+// Whether it has merged every title in start..end.
+pub spec fn Cursor.covers(self, start: Int, end: Int) -> Bool {
+  @position - @behind <= start <= end <= @position - @behind + @order.size
+}
+
 pub fn Cursor.new(take sizes: List<Size>, take cut: List<Size>) -> Cursor {
+  claim result.sizes == sizes and result.cut == cut and result.position == cut.sum()
+  claim result.remembered() == 0 and result.covers(result.position, result.position)
+  claim every ranks: Ranks {
+    if are_switched(ranks, sizes) and is_cut(ranks, sizes, cut) { result.is_true(ranks) }
+  } by {
+    passes_through(ranks, sizes, cut)
+  }
+
   Cursor { sizes, position: cut.sum(), cut, order: [], behind: 0 }
 }
 
@@ -46,31 +78,64 @@ pub fn Cursor.merged<C: Catalog>(
   end: Size,
 ) -> Cursor fails C.Failure {
   require start <= position <= end
+  spec ranks = ranks_of(catalogs)
+  spec is_known = @is_true(ranks) and catalogs.size == @sizes.size and end <= @sizes.sum()
+  claim if succeeds { result.position == position and result.sizes == @sizes }
+  claim if succeeds and is_known { result.is_true(ranks) and result.covers(start, end) }
+
+  // This limit is README.md's, so it doesn't name `margin`.
+  claim if succeeds { result.remembered() <= 80 + (end - start) + 80 }
 
   // How many titles are missing on each side.
   (before, after) = (max(@start() - start, 0), max(end - @end(), 0))
   var order = List<Size>()
   order.reserve_exact(before + @order.size + after)
   if before > 0 {
+    proof if is_known { counts_are_a_cut(ranks, @sizes, @start()) }
     earlier = merge.titles_from(catalogs, bracket, @sizes, @cut_at(@start()), :backward, before)
-    for entry in reverse earlier { order.push(entry.catalog) }
+    push_catalogs(edit order, earlier)
+    order.reverse()
   }
 
+  prove if is_known {
+    order.size == before and is_order(ranks, @sizes, @start() - before, order)
+  }
+
+  proof if is_known { orders_join(ranks, @sizes, @start() - before, order, @order) }
   order.extend(@order)
   if after > 0 {
+    proof if is_known { counts_are_a_cut(ranks, @sizes, @end()) }
     later = merge.titles_from(catalogs, bracket, @sizes, @cut_at(@end()), :forward, after)
-    for entry in later { order.push(entry.catalog) }
+    proof if is_known {
+      orders_join(ranks, @sizes, @start() - before, order, later.map(entry => entry.catalog))
+    }
+
+    push_catalogs(edit order, later)
   }
 
   behind = before + @behind
   var moved = Cursor { sizes: @sizes, cut: @cut, position: @position, order, behind }
+  prove if is_known { moved.is_true(ranks) and moved.covers(start, end) }
   moved.move_to(position)
   moved.keep_only(start - margin, end + margin)
   moved
 }
 
+inline fn push_catalogs(edit order: List<Size>, entries: [Entry]) {
+  claim order == old order + entries.map(entry => entry.catalog)
+
+  for entry in entries { order.push(entry.catalog) }
+}
+
 // Forgets the merged titles outside start..end.
 fn Cursor.keep_only(edit self, start: Int, end: Int) {
+  proved require start <= @position <= end
+  claim @position == old @position and @sizes == old @sizes and @remembered() <= end - start
+  claim @start() == max((old self).start(), start) and @end() == min((old self).end(), end)
+  claim every ranks: Ranks {
+    if (old self).is_true(ranks) { @is_true(ranks) }
+  }
+
   @order.truncate(end - @start())
   extra = max(start - @start(), 0)
   @order.remove_range(0, extra)
@@ -79,40 +144,110 @@ fn Cursor.keep_only(edit self, start: Int, end: Int) {
 
 // Moves among the merged titles.
 pub fn Cursor.move_to(edit self, position: Size) {
-  behind = position - @start()
-  shift(edit @cut, @order, @behind, behind)
+  claim @position == position and @sizes == old @sizes
+  claim @start() == (old self).start() and @remembered() == (old self).remembered()
+  claim every ranks: Ranks {
+    if (old self).is_true(ranks) { @is_true(ranks) }
+  }
+
+  start = @start()
+  behind = position - start
+  shift(edit @cut, @order, @behind, behind, proof_only(@sizes), proof_only(start))
   @behind = behind
   @position = position
 }
 
 // Returns the cut at another position among the merged titles.
 pub fn Cursor.cut_at(self, position: Size) -> List<Size> {
+  claim every ranks: Ranks {
+    if @is_true(ranks) { result == counts_at(ranks, @sizes, position) }
+  }
+
   var cut = copy @cut
-  shift(edit cut, @order, @behind, position - @start())
+  start = @start()
+  shift(edit cut, @order, @behind, position - start, proof_only(@sizes), proof_only(start))
   cut
 }
 
-fn shift(edit cut: [Size], order: [Size], from: Size, to: Size) {
+// Moves a cut from before order[from] to before order[to], where order[0] is at the position
+// `start`.
+fn shift(
+  edit cut: [Size],
+  order: [Size],
+  from: Size,
+  to: Size,
+  sizes: ProofOnly<List<Size>>,
+  start: ProofOnly<Int>,
+) {
+  claim to <= order.size
+  claim every ranks: Ranks {
+    if is_at(ranks, sizes, start, order, from, old cut) {
+      cut == counts_at(ranks, sizes, start + to)
+    }
+  }
+
   if from < to {
-    for catalog in order[from..to] { cut[catalog] += 1 }
+    for done, catalog in order[from..to] {
+      invariant every ranks: Ranks {
+        if is_at(ranks, sizes, start, order, from, old cut) {
+          cut == counts_at(ranks, sizes, start + from + done)
+        }
+      }
+
+      proof order_gives_steps(sizes, start, order, from + done)
+      cut[catalog] += 1
+    }
   } else {
-    for catalog in order[to..from] { cut[catalog] -= 1 }
+    for left, catalog in reverse order[to..from] {
+      invariant every ranks: Ranks {
+        if is_at(ranks, sizes, start, order, from, old cut) {
+          cut == counts_at(ranks, sizes, start + to + left)
+        }
+      }
+
+      proof order_gives_steps(sizes, start, order, to + left)
+      cut[catalog] -= 1
+    }
   }
 }
 
 // Returns the next title, which has to be merged.
 pub fn Cursor.entry(self) -> Entry {
+  claim every ranks: Ranks {
+    if @is_true(ranks) {
+      @position < @sizes.sum() and result == title_at(ranks, @sizes, @position)
+    }
+  }
+
   catalog = @order[@behind]
+  proof order_gives_steps(@sizes, @start(), @order, @behind)
   Entry { catalog, index: @cut[catalog] }
 }
 
 // Returns the next `count` titles, which have to be merged.
 pub fn Cursor.entries(self, count: Size) -> List<Entry> {
-  var cut = copy @cut
-  @order[@behind..@behind + count].map(catalog => {
+  claim result.size == count and @covers(@position, @position + count)
+  claim every ranks: Ranks {
+    if @is_true(ranks) { merge.are_merged(ranks, @sizes, @position, :forward, result) }
+  }
+
+  var cut = copy @cut, entries = List<Entry>()
+  entries.reserve_exact(count)
+  for done, catalog in @order[@behind..@behind + count] {
+    invariant entries.size == done
+    invariant every ranks: Ranks {
+      if @is_true(ranks) {
+        cut == counts_at(ranks, @sizes, @position + done)
+          and merge.are_merged(ranks, @sizes, @position, :forward, entries)
+      }
+    }
+
+    proof order_gives_steps(@sizes, @start(), @order, @behind + done)
+    entries.push(Entry { catalog, index: cut[catalog] })
     cut[catalog] += 1
-    Entry { catalog, index: cut[catalog] - 1 }
-  })
+  }
+
+  entries
 }
 
 // Returns a cursor at the same place as `position`, among catalogs that have other sizes now.
@@ -125,21 +260,69 @@ pub fn Cursor.after_switch<C: Catalog>(
   position: Size,
   neighbor: Entry,
 ) -> Cursor fails C.Failure {
+  spec ranks = ranks_of(catalogs)
+  spec rank = ranks.of(neighbor.catalog, neighbor.index)
+  spec is_known = @is_true(ranks)
+    and @covers(position, position)
+    and are_switched(ranks, sizes)
+    and catalogs.size == sizes.size
+  spec is_before =
+    is_known and position < @sizes.sum() and neighbor == title_at(ranks, @sizes, position)
+  spec is_after = is_known and position > 0 and neighbor == title_at(ranks, @sizes, position - 1)
+  claim if succeeds {
+    result.sizes == sizes and result.remembered() <= @remembered()
+  }
+
+  claim if succeeds and (is_before or is_after) { result.is_true(ranks) }
+  claim if succeeds and is_before { result.position == count_below(ranks, sizes, rank) }
+  claim if succeeds and is_after { result.position == count_below(ranks, sizes, rank + 1) }
+
+  proof if is_before { rank_gives_position(ranks, @sizes, position) }
+  proof if is_after { rank_gives_position(ranks, @sizes, position - 1) }
+  spec bound = rank + Int(is_after)
   var cut = @cut_at(position)
+  spec old_cut = cut
   for catalog, size in sizes {
+    invariant every c in 0..cut.size {
+      cut[c] == if c < catalog and c < sizes.size and sizes[c] == 0 { 0 } else { old_cut[c] }
+    }
+
     if size == 0 { cut[catalog] = 0 }
   }
 
+  spec kept = cut
+  prove if is_known { kept == masked(old_cut, sizes) }
   to_search = List<Size>.filled_by(sizes.size, i => if @sizes[i] == 0 { sizes[i] } else { 0 })
   if to_search.any(size => size > 0) {
-    for catalog, count in selection.cut_before(catalogs, Ranges.whole(to_search), neighbor) {
+    found = selection.cut_before(catalogs, Ranges.whole(to_search), neighbor)
+    for catalog, count in found {
+      invariant every c in 0..cut.size {
+        cut[c] == kept[c] + if c < catalog and c < found.size { found[c] } else { 0 }
+      }
+
       cut[catalog] += count
+    }
+
+    proof if is_before or is_after {
+      new_catalogs_join(ranks, @sizes, sizes, old_cut, to_search, found, cut, neighbor, bound)
+      counts_the_lower(ranks, sizes, cut, bound)
     }
 
     return Cursor.new(sizes, cut)
   }
 
   // No catalog has come on, so the merged titles that are still shown are still neighbors.
+  proof if is_before or is_after {
+    prove is_fewer(@sizes, sizes) by {
+      prove every c in 0..sizes.size { to_search[c] == 0 }
+    }
+
+    prove is_cut_below(ranks, sizes, cut, bound)
+    counts_the_lower(ranks, sizes, cut, bound)
+    passes_through(ranks, sizes, cut)
+    @stays_true_when_filtered(ranks, sizes, position)
+  }
+
   Cursor {
     ..Cursor.new(sizes, cut),
     order: @order.filter(catalog => sizes[catalog] > 0),

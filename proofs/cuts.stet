@@ -100,6 +100,15 @@ pub spec fn is_cut_before(ranks: Ranks, sizes: [Int], cut: [Int], entry: Entry) 
   surround(ranks, sizes, cut, cut, entry)
 }
 
+// Whether it counts just the titles whose ranks are less than a bound.
+pub spec fn is_cut_below(ranks: Ranks, sizes: [Int], cut: [Int], bound: Int) -> Bool {
+  cut.size == sizes.size and every c in 0..sizes.size {
+    0 <= cut[c] <= sizes[c]
+      and (cut[c] == 0 or ranks.of(c, cut[c] - 1) < bound)
+      and (cut[c] == sizes[c] or bound <= ranks.of(c, cut[c]))
+  }
+}
+
 // Whether the titles before `low` have lesser keys than this, and those from `high` on don't.
 pub spec fn surround_key<C: Catalog>(
   catalogs: [C],

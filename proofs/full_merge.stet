@@ -3,7 +3,8 @@
 
 import ../catalog { Entry }
 import ./cuts {
-  cuts_are_unique, cuts_in_order, is_cut, is_cut_before, is_exact, sums_in_order, zeros,
+  cuts_are_unique, cuts_in_order, is_cut, is_cut_before, is_cut_below, is_exact, sums_in_order,
+  zeros,
 }
 import ./ranks { Ranks }
 
@@ -160,26 +161,6 @@ pub proof fn counts_are_before_title(ranks: Ranks, sizes: [Int], position: Int) 
   takes_next(ranks, sizes, position)
 }
 
-// The cut before a title counts just the titles that rank below it.
-pub proof fn counts_the_lower(ranks: Ranks, sizes: [Int], cut: [Int], entry: Entry, position: Int) {
-  require can_merge(ranks, sizes), is_cut_before(ranks, sizes, cut, entry)
-  require 0 <= position < sizes.sum()
-
-  spec title = title_at(ranks, sizes, position)
-  claim title.catalog < sizes.size and title.index < sizes[title.catalog]
-  claim (ranks.of(title.catalog, title.index) < ranks.of(entry.catalog, entry.index))
-    == (position < cut.sum())
-
-  prove is_cut(ranks, sizes, cut)
-  counts_the_earlier(ranks, sizes, cut, position)
-  ranks.differ(title.catalog, title.index, entry.catalog, entry.index)
-  if position < cut.sum() {
-    prove ranks.of(title.catalog, title.index) <= ranks.of(title.catalog, cut[title.catalog] - 1)
-  } else {
-    prove ranks.of(title.catalog, cut[title.catalog]) <= ranks.of(title.catalog, title.index)
-  }
-}
-
 pub proof fn title_follows_its_cut(ranks: Ranks, sizes: [Int], cut: [Int], entry: Entry) {
   require can_merge(ranks, sizes), is_cut_before(ranks, sizes, cut, entry)
   claim is_cut(ranks, sizes, cut)
@@ -220,4 +201,84 @@ pub proof fn takes_every_title(ranks: Ranks, sizes: [Int], entry: Entry, steps: 
       takes_every_title(ranks, sizes, entry, steps - 1)
     }
   }
+}
+
+pub spec fn full_merge(ranks: Ranks, sizes: [Int]) -> [Entry] {
+  opaque
+
+  claim result.size == max(sizes.sum(), 0)
+  claim every position, entry in result { entry == title_at(ranks, sizes, position) }
+
+  range_list(0, sizes.sum()).map(position => title_at(ranks, sizes, position))
+}
+
+// How many of its titles have ranks that are less than a bound.
+pub spec fn count_below(ranks: Ranks, sizes: [Int], bound: Int) -> Int {
+  opaque
+
+  full_merge(ranks, sizes).count(entry => ranks.of(entry.catalog, entry.index) < bound)
+}
+
+pub proof fn first_ones_count(entries: [Entry], passes: fn(Entry) -> Bool, count: Int) {
+  require 0 <= count <= entries.size, every i, entry in entries { passes(entry) == (i < count) }
+  decreases entries.size
+  claim entries.count(passes) == count
+
+  if entries.size > 0 {
+    first_ones_count(entries[..entries.size - 1], passes, min(count, entries.size - 1))
+  }
+}
+
+pub proof fn counts_the_lower(ranks: Ranks, sizes: [Int], cut: [Int], bound: Int) {
+  require can_merge(ranks, sizes), is_cut_below(ranks, sizes, cut, bound)
+  claim is_cut(ranks, sizes, cut) and cut.sum() == count_below(ranks, sizes, bound)
+
+  prove is_cut(ranks, sizes, cut)
+
+  passes_through(ranks, sizes, cut)
+  prove every position, title in full_merge(ranks, sizes) {
+    (ranks.of(title.catalog, title.index) < bound) == (position < cut.sum())
+  } by {
+    counts_the_earlier(ranks, sizes, cut, position)
+    if position < cut.sum() {
+      prove ranks.of(title.catalog, title.index) <= ranks.of(title.catalog, cut[title.catalog] - 1)
+    } else {
+      prove ranks.of(title.catalog, cut[title.catalog]) <= ranks.of(title.catalog, title.index)
+    }
+  }
+
+  first_ones_count(
+    full_merge(ranks, sizes),
+    entry => ranks.of(entry.catalog, entry.index) < bound,
+    cut.sum(),
+  )
+}
+
+// The cuts on the two sides of a title, and their positions, follow from its rank.
+pub proof fn rank_gives_position(ranks: Ranks, sizes: [Int], position: Int) {
+  require can_merge(ranks, sizes), 0 <= position < sizes.sum()
+
+  spec title = title_at(ranks, sizes, position)
+  spec rank = ranks.of(title.catalog, title.index)
+  claim title.catalog < sizes.size and title.index < sizes[title.catalog]
+  claim is_cut_below(ranks, sizes, counts_at(ranks, sizes, position), rank)
+  claim is_cut_below(ranks, sizes, counts_at(ranks, sizes, position + 1), rank + 1)
+  claim count_below(ranks, sizes, rank) == position
+  claim count_below(ranks, sizes, rank + 1) == position + 1
+
+  cut = counts_at(ranks, sizes, position)
+  next = counts_at(ranks, sizes, position + 1)
+  takes_next(ranks, sizes, position)
+  counts_are_a_cut(ranks, sizes, position)
+  counts_are_a_cut(ranks, sizes, position + 1)
+  prove every c in 0..sizes.size { cut[c] == 0 or ranks.of(c, cut[c] - 1) < rank } by {
+    ranks.differ(c, cut[c] - 1, title.catalog, title.index)
+  }
+
+  prove every c in 0..sizes.size { next[c] == sizes[c] or rank < ranks.of(c, next[c]) } by {
+    ranks.differ(c, next[c], title.catalog, title.index)
+  }
+
+  counts_the_lower(ranks, sizes, cut, rank)
+  counts_the_lower(ranks, sizes, next, rank + 1)
 }
