@@ -5,12 +5,22 @@
 
 pub module
 
+part proofs/grid
+
 import ./bookmark { Bookmark }
 import ./catalog
-import ./cursor { Cursor }
+import ./cursor { Cursor, are_switched }
 import ./landmarks { Landmarks }
 import ./merge
-import ./order
+import ./order { are_sorted, has_title, is_below, keys_in, precedes }
+import ./proofs/cuts {
+  is_a_whole_cut, is_between, is_cut, is_cut_before, splits_at, surround, surround_key, zeros,
+}
+import ./proofs/full_merge {
+  count_below, counts_are_of_titles, counts_at, counts_the_earlier, first_ones_count,
+  rank_gives_position, ranks_rise, title_at, title_follows_its_cut, title_is_at_its_count,
+}
+import ./proofs/ranks { Ranks, keys_are_known, lower_ranks_are_below, ranks_agree, ranks_of }
 import ./selection { Ranges }
 import ./titles
 import ./tournament { Bracket }
@@ -38,6 +48,68 @@ pub type Grid<C: Catalog> {
   // The focused title. While no title is shown, it's the one that had the focus last.
   focused: Bookmark?,
 }
+  claim @switches.size == @catalogs.size and @sizes.size == @catalogs.size and @size == @sizes.sum()
+  claim @size == 0 or (@focused is some(mark) and mark.cursor.sizes == @sizes)
+  // What it keeps doesn't grow with the number of titles, or with use.
+  claim @landmarks.size() <= 1023 * (@catalogs.size + 1)
+  claim if @focused is some(mark) { mark.cursor.remembered() <= 177 }
+  claim every method { identical(@catalogs, old @catalogs) }
+  claim every method {
+    if (old self).is_sound() { @is_sound() }
+  }
+
+// Whether its catalogs are sorted, and all that it has worked out is true of them. That's so of a
+// new grid whose catalogs `are_sorted`, and every method keeps it so. The prover can't read a claim
+// on the type itself that calls a member of Catalog.
+pub spec fn Grid.is_sound(self) -> Bool {
+  are_sorted(@catalogs)
+    and are_shown_sizes(@catalogs, @switches, @sizes)
+    and @landmarks.are_true(ranks_of(@catalogs))
+    and (@focused is none or (@focused is some(mark) and mark.is_true(ranks_of(@catalogs))))
+}
+
+// Every title that's shown, in the combined order. The grid's claims compare its answers with this.
+pub spec fn Grid.full_merge(self) -> [Entry] { full_merge.full_merge(ranks_of(@catalogs), @sizes) }
+
+// That list is sorted, and has just the titles of the catalogs that are on. So it has each once.
+pub proof fn Grid.is_fully_merged(self) {
+  require @is_sound()
+
+  spec all = @full_merge()
+  claim all.size == @size
+  claim every later in 0..all.size {
+    every earlier in 0..later { precedes(@catalogs, all[earlier], all[later]) }
+  } by {
+    @is_in_order(earlier, later)
+  }
+
+  claim every entry: Entry {
+    all.has(entry)
+      == (has_title(@catalogs, entry.catalog, entry.index) and @switches[entry.catalog])
+  } by {
+    @has_if_shown(entry)
+  }
+}
+
+// How many shown titles come before a title, which needn't be shown itself.
+pub spec fn Grid.count_before(self, entry: Entry) -> Int {
+  @full_merge().count(other => precedes(@catalogs, other, entry))
+}
+
+// The same, with the title itself if it's shown.
+pub spec fn Grid.count_through(self, entry: Entry) -> Int {
+  @full_merge().count(other => not precedes(@catalogs, entry, other))
+}
+
+// Whether a page has as much of from..to as is in the full merge, or is none if that's nothing.
+pub spec fn Grid.is_slice(self, page: Page?, from: Int, to: Int) -> Bool {
+  (start, end) = (max(from, 0), min(to, @full_merge().size))
+  found = page else return start >= end
+  start < end
+    and found.start == start
+    and found.entries == @full_merge()[start..end]
+    and found.is_from(@catalogs)
+}
 
 pub data Focus { entry: Entry, position: Size }
 
@@ -49,12 +121,29 @@ pub type Page {
   // It's just before the first entry.
   cursor: Cursor,
 }
+  claim @entries.size > 0
+  // What it keeps only grows with its own size.
+  claim @cursor.remembered() <= @entries.size + 160
+
+// Whether a grid with these catalogs made it, whichever of them were on.
+pub spec fn Page.is_from<C: Catalog>(self, catalogs: [C]) -> Bool {
+  @cursor.is_true(ranks_of(catalogs))
+    and @cursor.position == @start
+    and @cursor.covers(@start, @start + @entries.size)
+    and merge.are_merged(ranks_of(catalogs), @cursor.sizes, @start, :forward, @entries)
+}
 
 // Starts with the focus on the first title, and every catalog on unless `switches` says otherwise.
 // Each catalog has to be sorted, and those that are on can have up to 2^56 titles between them.
 // If they're in memory, it also finds some landmarks, by up to about a thousand short searches.
 pub fn Grid.new(take catalogs: List<C>, take switches: List<Bool>? = none) -> Grid<C>
     fails C.Failure {
+  claim if succeeds { identical(result.catalogs, catalogs) }
+  claim if succeeds and are_sorted(catalogs) { result.is_sound() }
+  claim if succeeds and switches is some(chosen) { result.switches == chosen }
+  claim if succeeds and switches is none { result.switches.all(is_on => is_on) }
+  claim if succeeds and result.focus() is some(focus) { focus.position == 0 }
+
   count = catalogs.size
   bracket = merge.bracket_for(catalogs)
   landmarks = Landmarks.new(catalogs, bracket)
@@ -74,12 +163,42 @@ pub fn Grid.new(take catalogs: List<C>, take switches: List<Bool>? = none) -> Gr
 
 // Returns how many titles each catalog has before a position, or none if that's not in 0..=size.
 pub fn Grid.counts_before(self, position: Int) -> List<Size>? fails C.Failure {
+  claim if succeeds { (result is not none) == (0 <= position <= @size) }
+  claim if succeeds and @is_sound() and result is some(counts) {
+    counts.size == @catalogs.size and every catalog, count in counts {
+      count == @full_merge()[..position].count(entry => entry.catalog == catalog)
+    }
+  }
+
   if not (0 <= position <= @size) { return none }
+  prove every catalog in 0..@sizes.size {
+    if @is_sound() {
+      counts_at(ranks_of(@catalogs), @sizes, position)[catalog]
+        == @full_merge()[..position].count(entry => entry.catalog == catalog)
+    }
+  } by {
+    @is_switched()
+    counts_are_of_titles(ranks_of(@catalogs), @sizes, position, catalog)
+  }
+
   @cursor_at(position, position, position).cut
 }
 
 // Returns a cursor at `position` that has merged start..end.
 fn Grid.cursor_at(self, position: Size, start: Size, end: Size) -> Cursor fails C.Failure {
+  proved require start <= position <= end <= @size
+  spec ranks = ranks_of(@catalogs)
+  claim if succeeds { result.position == position and result.sizes == @sizes }
+  claim if succeeds { result.remembered() <= end - start + 160 }
+  claim if succeeds and @is_sound() { result.is_true(ranks) and result.covers(start, end) }
+
+  // A jump doesn't merge the pages before it, however far it goes.
+  claim before Cursor.merged(cursor, _, _, _, from, to) {
+    from == start and to == end and cursor.distance_to(start, end) <= 4 * @catalogs.size + 32
+  }
+
+  proof @is_switched()
+
   // From this far away, a merge costs about as much as a search. In memory that cost is the keys
   // that are compared, and otherwise it's those that are read.
   reach = if C.is_in_memory { @sizes.size + 32 } else { 4 * @sizes.size }
@@ -89,24 +208,37 @@ fn Grid.cursor_at(self, position: Size, start: Size, end: Size) -> Cursor fails 
 
   cut = if C.is_in_memory {
     ranges = @landmarks.around_position(@sizes, start)
-    selection.cut_near(@catalogs, @bracket, ranges, start - reach, end + reach)
+    spec searched = ranges
+    near = selection.cut_near(@catalogs, @bracket, ranges, start - reach, end + reach)
+    proof is_a_whole_cut(ranks, @sizes, searched.low, searched.high, near)
+    near
   } else {
     selection.cut_at(@catalogs, @bracket, Ranges.whole(@sizes), start)
   }
+
+  prove if @is_sound() { is_cut(ranks, @sizes, cut) }
 
   Cursor.new(@sizes, cut).merged(@catalogs, @bracket, position, start, end)
 }
 
 // Returns `count` titles from `start`, or fewer at the end. It's none if that gives no title.
 pub fn Grid.page(self, start: Int, count: Size) -> Page? fails C.Failure {
+  claim if succeeds and start < 0 { result is none }
+  claim if succeeds and start >= 0 and @is_sound() { @is_slice(result, start, start + count) }
+
   if not (0 <= start < @size) or count == 0 { return none }
   end = min(start + count, @size)
-  Page.new(@cursor_at(start, start, end), end - start)
+  @page_at(@cursor_at(start, start, end), end - start)
 }
 
 // Returns up to `count` titles that follow a page's last one, or none if there aren't any. It needs
 // no search, and if catalogs have been switched since, it still goes on from that title.
 pub fn Grid.page_after(self, page: Page, count: Size) -> Page? fails C.Failure {
+  spec from = @count_through(page.entries[page.entries.size - 1])
+  spec is_known = @is_sound() and page.is_from(@catalogs)
+  claim if succeeds and is_known { @is_slice(result, from, from + count) }
+
+  proof if is_known { @places_title_of(page, page.entries.size - 1) }
   end = page.start + page.entries.size
   if page.cursor.sizes == @sizes { return @page_between(page.cursor, end, end + count) }
 
@@ -116,6 +248,11 @@ pub fn Grid.page_after(self, page: Page, count: Size) -> Page? fails C.Failure {
 
 // Like page_after, for the titles that lead up to a page's first one.
 pub fn Grid.page_before(self, page: Page, count: Size) -> Page? fails C.Failure {
+  spec to = @count_before(page.entries[0])
+  spec is_known = @is_sound() and page.is_from(@catalogs)
+  claim if succeeds and is_known { @is_slice(result, to - count, to) }
+
+  proof if is_known { @places_title_of(page, 0) }
   if page.cursor.sizes == @sizes {
     return @page_between(page.cursor, page.start - count, page.start)
   }
@@ -126,39 +263,90 @@ pub fn Grid.page_before(self, page: Page, count: Size) -> Page? fails C.Failure 
 
 // Merges as much of from..to as is in the grid, by going on from a cursor that's next to it.
 fn Grid.page_between(self, cursor: Cursor, from: Int, to: Int) -> Page? fails C.Failure {
+  spec is_known = @is_sound() and cursor.is_true(ranks_of(@catalogs)) and cursor.sizes == @sizes
+  claim if succeeds and is_known { @is_slice(result, from, to) }
+
   (start, end) = (max(from, 0), min(to, @size))
   if start == end { return none }
-  Page.new(cursor.merged(@catalogs, @bracket, start, start, end), end - start)
+  @page_at(cursor.merged(@catalogs, @bracket, start, start, end), end - start)
 }
 
-fn Page.new(take cursor: Cursor, count: Size) -> Page {
+// Makes a page of the titles after a cursor, which has to have merged them.
+fn Grid.page_at(self, take cursor: Cursor, count: Size) -> Page {
+  proved require count > 0 and cursor.remembered() <= count + 160
+  claim if cursor.is_true(ranks_of(@catalogs)) and cursor.sizes == @sizes {
+    cursor.position + count <= @size and @is_slice(result, cursor.position, cursor.position + count)
+  }
+
   Page { start: cursor.position, entries: cursor.entries(count), cursor }
 }
 
 // Whether there's such a title, and its catalog is on.
 pub fn Grid.shows(self, entry: Entry) -> Bool {
+  claim if @is_sound() { result == @full_merge().has(entry) } by { @has_if_shown(entry) }
+
   entry.catalog < @sizes.size and entry.index < @sizes[entry.catalog]
 }
 
 // Returns a title's position, or none if it isn't shown.
 pub fn Grid.position_of(self, entry: Entry) -> Size? fails C.Failure {
+  claim if succeeds { (result is not none) == @shows(entry) }
+  claim if succeeds and @is_sound() and result is some(position) {
+    @full_merge().get(position) == entry
+  }
+
   if not @shows(entry) { return none }
   @cut_before(entry).sum()
 }
 
 fn Grid.cut_before(self, entry: Entry) -> List<Size> fails C.Failure {
-  selection.cut_before(@catalogs, @landmarks.around_title(@sizes, entry), entry)
+  proved require entry.catalog < @sizes.size and entry.index < @sizes[entry.catalog]
+  spec ranks = ranks_of(@catalogs)
+  claim if succeeds and @is_sound() {
+    is_cut(ranks, @sizes, result)
+      and result.sum() < @size
+      and title_at(ranks, @sizes, result.sum()) == entry
+  }
+
+  proof @is_switched()
+  ranges = @landmarks.around_title(@sizes, entry)
+  spec searched = ranges
+  cut = selection.cut_before(@catalogs, ranges, entry)
+  proof if @is_sound() {
+    search_ends_before_title(ranks, @sizes, searched.low, searched.high, cut, entry)
+    title_follows_its_cut(ranks, @sizes, cut, entry)
+  }
+
+  cut
 }
 
 // Returns the position of the first title whose key is at least this one, or `size` if there's no
 // such title. It suits a jump to a letter.
 pub fn Grid.position_of_key(self, key: C.Key) -> Size fails C.Failure {
+  claim if succeeds and @is_sound() {
+    result == @full_merge().count(entry => is_below(@catalogs, entry.catalog, entry.index, key))
+  }
+
+  proof @is_switched()
   ranges = @landmarks.around_key(@catalogs, @sizes, key)
-  selection.cut_before_key(@catalogs, ranges, key, 0).sum()
+  spec searched = ranges
+  cut = selection.cut_before_key(@catalogs, ranges, key, 0)
+  proof if @is_sound() {
+    search_ends_at_key(@catalogs, @sizes, searched.low, searched.high, cut, key)
+    @counts_lesser_keys(cut, key)
+  }
+
+  cut.sum()
 }
 
 // Returns the focused title and its position. It's none only if no title is shown.
 pub fn Grid.focus(self) -> Focus? {
+  claim never panics
+  claim (result is none) == (@size == 0)
+  claim if @is_sound() and result is some(focus) {
+    @full_merge().get(focus.position) == focus.entry
+  }
+
   if @size == 0 { return none }
   focused = @focused else panic("a grid that shows titles has a focus")
   Focus { entry: focused.entry, position: focused.cursor.position }
@@ -167,6 +355,17 @@ pub fn Grid.focus(self) -> Focus? {
 // Moves the focus to a position. If there's no title there, it stays, and this returns false.
 pub fn Grid.focus_at(edit self, position: Int) -> Bool fails C.Failure {
   claim if fails { identical(self, old self) }
+  claim if succeeds {
+    result == (0 <= position < @size) and @switches == old @switches
+  }
+
+  claim if succeeds {
+    if result {
+      @focus() is some(focus) and focus.position == position
+    } else {
+      identical(self, old self)
+    }
+  }
 
   if not (0 <= position < @size) { return false }
   if edit @focused is some(focused) and focused.cursor.has_merged(position) {
@@ -188,16 +387,42 @@ pub fn Grid.focus_at(edit self, position: Int) -> Bool fails C.Failure {
 // Moves the focus to a title. If that isn't shown, it stays, and this returns false.
 pub fn Grid.focus_on(edit self, entry: Entry) -> Bool fails C.Failure {
   claim if fails { identical(self, old self) }
+  claim if succeeds { result == @shows(entry) and @switches == old @switches }
+  claim if succeeds {
+    if result {
+      @focus() is some(focus) and focus.entry == entry
+    } else {
+      identical(self, old self)
+    }
+  }
 
   if not @shows(entry) { return false }
+  proof @is_switched()
   @focused = Bookmark.of(entry, Cursor.new(@sizes, @cut_before(entry)))
   true
+}
+
+// The title that has the focus, or that had it last if no title is shown.
+pub spec fn Grid.last_focused(self) -> Entry? { @focused?.entry }
+
+// Whether the focus is on the first shown title that doesn't come before this one, or else on the
+// last. With no title to start from it's on the first, and if none is shown it's remembered.
+pub spec fn Grid.has_focus_from(self, title: Entry?) -> Bool {
+  if @size == 0 { return @last_focused() == title }
+  place = if title is some(entry) { @count_before(entry) } else { 0 }
+  @focus() is some(focus) and focus.position == min(place, @size - 1)
 }
 
 // Switches one catalog on or off. The focus stays on its title if that's still shown, and otherwise
 // goes to the nearest following one, or else to the last.
 pub fn Grid.switch(edit self, catalog: Size, is_on: Bool) fails C.Failure {
   require catalog < @catalogs.size
+  claim if fails { identical(self, old self) }
+  claim if succeeds { @switches == (old @switches).with_item_at(catalog, is_on) }
+  claim if succeeds and (old self).is_sound() { @has_focus_from((old self).last_focused()) }
+  claim if succeeds and (old self).last_focused() is some(entry) and @shows(entry) {
+    @last_focused() == entry
+  }
 
   var switches = copy @switches
   switches[catalog] = is_on
@@ -216,9 +441,32 @@ pub fn Grid.set_switches(edit self, take switches: List<Bool>, keeps_focus: Bool
     @focus() is some(after) and after.entry == before.entry
   }
 
+  claim if succeeds { @switches == switches }
+  claim if succeeds and (old self).is_sound() and keeps_focus {
+    @has_focus_from((old self).last_focused())
+  }
+
+  claim if succeeds and (not keeps_focus or (old self).last_focused() is none) {
+    @has_focus_from(none)
+  }
+
   var sizes = List<Size>()
   for i, titles in @catalogs {
+    invariant sizes.size == i
+    invariant if @is_sound() {
+      every c in 0..i {
+        sizes[c] == if switches[c] { keys_in(@catalogs, c).size } else { 0 }
+      }
+    }
+
+    proof keys_are_known(@catalogs, i)
     sizes.push(if switches[i] { titles.title_count() } else { 0 })
+  }
+
+  prove if @is_sound() { are_switched(ranks_of(@catalogs), sizes) }
+  proof if @is_sound() and @focused is some(mark) {
+    rank_gives_position(ranks_of(@catalogs), mark.cursor.sizes, mark.cursor.position)
+    counts_by_rank(@catalogs, sizes, mark.entry)
   }
 
   // Only these reads can fail, so they come before any change.

@@ -36,6 +36,7 @@ fn browse<C: Catalog>(take catalogs: List<C>, position: Size, entry: Entry, key:
   _ = grid.focus_at(position)
   _ = grid.focus_on(entry)
   _ = grid.focus()
+  proof if grid.is_sound() { grid.is_fully_merged() }
 }
 
 pub fn browse_stored(take catalogs: List<Stored>, position: Size, entry: Entry, key: Int) {

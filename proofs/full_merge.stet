@@ -173,36 +173,6 @@ pub proof fn title_follows_its_cut(ranks: Ranks, sizes: [Int], cut: [Int], entry
   if entry.index < sizes[entry.catalog] { next_is_merged(ranks, sizes, cut, entry.catalog) }
 }
 
-// Returns where the merge has a title, if it has taken that in its first `steps`.
-pub spec fn position_within(ranks: Ranks, sizes: [Int], entry: Entry, steps: Int) -> Int {
-  decreases max(steps, 0)
-
-  if steps <= 0 { return 0 }
-  if title_at(ranks, sizes, steps - 1) == entry {
-    steps - 1
-  } else {
-    position_within(ranks, sizes, entry, steps - 1)
-  }
-}
-
-pub proof fn takes_every_title(ranks: Ranks, sizes: [Int], entry: Entry, steps: Int) {
-  require can_merge(ranks, sizes), 0 <= steps <= sizes.sum(), entry.catalog < sizes.size
-  require entry.index < counts_at(ranks, sizes, steps)[entry.catalog]
-  decreases steps
-
-  spec position = position_within(ranks, sizes, entry, steps)
-  claim 0 <= position < steps and title_at(ranks, sizes, position) == entry
-
-  if steps == 0 {
-    unfold counts_at(ranks, sizes, steps)
-  } else {
-    takes_next(ranks, sizes, steps - 1)
-    if title_at(ranks, sizes, steps - 1) != entry {
-      takes_every_title(ranks, sizes, entry, steps - 1)
-    }
-  }
-}
-
 pub spec fn full_merge(ranks: Ranks, sizes: [Int]) -> [Entry] {
   opaque
 
@@ -281,4 +251,62 @@ pub proof fn rank_gives_position(ranks: Ranks, sizes: [Int], position: Int) {
 
   counts_the_lower(ranks, sizes, cut, rank)
   counts_the_lower(ranks, sizes, next, rank + 1)
+}
+
+// The merge has every title that it has counted, at the position that the title's rank gives.
+proof fn has_what_it_counted(ranks: Ranks, sizes: [Int], entry: Entry, steps: Int) {
+  require can_merge(ranks, sizes), 0 <= steps <= sizes.sum(), entry.catalog < sizes.size
+  require entry.index < counts_at(ranks, sizes, steps)[entry.catalog]
+  decreases steps
+
+  spec position = count_below(ranks, sizes, ranks.of(entry.catalog, entry.index))
+  claim 0 <= position < steps and title_at(ranks, sizes, position) == entry
+
+  if steps == 0 {
+    unfold counts_at(ranks, sizes, steps)
+  } else {
+    takes_next(ranks, sizes, steps - 1)
+    rank_gives_position(ranks, sizes, steps - 1)
+    if title_at(ranks, sizes, steps - 1) != entry {
+      has_what_it_counted(ranks, sizes, entry, steps - 1)
+    }
+  }
+}
+
+pub proof fn title_is_at_its_count(ranks: Ranks, sizes: [Int], entry: Entry) {
+  require can_merge(ranks, sizes), entry.catalog < sizes.size and entry.index < sizes[entry.catalog]
+
+  spec position = count_below(ranks, sizes, ranks.of(entry.catalog, entry.index))
+  claim 0 <= position < sizes.sum() and title_at(ranks, sizes, position) == entry
+
+  passes_through(ranks, sizes, sizes)
+  has_what_it_counted(ranks, sizes, entry, sizes.sum())
+}
+
+pub proof fn ranks_rise(ranks: Ranks, sizes: [Int], earlier: Int, later: Int) {
+  require can_merge(ranks, sizes), 0 <= earlier < later < sizes.sum()
+
+  spec first = title_at(ranks, sizes, earlier)
+  spec second = title_at(ranks, sizes, later)
+  claim ranks.of(first.catalog, first.index) < ranks.of(second.catalog, second.index)
+
+  cut = counts_at(ranks, sizes, later)
+  counts_are_a_cut(ranks, sizes, later)
+  rank_gives_position(ranks, sizes, later)
+  counts_the_earlier(ranks, sizes, cut, earlier)
+  prove ranks.of(first.catalog, first.index) <= ranks.of(first.catalog, cut[first.catalog] - 1)
+}
+
+pub proof fn counts_are_of_titles(ranks: Ranks, sizes: [Int], position: Int, catalog: Int) {
+  require can_merge(ranks, sizes), 0 <= position <= sizes.sum(), 0 <= catalog < sizes.size
+  decreases position
+  claim counts_at(ranks, sizes, position)[catalog]
+    == full_merge(ranks, sizes)[..position].count(entry => entry.catalog == catalog)
+
+  if position == 0 {
+    unfold counts_at(ranks, sizes, position)
+  } else {
+    takes_next(ranks, sizes, position - 1)
+    counts_are_of_titles(ranks, sizes, position - 1, catalog)
+  }
 }

@@ -1,0 +1,161 @@
+// Turns what the other proofs say of ranks and cuts into the words of the grid's claims.
+
+part of mergedlists
+
+spec fn are_shown_sizes<C: Catalog>(catalogs: [C], switches: [Bool], sizes: [Int]) -> Bool {
+  switches.size == sizes.size and every c, size in sizes {
+    size == if switches[c] { keys_in(catalogs, c).size } else { 0 }
+  }
+}
+
+proof fn Grid.is_switched(self) {
+  claim if @is_sound() { are_switched(ranks_of(@catalogs), @sizes) }
+}
+
+proof fn Grid.is_in_order(self, earlier: Int, later: Int) {
+  require @is_sound(), 0 <= earlier < later < @size
+
+  spec first = @full_merge()[earlier]
+  spec second = @full_merge()[later]
+  claim precedes(@catalogs, first, second)
+
+  @is_switched()
+  rank_gives_position(ranks_of(@catalogs), @sizes, earlier)
+  rank_gives_position(ranks_of(@catalogs), @sizes, later)
+  ranks_rise(ranks_of(@catalogs), @sizes, earlier, later)
+  ranks_agree(@catalogs, first.catalog, first.index, second.catalog, second.index)
+}
+
+proof fn Grid.has_if_shown(self, entry: Entry) {
+  require @is_sound()
+  claim @full_merge().has(entry)
+    == (entry.catalog < @sizes.size and entry.index < @sizes[entry.catalog])
+
+  ranks = ranks_of(@catalogs)
+  @is_switched()
+  if entry.catalog < @sizes.size and entry.index < @sizes[entry.catalog] {
+    title_is_at_its_count(ranks, @sizes, entry)
+    prove @full_merge()[count_below(ranks, @sizes, ranks.of(entry.catalog, entry.index))] == entry
+  } else {
+    prove every position, title in @full_merge() { title != entry } by {
+      rank_gives_position(ranks, @sizes, position)
+    }
+  }
+}
+
+proof fn counts_by_rank<C: Catalog>(catalogs: [C], sizes: [Int], entry: Entry) {
+  spec ranks = ranks_of(catalogs)
+  spec rank = ranks.of(entry.catalog, entry.index)
+  spec all = full_merge.full_merge(ranks, sizes)
+
+  require are_sorted(catalogs),
+    are_switched(ranks, sizes),
+    has_title(catalogs, entry.catalog, entry.index)
+
+  claim all.count(other => precedes(catalogs, other, entry)) == count_below(ranks, sizes, rank)
+  claim all.count(other => not precedes(catalogs, entry, other))
+    == count_below(ranks, sizes, rank + 1)
+
+  prove every position, other in all {
+    precedes(catalogs, other, entry) == (ranks.of(other.catalog, other.index) < rank)
+      and precedes(catalogs, entry, other) == (rank < ranks.of(other.catalog, other.index))
+  } by {
+    rank_gives_position(ranks, sizes, position)
+    ranks_agree(catalogs, other.catalog, other.index, entry.catalog, entry.index)
+    ranks_agree(catalogs, entry.catalog, entry.index, other.catalog, other.index)
+  }
+
+  count_same(
+    all,
+    other => precedes(catalogs, other, entry),
+    other => ranks.of(other.catalog, other.index) < rank,
+  )
+  count_same(
+    all,
+    other => not precedes(catalogs, entry, other),
+    other => ranks.of(other.catalog, other.index) < rank + 1,
+  )
+  unfold count_below(ranks, sizes, rank)
+  unfold count_below(ranks, sizes, rank + 1)
+}
+
+proof fn Grid.places_title_of(self, page: Page, at: Int) {
+  require @is_sound(), page.is_from(@catalogs), 0 <= at < page.entries.size
+
+  spec ranks = ranks_of(@catalogs)
+  spec entry = page.entries[at]
+  spec rank = ranks.of(entry.catalog, entry.index)
+  claim are_switched(ranks, @sizes) and has_title(@catalogs, entry.catalog, entry.index)
+  claim entry == title_at(ranks, page.cursor.sizes, page.start + at)
+  claim @count_before(entry) == count_below(ranks, @sizes, rank)
+  claim @count_through(entry) == count_below(ranks, @sizes, rank + 1)
+  claim if page.cursor.sizes == @sizes {
+    @count_before(entry) == page.start + at and @count_through(entry) == page.start + at + 1
+  }
+
+  @is_switched()
+  rank_gives_position(ranks, page.cursor.sizes, page.start + at)
+  counts_by_rank(@catalogs, @sizes, entry)
+}
+
+proof fn search_ends_before_title(
+  ranks: Ranks,
+  sizes: [Int],
+  low: [Int],
+  high: [Int],
+  cut: [Int],
+  entry: Entry,
+) {
+  require surround(ranks, sizes, low, high, entry)
+  require splits_at(ranks, low, high, cut, 1, ranks.of(entry.catalog, entry.index))
+  require entry.catalog < cut.size
+    and min(entry.index, sizes.get(entry.catalog) else 0) == cut[entry.catalog]
+  claim is_cut_before(ranks, sizes, cut, entry)
+}
+
+proof fn search_ends_at_key<C: Catalog>(
+  catalogs: [C],
+  sizes: [Int],
+  low: [Int],
+  high: [Int],
+  cut: [Int],
+  key: C.Key,
+) {
+  require are_sorted(catalogs), are_switched(ranks_of(catalogs), sizes)
+  require surround_key(catalogs, sizes, low, high, key), is_between(low, cut, high)
+  require selection.are_narrowed(catalogs, low, high, cut, cut, key, 0)
+  claim surround_key(catalogs, sizes, cut, cut, key)
+}
+
+proof fn Grid.counts_lesser_keys(self, cut: [Int], key: C.Key) {
+  require @is_sound(), surround_key(@catalogs, @sizes, cut, cut, key)
+  claim cut.sum()
+    == @full_merge().count(entry => is_below(@catalogs, entry.catalog, entry.index, key))
+
+  ranks = ranks_of(@catalogs)
+  @is_switched()
+  prove every c in 0..cut.size {
+    every d in 0..cut.size {
+      if cut[c] > 0 and cut[d] < @sizes[d] { ranks.of(c, cut[c] - 1) <= ranks.of(d, cut[d]) }
+    }
+  } by {
+    lower_ranks_are_below(@catalogs, d, cut[d], c, cut[c] - 1, key)
+  }
+
+  prove is_cut(ranks, @sizes, cut)
+  full_merge.passes_through(ranks, @sizes, cut)
+  prove every position, title in @full_merge() {
+    is_below(@catalogs, title.catalog, title.index, key) == (position < cut.sum())
+  } by {
+    c = title.catalog
+    counts_the_earlier(ranks, @sizes, cut, position)
+    lower_ranks_are_below(@catalogs, c, title.index, c, cut[c] - 1, key)
+    lower_ranks_are_below(@catalogs, c, cut[c], c, title.index, key)
+  }
+
+  first_ones_count(
+    @full_merge(),
+    entry => is_below(@catalogs, entry.catalog, entry.index, key),
+    cut.sum(),
+  )
+}
