@@ -1,8 +1,109 @@
 // This file is only here for its proofs, and the package's users can't import it.
 //
-// Generic code is proved for the types that it's given, so this gives a grid each kind of catalog.
+// It has the laws about several calls, in a viewer's words. Generic code is proved for the types
+// that it's given, so it also gives a grid each kind of catalog.
 
-import ./mergedlists { Catalog, Entry, Grid, find_unsorted }
+import ./mergedlists { Catalog, Entry, Grid, Page, Titles, find_unsorted }
+import ./order { precedes }
+
+// Paging forward from the first page shows each title exactly once, in order.
+fn page_down<C: Catalog>(grid: Grid<C>, count: Size) -> List<Entry> fails C.Failure {
+  spec applies = grid.is_sound() and count > 0
+  claim if succeeds and applies { result == grid.full_merge() }
+
+  var seen = List<Entry>(), next = grid.page(0, count)
+  while next is some(page) {
+    invariant if applies {
+      seen.size <= grid.size
+        and seen == grid.full_merge()[..seen.size]
+        and grid.is_slice(next, seen.size, seen.size + count)
+    }
+
+    seen.extend(page.entries)
+    proof if applies { grid.counts_to_position(seen.size - 1) }
+    next = grid.page_after(page, count)
+  }
+
+  seen
+}
+
+// So does paging backward from the last title.
+fn page_up<C: Catalog>(grid: Grid<C>, count: Size) -> List<Entry> fails C.Failure {
+  spec applies = grid.is_sound() and count > 0
+  claim if succeeds and applies { result == grid.full_merge() }
+
+  var seen = List<Entry>(), next = grid.page(grid.size - 1, 1)
+  while next is some(page) {
+    spec end = grid.size - seen.size
+
+    invariant if applies {
+      end >= 0
+        and seen == grid.full_merge()[end..]
+        and grid.is_slice(next, end - if seen.is_empty() { 1 } else { count }, end)
+    }
+
+    seen = page.entries + seen
+    proof if applies { grid.counts_to_position(page.start) }
+    next = grid.page_before(page, count)
+  }
+
+  seen
+}
+
+// Whatever is switched after a page was made, the next page repeats nothing up to its last title,
+// and leaves out no shown title on the way to its own last one.
+fn switch_and_turn<C: Catalog>(edit grid: Grid<C>, page: Page, take switches: List<Bool>) -> Page?
+    fails C.Failure {
+  spec applies = (old grid).is_sound() and page.is_from((old grid).catalogs)
+  spec last = page.entries[page.entries.size - 1]
+  claim if succeeds and applies and result is some(next) {
+    every entry in next.entries { precedes(grid.catalogs, last, entry) }
+  }
+
+  claim if succeeds and applies {
+    every entry in grid.full_merge() {
+      if precedes(grid.catalogs, last, entry) {
+        result is some(next)
+          and (next.entries.has(entry)
+            or precedes(grid.catalogs, next.entries[next.entries.size - 1], entry))
+      }
+    }
+  }
+
+  grid.set_switches(switches)
+  next = grid.page_after(page, page.entries.size)
+  proof if applies {
+    grid.is_fully_merged()
+    grid.counts_split_it(last)
+  }
+
+  next
+}
+
+// The focus never jumps over a shown title, and only goes back if no title follows.
+fn switch_with_focus<C: Catalog>(edit grid: Grid<C>, take switches: List<Bool>) fails C.Failure {
+  claim if succeeds
+      and (old grid).is_sound()
+      and (old grid).focus() is some(before)
+      and grid.focus() is some(after) {
+    every entry in grid.full_merge() {
+      if precedes(grid.catalogs, entry, before.entry) {
+        not precedes(grid.catalogs, after.entry, entry)
+      } else {
+        not precedes(grid.catalogs, after.entry, before.entry)
+          and not precedes(grid.catalogs, entry, after.entry)
+      }
+    }
+  }
+
+  spec before = grid
+  grid.set_switches(switches)
+  proof if before.is_sound() and before.focus() is some(focus) {
+    before.is_fully_merged()
+    grid.is_fully_merged()
+    grid.counts_split_it(focus.entry)
+  }
+}
 
 // It may refuse any read, at any time.
 pub port Storage {
@@ -24,21 +125,40 @@ pub Stored is Catalog {
   }
 }
 
-// Makes every call once.
+// The claims about a grid ask that it `is_sound`. For Lists, it's enough that they're sorted.
+pub fn grid_of_lists(take catalogs: List<List<Text>>) -> Grid<List<Text>> {
+  claim if every titles in catalogs { titles.is_sorted() } { result.is_sound() }
+
+  Grid.new(catalogs)
+}
+
+// Makes every call at least once.
 fn browse<C: Catalog>(take catalogs: List<C>, position: Size, entry: Entry, key: C.Key)
     fails C.Failure {
   _ = find_unsorted(catalogs[0])
   var grid = Grid.new(catalogs)
-  page = grid.page(position, position) else return
-  grid.switch(entry.catalog, false)
-  _ = (grid.page_after(page, position), grid.page_before(page, position))
+  _ = (page_down(grid, position), page_up(grid, position))
   _ = (grid.counts_before(position), grid.position_of(entry), grid.position_of_key(key))
   _ = grid.focus_at(position)
   _ = grid.focus_on(entry)
-  _ = grid.focus()
-  proof if grid.is_sound() { grid.is_fully_merged() }
+  grid.switch(entry.catalog, false)
+  page = grid.page(position, position) else return
+  _ = switch_and_turn(edit grid, page, copy grid.switches)
+  switch_with_focus(edit grid, copy grid.switches)
 }
 
 pub fn browse_stored(take catalogs: List<Stored>, position: Size, entry: Entry, key: Int) {
   browse(catalogs, position, entry, key)
+}
+
+pub fn browse_lists(take catalogs: List<List<Text>>, position: Size, entry: Entry, key: Text) {
+  browse(catalogs, position, entry, key)
+}
+
+pub fn browse_slices(numbers: [Int], position: Size, entry: Entry, key: Int) {
+  browse<[Int]>([numbers[..position], numbers[position..]], position, entry, key)
+}
+
+pub fn browse_packed(take catalogs: List<Titles>, position: Size, entry: Entry, key: Str) {
+  browse(catalogs, position, entry, key.bytes)
 }

@@ -310,3 +310,43 @@ pub proof fn counts_are_of_titles(ranks: Ranks, sizes: [Int], position: Int, cat
     counts_are_of_titles(ranks, sizes, position - 1, catalog)
   }
 }
+
+pub proof fn lower_ranks_come_first(ranks: Ranks, sizes: [Int], bound: Int, position: Int) {
+  require can_merge(ranks, sizes), 0 <= position < sizes.sum()
+
+  spec title = title_at(ranks, sizes, position)
+  claim (ranks.of(title.catalog, title.index) < bound)
+    == (position < count_below(ranks, sizes, bound))
+
+  all = full_merge(ranks, sizes)
+  unfold count_below(ranks, sizes, bound)
+  if ranks.of(title.catalog, title.index) < bound {
+    prove every i, entry in all[..position + 1] {
+      ranks.of(entry.catalog, entry.index) < bound
+    } by {
+      if i < position { ranks_rise(ranks, sizes, i, position) }
+    }
+
+    first_ones_count(
+      all[..position + 1],
+      entry => ranks.of(entry.catalog, entry.index) < bound,
+      position + 1,
+    )
+    count_join(
+      all[..position + 1],
+      all[position + 1..],
+      entry => ranks.of(entry.catalog, entry.index) < bound,
+    )
+  } else {
+    prove every i, entry in all[position..] { ranks.of(entry.catalog, entry.index) >= bound } by {
+      if i > 0 { ranks_rise(ranks, sizes, position, position + i) }
+    }
+
+    first_ones_count(all[position..], entry => ranks.of(entry.catalog, entry.index) < bound, 0)
+    count_join(
+      all[..position],
+      all[position..],
+      entry => ranks.of(entry.catalog, entry.index) < bound,
+    )
+  }
+}

@@ -159,3 +159,33 @@ proof fn Grid.counts_lesser_keys(self, cut: [Int], key: C.Key) {
     cut.sum(),
   )
 }
+
+internal proof fn Grid.counts_to_position(self, position: Int) {
+  require @is_sound(), 0 <= position < @size
+
+  spec entry = @full_merge()[position]
+  claim @count_before(entry) == position and @count_through(entry) == position + 1
+
+  @is_switched()
+  rank_gives_position(ranks_of(@catalogs), @sizes, position)
+  counts_by_rank(@catalogs, @sizes, entry)
+}
+
+// The titles that are counted are the first ones.
+internal proof fn Grid.counts_split_it(self, entry: Entry) {
+  require @is_sound(), has_title(@catalogs, entry.catalog, entry.index)
+  claim every position, other in @full_merge() {
+    precedes(@catalogs, other, entry) == (position < @count_before(entry))
+      and precedes(@catalogs, entry, other) == (position >= @count_through(entry))
+  } by {
+    ranks = ranks_of(@catalogs)
+    rank = ranks.of(entry.catalog, entry.index)
+    @is_switched()
+    counts_by_rank(@catalogs, @sizes, entry)
+    rank_gives_position(ranks, @sizes, position)
+    full_merge.lower_ranks_come_first(ranks, @sizes, rank, position)
+    full_merge.lower_ranks_come_first(ranks, @sizes, rank + 1, position)
+    ranks_agree(@catalogs, other.catalog, other.index, entry.catalog, entry.index)
+    ranks_agree(@catalogs, entry.catalog, entry.index, other.catalog, other.index)
+  }
+}
