@@ -280,29 +280,12 @@ pub fn Cursor.after_switch<C: Catalog>(
   proof if is_before { rank_gives_position(ranks, @sizes, position) }
   proof if is_after { rank_gives_position(ranks, @sizes, position - 1) }
   spec bound = rank + Int(is_after)
-  var cut = @cut_at(position)
-  spec old_cut = cut
-  for catalog, size in sizes {
-    invariant every c in 0..cut.size {
-      cut[c] == if c < catalog and c < sizes.size and sizes[c] == 0 { 0 } else { old_cut[c] }
-    }
-
-    if size == 0 { cut[catalog] = 0 }
-  }
-
-  spec kept = cut
-  prove if is_known { kept == masked(old_cut, sizes) }
+  spec old_cut = counts_at(ranks, @sizes, position)
+  var cut = without_hidden(@cut_at(position), sizes)
   to_search = List<Size>.filled_by(sizes.size, i => if @sizes[i] == 0 { sizes[i] } else { 0 })
   if to_search.any(size => size > 0) {
     found = selection.cut_before(catalogs, Ranges.whole(to_search), neighbor)
-    for catalog, count in found {
-      invariant every c in 0..cut.size {
-        cut[c] == kept[c] + if c < catalog and c < found.size { found[c] } else { 0 }
-      }
-
-      cut[catalog] += count
-    }
-
+    add_counts(edit cut, found)
     proof if is_before or is_after {
       new_catalogs_join(ranks, @sizes, sizes, old_cut, to_search, found, cut, neighbor, bound)
       counts_the_lower(ranks, sizes, cut, bound)
@@ -311,7 +294,6 @@ pub fn Cursor.after_switch<C: Catalog>(
     return Cursor.new(sizes, cut)
   }
 
-  // No catalog has come on, so the merged titles that are still shown are still neighbors.
   proof if is_before or is_after {
     prove is_fewer(@sizes, sizes) by {
       prove every c in 0..sizes.size { to_search[c] == 0 }
@@ -319,6 +301,41 @@ pub fn Cursor.after_switch<C: Catalog>(
 
     prove is_cut_below(ranks, sizes, cut, bound)
     counts_the_lower(ranks, sizes, cut, bound)
+  }
+
+  @filtered(sizes, position, cut)
+}
+
+fn without_hidden(take cut: List<Size>, sizes: [Size]) -> List<Size> {
+  claim if cut.size == sizes.size { result == masked(cut, sizes) }
+
+  for catalog, size in sizes {
+    if size == 0 { cut[catalog] = 0 }
+  }
+
+  cut
+}
+
+fn add_counts(edit cut: [Size], counts: [Size]) {
+  claim every catalog, count in cut { count == (old cut)[catalog] + (counts.get(catalog) else 0) }
+
+  for catalog, count in counts { cut[catalog] += count }
+}
+
+// If no catalog has come on, the merged titles that are still shown are still neighbors. `cut` is
+// the one at `position`, without the catalogs that have gone off.
+fn Cursor.filtered(self, sizes: [Size], position: Size, take cut: List<Size>) -> Cursor {
+  claim result.sizes == sizes and result.position == cut.sum()
+  claim result.remembered() <= @remembered()
+  claim every ranks: Ranks {
+    if @is_true(ranks)
+        and is_fewer(@sizes, sizes)
+        and @covers(position, position)
+        and cut == masked(counts_at(ranks, @sizes, position), sizes) {
+      result.is_true(ranks)
+    }
+  } by {
+    place_is_a_cut(ranks, @sizes, sizes, position)
     passes_through(ranks, sizes, cut)
     @stays_true_when_filtered(ranks, sizes, position)
   }

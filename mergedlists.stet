@@ -192,9 +192,12 @@ fn Grid.cursor_at(self, position: Size, start: Size, end: Size) -> Cursor fails 
   claim if succeeds { result.remembered() <= end - start + 160 }
   claim if succeeds and @is_sound() { result.is_true(ranks) and result.covers(start, end) }
 
-  // A jump doesn't merge the pages before it, however far it goes.
+  // A jump only merges from a cut that's near its page, however far it goes.
   claim before Cursor.merged(cursor, _, _, _, from, to) {
-    from == start and to == end and cursor.distance_to(start, end) <= 4 * @catalogs.size + 32
+    nearby = 4 * @catalogs.size + 32 + cursor.remembered()
+    if @is_sound() {
+      from == start and to == end and start - nearby <= cursor.position <= end + nearby
+    }
   }
 
   proof @is_switched()
