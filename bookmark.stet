@@ -2,7 +2,7 @@
 
 import ./catalog { Catalog, Entry }
 import ./cursor { Cursor, are_switched }
-import ./proofs/full_merge { count_below, rank_gives_position, title_at, title_is_at_its_count }
+import ./proofs/full_merge { count_below, title_at, title_is_at_its_count }
 import ./proofs/ranks { Ranks, ranks_of }
 import ./tournament { Bracket }
 
@@ -89,10 +89,7 @@ pub fn Bookmark.after_switch<C: Catalog>(
 
   cursor = @cursor.after_switch(catalogs, sizes, @cursor.position, @entry)
   if sizes[@entry.catalog] > 0 {
-    proof if is_known {
-      rank_gives_position(ranks, @cursor.sizes, @cursor.position)
-      title_is_at_its_count(ranks, sizes, @entry)
-    }
+    proof if is_known { title_is_at_its_count(ranks, sizes, @entry) }
 
     Bookmark.of(@entry, cursor)
   } else {

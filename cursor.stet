@@ -188,12 +188,6 @@ fn shift(
 
   if from < to {
     for done, catalog in order[from..to] {
-      invariant every ranks: Ranks {
-        if is_at(ranks, sizes, start, order, from, old cut) {
-          cut == counts_at(ranks, sizes, start + from + done)
-        }
-      }
-
       proof order_gives_steps(sizes, start, order, from + done)
       cut[catalog] += 1
     }
@@ -294,14 +288,7 @@ pub fn Cursor.after_switch<C: Catalog>(
     return Cursor.new(sizes, cut)
   }
 
-  proof if is_before or is_after {
-    prove is_fewer(@sizes, sizes) by {
-      prove every c in 0..sizes.size { to_search[c] == 0 }
-    }
-
-    prove is_cut_below(ranks, sizes, cut, bound)
-    counts_the_lower(ranks, sizes, cut, bound)
-  }
+  proof if is_before or is_after { counts_the_lower(ranks, sizes, cut, bound) }
 
   @filtered(sizes, position, cut)
 }

@@ -5,13 +5,12 @@ part proofs/landmarks
 
 import ./catalog { Catalog, Entry }
 import ./merge
-import ./order { are_sorted, is_below, keys_in }
+import ./order { are_sorted, is_below }
 import ./proofs/cuts {
-  cuts_in_order, is_a_whole_cut, are_cuts, is_cut, is_cut_before, is_exact, sums_in_order, surround,
-  surround_key,
+  are_cuts, cuts_in_order, is_cut, is_cut_before, is_exact, surround, surround_key,
 }
-import ./proofs/full_merge { can_merge, counts_are_before_title, passes_through, takes_next }
-import ./proofs/ranks { Ranks, keys_are_known, lower_ranks_are_below, ranks_of }
+import ./proofs/full_merge { passes_through, takes_next }
+import ./proofs/ranks { Ranks, lower_ranks_are_below, ranks_of }
 import ./selection { Ranges }
 import ./tournament { Bracket }
 
@@ -54,13 +53,6 @@ pub fn Landmarks.new<C: Catalog>(catalogs: [C], bracket: Bracket) -> Landmarks f
   if halvings == 0 { return landmarks }
   landmarks.titles.reserve_exact((1 << halvings) - 1)
   landmarks.counts.reserve_exact(((1 << halvings) - 1) * sizes.size)
-  prove every c in 0..sizes.size {
-    if are_sorted(catalogs) { sizes[c] == ranks_of(catalogs).count(c) }
-  } by {
-    keys_are_known(catalogs, c)
-  }
-
-  prove if are_sorted(catalogs) { sizes == totals(ranks_of(catalogs)) }
   landmarks.add_between(catalogs, bracket, sizes, Ranges.whole(sizes), halvings)
   proof scaling_keeps_order(landmarks.titles.size, 1024, sizes.size)
   landmarks
@@ -91,7 +83,6 @@ fn Landmarks.add_between<C: Catalog>(
   first = ranges.low.sum()
   span = ranges.high.sum() - first
   cut = selection.cut_near(catalogs, bracket, ranges, first + span * 7 / 16, first + span * 9 / 16)
-  proof if is_between_cuts { is_a_whole_cut(ranks, sizes, ranges.low, ranges.high, cut) }
 
   // allow(deep-input): it goes no deeper than max_halvings.
   @add_between(
@@ -122,8 +113,6 @@ fn Landmarks.add<C: Catalog>(edit self, catalogs: [C], bracket: Bracket, sizes: 
   proof if is_a_cut {
     passes_through(ranks, sizes, cut)
     takes_next(ranks, sizes, cut.sum())
-    counts_are_before_title(ranks, sizes, cut.sum())
-    prove is_landmark(ranks, cut, title)
   }
 
   spec before = self
@@ -160,7 +149,6 @@ pub fn Landmarks.around_position(self, sizes: [Size], position: Size) -> Ranges 
   } by {
     if search.passed > 0 { @is_before_its_title(ranks, search.passed - 1, sizes) }
     if search.passed < @titles.size { @is_before_its_title(ranks, search.passed, sizes) }
-    prove is_cut(ranks, sizes, ranges.low) and is_cut(ranks, sizes, ranges.high)
     if 0 < search.passed < @titles.size { cuts_in_order(ranks, sizes, ranges.low, ranges.high) }
   }
 
@@ -178,7 +166,6 @@ pub fn Landmarks.around_title(self, sizes: [Size], entry: Entry) -> Ranges {
 
   var search = Bisection { passed: 0, width: @titles.size }
   while search.middle() is some(landmark) {
-    invariant search.end() <= @titles.size
     invariant if is_shown and search.passed > 0 {
       @count(search.passed - 1, sizes.size, entry.catalog) <= entry.index
     }
@@ -190,24 +177,7 @@ pub fn Landmarks.around_title(self, sizes: [Size], entry: Entry) -> Ranges {
     search.narrow(@counts.chunk(landmark, sizes.size)[entry.catalog] <= entry.index)
   }
 
-  ranges = @after(search.passed, sizes)
-  prove every ranks: Ranks {
-    if @are_true(ranks) and is_exact(ranks, sizes) and is_shown {
-      surround(ranks, sizes, ranges.low, ranges.high, entry)
-    }
-  } by {
-    if search.passed > 0 {
-      @is_before_its_title(ranks, search.passed - 1, sizes)
-      @has_title_on_one_side(ranks, search.passed - 1, entry)
-    }
-
-    if search.passed < @titles.size {
-      @is_before_its_title(ranks, search.passed, sizes)
-      @has_title_on_one_side(ranks, search.passed, entry)
-    }
-  }
-
-  ranges
+  @after(search.passed, sizes)
 }
 
 // Returns ranges that hold the cut after the titles whose keys are less than this one.
@@ -219,7 +189,6 @@ pub fn Landmarks.around_key<C: Catalog>(self, catalogs: [C], sizes: [Size], key:
 
   var search = Bisection { passed: 0, width: @titles.size }
   while search.middle() is some(landmark) {
-    invariant search.end() <= @titles.size
     invariant if is_known and search.passed > 0 {
       is_title_below(catalogs, @titles[search.passed - 1], key)
     }
@@ -228,7 +197,6 @@ pub fn Landmarks.around_key<C: Catalog>(self, catalogs: [C], sizes: [Size], key:
       not is_title_below(catalogs, @titles[search.end()], key)
     }
 
-    proof if is_known { @is_before_its_title(ranks, landmark, sizes) }
     title = @titles[landmark]
     search.narrow(C.is_key_less(catalogs[title.catalog].key_at(title.index), key))
   }
@@ -281,7 +249,6 @@ fn Landmarks.cut(self, landmark: Size, sizes: [Size]) -> List<Size> {
   claim result == @shown_cut(landmark, sizes)
 
   counts = @counts.chunk(landmark, sizes.size)
-  prove counts == row(@counts, landmark, sizes.size)
   List.filled_by(sizes.size, catalog => min(Int(counts[catalog]), sizes[catalog]))
 }
 
@@ -289,13 +256,8 @@ inline fn Landmarks.position_of(self, landmark: Size, sizes: [Size]) -> Int {
   claim result == @shown_cut(landmark, sizes).sum()
 
   counts = @counts.chunk(landmark, sizes.size)
-  prove counts == row(@counts, landmark, sizes.size)
   var shown = 0
-  for catalog, count in counts {
-    invariant shown == @shown_cut(landmark, sizes)[..catalog].sum()
-
-    shown += min(Int(count), sizes[catalog])
-  }
+  for catalog, count in counts { shown += min(Int(count), sizes[catalog]) }
 
   shown
 }

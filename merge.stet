@@ -7,12 +7,12 @@
 part proofs/merge
 
 import ./catalog { Catalog, Entry }
-import ./order { are_sorted, has_title, keys_in }
+import ./order { has_title, keys_in }
 import ./proofs/cuts {
   fits, is_aligned, is_between, is_cut, is_cut_within, splits_at, sums_in_order,
 }
-import ./proofs/full_merge { can_merge, is_next, next_is_merged, title_at }
-import ./proofs/ranks { Ranks, keys_are_known, ranks_agree, ranks_of }
+import ./proofs/full_merge { can_merge, next_is_merged, title_at }
+import ./proofs/ranks { Ranks, ranks_agree, ranks_of }
 import ./tournament { Bracket, Direction, Tournament, beats }
 
 // Favors the long catalogs. Any that isn't in memory may be off, and unable to give its size.
@@ -40,8 +40,6 @@ pub fn titles_from<C: Catalog>(
   }
 
   top = List<Size>.filled(sizes.size, 0)
-  prove top.sum() == 0
-  proof if is_from_a_cut { sums_in_order(cut, sizes) }
   walk(catalogs, bracket, top, sizes, edit cut, direction, count, 1)
 }
 
@@ -84,11 +82,6 @@ pub fn walk<C: Catalog>(
   claim if succeeds and is_whole { are_merged(ranks, high, start.sum(), direction, result) }
 
   var passed = List<Entry>()
-  proof if can_walk {
-    sums_in_order(low, cut)
-    sums_in_order(cut, high)
-  }
-
   if steps == 0 or cut.is_empty() { return passed }
 
   passed.reserve_exact(steps)
@@ -126,9 +119,7 @@ pub fn walk<C: Catalog>(
     entry = Entry { catalog, index: cut[catalog] + offset }
     spec before = cut
     spec earlier = passed
-    prove if can_walk { is_within(entry.index, limit[catalog], direction) }
     proof if is_from_a_cut {
-      prove is_cut_within(ranks, low, high, cut, stride)
       winner_is_first(catalogs, low, high, cut, direction, stride, heads.keys, catalog)
     }
 
@@ -154,11 +145,7 @@ pub fn walk<C: Catalog>(
     index = cut[catalog] + offset
     key = key_within(catalogs, catalog, index, limit[catalog], direction)
     if stride == 1 and key is not none { catalogs[catalog].prefetch_following(index, sign) }
-    spec keys = heads.keys
     heads.replace_winner(key)
-    proof if can_walk {
-      one_head_changes(catalogs, limit, before, cut, direction, offset, keys, heads.keys, catalog)
-    }
   }
 
   passed

@@ -13,14 +13,12 @@ import ./cursor { Cursor, are_switched }
 import ./landmarks { Landmarks }
 import ./merge
 import ./order { are_sorted, has_title, is_below, keys_in, precedes }
-import ./proofs/cuts {
-  is_a_whole_cut, is_between, is_cut, is_cut_before, splits_at, surround, surround_key, zeros,
-}
+import ./proofs/cuts { is_between, is_cut, surround_key }
 import ./proofs/full_merge {
   count_below, counts_are_of_titles, counts_at, counts_the_earlier, first_ones_count,
   rank_gives_position, ranks_rise, title_at, title_follows_its_cut, title_is_at_its_count,
 }
-import ./proofs/ranks { Ranks, keys_are_known, lower_ranks_are_below, ranks_agree, ranks_of }
+import ./proofs/ranks { lower_ranks_are_below, ranks_agree, ranks_of }
 import ./selection { Ranges }
 import ./titles
 import ./tournament { Bracket }
@@ -200,8 +198,6 @@ fn Grid.cursor_at(self, position: Size, start: Size, end: Size) -> Cursor fails 
     }
   }
 
-  proof @is_switched()
-
   // From this far away, a merge costs about as much as a search. In memory that cost is the keys
   // that are compared, and otherwise it's those that are read.
   reach = if C.is_in_memory { @sizes.size + 32 } else { 4 * @sizes.size }
@@ -211,15 +207,10 @@ fn Grid.cursor_at(self, position: Size, start: Size, end: Size) -> Cursor fails 
 
   cut = if C.is_in_memory {
     ranges = @landmarks.around_position(@sizes, start)
-    spec searched = ranges
-    near = selection.cut_near(@catalogs, @bracket, ranges, start - reach, end + reach)
-    proof is_a_whole_cut(ranks, @sizes, searched.low, searched.high, near)
-    near
+    selection.cut_near(@catalogs, @bracket, ranges, start - reach, end + reach)
   } else {
     selection.cut_at(@catalogs, @bracket, Ranges.whole(@sizes), start)
   }
-
-  prove if @is_sound() { is_cut(ranks, @sizes, cut) }
 
   Cursor.new(@sizes, cut).merged(@catalogs, @bracket, position, start, end)
 }
@@ -311,14 +302,9 @@ fn Grid.cut_before(self, entry: Entry) -> List<Size> fails C.Failure {
       and title_at(ranks, @sizes, result.sum()) == entry
   }
 
-  proof @is_switched()
   ranges = @landmarks.around_title(@sizes, entry)
-  spec searched = ranges
   cut = selection.cut_before(@catalogs, ranges, entry)
-  proof if @is_sound() {
-    search_ends_before_title(ranks, @sizes, searched.low, searched.high, cut, entry)
-    title_follows_its_cut(ranks, @sizes, cut, entry)
-  }
+  proof if @is_sound() { title_follows_its_cut(ranks, @sizes, cut, entry) }
 
   cut
 }
@@ -330,7 +316,6 @@ pub fn Grid.position_of_key(self, key: C.Key) -> Size fails C.Failure {
     result == @full_merge().count(entry => is_below(@catalogs, entry.catalog, entry.index, key))
   }
 
-  proof @is_switched()
   ranges = @landmarks.around_key(@catalogs, @sizes, key)
   spec searched = ranges
   cut = selection.cut_before_key(@catalogs, ranges, key, 0)
@@ -455,14 +440,12 @@ pub fn Grid.set_switches(edit self, take switches: List<Bool>, keeps_focus: Bool
 
   var sizes = List<Size>()
   for i, titles in @catalogs {
-    invariant sizes.size == i
     invariant if @is_sound() {
       every c in 0..i {
         sizes[c] == if switches[c] { keys_in(@catalogs, c).size } else { 0 }
       }
     }
 
-    proof keys_are_known(@catalogs, i)
     sizes.push(if switches[i] { titles.title_count() } else { 0 })
   }
 

@@ -7,12 +7,9 @@ part proofs/selection
 
 import ./catalog { Catalog, Entry }
 import ./merge { is_at, is_on_blocks }
-import ./order { are_sorted, has_title, keys_in }
-import ./proofs/cuts {
-  blocks_halve, cuts_nest, fits, is_between, is_cut_before, is_cut_within, splits_at, sums_in_order,
-  surround, zeros,
-}
-import ./proofs/ranks { Ranks, keys_are_known, ranks_agree, ranks_of }
+import ./order { has_title, keys_in }
+import ./proofs/cuts { blocks_halve, fits, is_between, is_cut_within, splits_at, zeros }
+import ./proofs/ranks { Ranks, ranks_agree, ranks_of }
 import ./tournament { Bracket, Direction }
 
 // A few guesses are almost always enough, unless the catalogs cover different parts of the order.
@@ -37,12 +34,6 @@ fn Ranges.widest(self) -> Size {
 
   var widest: Size = 0
   for catalog in 1..@low.size {
-    invariant widest < catalog
-    invariant every c in 0..min(catalog, @low.size) {
-      c == widest
-        or (widest < @low.size and 0 <= @high[c] - @low[c] <= @high[widest] - @low[widest])
-    }
-
     if @width(catalog) > @width(widest) { widest = catalog }
   }
 
@@ -89,17 +80,12 @@ pub fn cut_near<C: Catalog>(
     offset = i128(middle - first) * i128(ranges.width(catalog)) / i128(last - first)
     pivot = Entry { catalog, index: ranges.low[catalog] + Int(offset) }
     cut = cut_before(catalogs, ranges, pivot)
-    proof if are_ranges {
-      prove pivot.index < ranges.high[catalog]
-      cuts_nest(ranks, low, high, ranges.low, ranges.high, cut)
-    }
+    proof if are_ranges { prove pivot.index < ranges.high[catalog] }
 
     if cut.sum() <= to { ranges.low = cut } else { ranges.high = cut }
   }
 
-  cut = cut_at(catalogs, bracket, ranges, middle)
-  proof if are_ranges { cuts_nest(ranks, low, high, ranges.low, ranges.high, cut) }
-  cut
+  cut_at(catalogs, bracket, ranges, middle)
 }
 
 // Returns the cut that has `position` titles before it.
@@ -130,8 +116,8 @@ pub fn cut_at<C: Catalog>(
   width = ranges.width(ranges.widest())
   levels = u64(width).bit_width()
   prove is_between(ranges.low, cut, ranges.high)
-  proof if levels == 0 { sums_in_order(ranges.high, ranges.low) }
   for level in reverse 0..levels {
+    // Each count is a whole number of blocks past `low`, so a step back can't go below that.
     invariant is_on_blocks(ranges.low, ranges.high, cut, 1 << level)
     invariant if pivot is none { cut == ranges.low }
     invariant if pivot is some(entry) and fits(ranks, ranges.high) {
@@ -141,10 +127,7 @@ pub fn cut_at<C: Catalog>(
     invariant if level == 0 { cut.sum() == position }
 
     stride = 1 << level
-    prove 1 << (level + 1) == 2 * stride
     if pivot is some(entry) { halve(catalogs, ranges, edit cut, stride, entry) }
-    prove is_on_blocks(ranges.low, ranges.high, cut, stride)
-    prove if fits(ranks, ranges.high) { is_cut_within(ranks, ranges.low, ranges.high, cut, stride) }
 
     blocks = blocks_to_move(ranges.high, cut, stride, position)
     direction: Direction = if blocks > 0 { :forward } else { :backward }
@@ -220,7 +203,6 @@ fn blocks_to_move(high: [Size], cut: [Size], stride: Size, position: Size) -> In
 
   var shortfall: Int = position, slack = 0
   for catalog, count in cut {
-    invariant shortfall == position - cut[..catalog].sum()
     invariant if stride == 1
         and high.size == cut.size
         and every c in 0..cut.size { cut[c] <= high[c] } {
@@ -256,7 +238,6 @@ pub fn cut_before<C: Catalog>(catalogs: [C], take ranges: Ranges, entry: Entry) 
   ranges.high[entry.catalog] = own
   key = catalogs[entry.catalog].key_at(entry.index)
   cut = cut_before_key(catalogs, ranges, key, entry.catalog)
-  prove is_between(low, cut, high)
   prove every c in 0..cut.size {
     if is_a_title and c != entry.catalog {
       (cut[c] == low[c] or ranks.of(c, cut[c] - 1) <= rank)
@@ -292,8 +273,6 @@ pub fn cut_before_key<C: Catalog>(
   spec var ends: [Int] = high
   spec var slots: [Int] = zeros(high.size)
   for catalog, first in ranges.low {
-    invariant 0 <= open <= catalog and slots.size == high.size
-    invariant every c in 0..catalog { low[c] <= high[c] }
     invariant are_open(searches, 0, open, slots, low, high)
     invariant every i in 0..min(open, searches.size) { searches[i].catalog < catalog }
     invariant every c in 0..catalog { low[c] == high[c] or is_listed(searches, 0, open, slots, c) }
@@ -309,13 +288,13 @@ pub fn cut_before_key<C: Catalog>(
   var cut = take ranges.low
   while open > 0 {
     invariant are_narrowed(catalogs, low, high, cut, ends, key, tied) and slots.size == high.size
-    invariant are_open(searches, 0, open, slots, cut, ends)
     invariant every c in 0..cut.size { cut[c] == ends[c] or is_listed(searches, 0, open, slots, c) }
 
     count = replace(edit open, 0)
     test_middles(catalogs, edit searches[..count], key, tied)
     for i in 0..count {
-      invariant are_narrowed(catalogs, low, high, cut, ends, key, tied) and slots.size == high.size
+      // The searches before `open` are for the next round, and those from i on are still this
+      // one's.
       invariant 0 <= open <= i and are_open(searches, 0, open, slots, cut, ends)
       invariant are_open(searches, i, count, slots, cut, ends)
       invariant every j in i..count { is_tested(catalogs, searches[j], key, tied) }
@@ -326,11 +305,9 @@ pub fn cut_before_key<C: Catalog>(
       }
 
       Search { catalog, middle, width, passed } = searches[i]
-      prove catalog < cut.size and slots[catalog] == i and (passed == 0 or passed == 1)
       cut[catalog] += (middle + 1 - cut[catalog]) * passed
       rest = (width - passed) >> 1
       next = cut[catalog] + (rest >> 1)
-      prove cut[catalog] + rest == if passed == 1 { ends[catalog] } else { middle }
       spec ends = ends.with_item_at(catalog, cut[catalog] + rest)
       spec slots = slots.with_item_at(catalog, open)
       searches[open] = Search { catalog, middle: next, width: rest }

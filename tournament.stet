@@ -55,8 +55,6 @@ pub fn Bracket.new(weights: [F64]) -> Bracket {
     spec no_match = weights.size - 1
 
     invariant waiting.heap.size + matches.size == weights.size
-    invariant waiting.heap.size > 0 or nodes == 0
-    invariant next_match.size == max(2 * weights.size - 1, 0)
     invariant every number in 0..matches.size {
       is_match(matches, next_match, weights.size, number)
     }
@@ -100,8 +98,6 @@ spec fn Waiting.times(self, node: Int) -> Int {
 
 proof fn Waiting.two_of(self, node: Int, other: Int) {
   claim node == other or @times(node) + @times(other) <= @heap.size
-
-  counts_overlap(@heap.items(), pair => pair.1 == node, pair => pair.1 == other)
 }
 
 fn Waiting.push(edit self, weight: F64, node: Int) {
@@ -168,7 +164,6 @@ pub fn Tournament.new(
 
     invariant every done in 0..number { losers[done] == bracket.loser(keys, direction, done) }
 
-    proof bracket.match_is_played(keys, direction, number)
     (winner, loser) = play<C>(keys, winners[left], winners[right], direction)
     winners[keys.size + number] = winner
     losers[number] = loser
@@ -179,9 +174,8 @@ pub fn Tournament.new(
 
 // Returns the player whose key comes first, or none if no player has one.
 pub fn Tournament.winner(self) -> Size? {
-  claim 0 <= @leader < @keys.size
   claim every player in 0..@keys.size { beats(@keys, @direction, @leader, player) }
-  claim (result is none) == (@keys[@leader] is none)
+  claim 0 <= @leader < @keys.size and (result is none) == (@keys[@leader] is none)
   claim if result is some(winner) { winner == @leader }
 
   prove every player in 0..@keys.size { beats(@keys, @direction, @leader, player) } by {
@@ -228,12 +222,14 @@ fn replay<C: Catalog>(
   spec var node = player
   proof bracket.skipped_matches_stand(keys, direction, player, node)
   while 0 <= number < losers.size {
+    // The matches up to `node` are right for the new key, and the rest are as the player left them.
     invariant 0 <= node <= bracket.root() and bracket.is_under(player, node)
-    invariant keys.size + number == bracket.parent(node)
-    invariant leader == bracket.winner(keys, direction, node)
     invariant every done in 0..min(number, losers.size) {
       losers[done] == bracket.loser(keys, direction, done)
     }
+
+    invariant keys.size + number == bracket.parent(node)
+    invariant leader == bracket.winner(keys, direction, node)
 
     invariant every left in max(number, 0)..losers.size {
       losers[left] == bracket.loser_without(keys, direction, player, left)

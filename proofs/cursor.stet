@@ -87,16 +87,6 @@ proof fn new_catalogs_join(
   }
 
   claim is_cut_below(ranks, sizes, cut, bound)
-
-  prove every c in 0..sizes.size {
-    0 <= cut[c] <= sizes[c]
-      and (cut[c] == 0 or ranks.of(c, cut[c] - 1) < bound)
-      and (cut[c] == sizes[c] or bound <= ranks.of(c, cut[c]))
-  } by {
-    prove zeros(sizes.size)[c] == 0
-    ranks.differ(c, cut[c] - 1, neighbor.catalog, neighbor.index)
-    ranks.differ(c, cut[c], neighbor.catalog, neighbor.index)
-  }
 }
 
 // Where a position is after some catalogs go off.
@@ -109,9 +99,6 @@ proof fn place_is_a_cut(ranks: Ranks, sizes: [Int], fewer: [Int], position: Int)
   claim can_merge(ranks, fewer)
     and is_cut(ranks, fewer, masked(counts_at(ranks, sizes, position), fewer))
   claim 0 <= place(ranks, sizes, fewer, position) <= fewer.sum()
-
-  counts_are_a_cut(ranks, sizes, position)
-  passes_through(ranks, fewer, masked(counts_at(ranks, sizes, position), fewer))
 }
 
 proof fn next_place(ranks: Ranks, sizes: [Int], fewer: [Int], position: Int) {
@@ -129,8 +116,6 @@ proof fn next_place(ranks: Ranks, sizes: [Int], fewer: [Int], position: Int) {
   if is_on(fewer, title.catalog) {
     next_is_merged(ranks, fewer, cut, title.catalog)
     prove next == cut.with_item_at(title.catalog, title.index + 1)
-  } else {
-    prove next == cut
   }
 }
 
@@ -143,14 +128,11 @@ proof fn filtered_order(ranks: Ranks, sizes: [Int], fewer: [Int], start: Int, or
   claim place(ranks, sizes, fewer, start + order.size) == first + shown.size
   claim is_order(ranks, fewer, first, shown)
 
-  place_is_a_cut(ranks, sizes, fewer, start)
   place_is_a_cut(ranks, sizes, fewer, start + order.size)
   if order.size > 0 {
     last = order.size - 1
     filtered_order(ranks, sizes, fewer, start, order[..last])
     next_place(ranks, sizes, fewer, start + last)
-    earlier = order[..last].filter(catalog => is_on(fewer, catalog))
-    prove shown == if is_on(fewer, order[last]) { earlier + [order[last]] } else { earlier }
   }
 }
 
@@ -165,9 +147,4 @@ proof fn Cursor.stays_true_when_filtered(self, ranks: Ranks, fewer: [Int], posit
   start = @position - @behind
   filtered_order(ranks, @sizes, fewer, start, @order)
   filtered_order(ranks, @sizes, fewer, start, @order[..position - start])
-  count_join(
-    @order[..position - start],
-    @order[position - start..],
-    catalog => is_on(fewer, catalog),
-  )
 }

@@ -136,61 +136,11 @@ pub proof fn sums_in_order(low: [Int], high: [Int]) {
   if low.size > 0 { sums_in_order(low[..low.size - 1], high[..low.size - 1]) }
 }
 
-// A cut between two cuts is one of the whole too.
-pub proof fn cuts_nest(
-  ranks: Ranks,
-  first: [Int],
-  last: [Int],
-  low: [Int],
-  high: [Int],
-  cut: [Int],
-) {
-  require is_cut_within(ranks, first, last, low, 1), is_cut_within(ranks, first, last, high, 1)
-  require is_cut_within(ranks, low, high, cut, 1)
-  claim is_cut_within(ranks, first, last, cut, 1)
-
-  prove every c in 0..cut.size {
-    every d in 0..cut.size {
-      if cut[c] > first[c] and cut[d] < last[d] { ranks.of(c, cut[c] - 1) <= ranks.of(d, cut[d]) }
-    }
-  } by {
-    if cut[c] > first[c] and cut[d] < last[d] {
-      if cut[c] == low[c] {
-        prove ranks.of(c, low[c] - 1) <= ranks.of(d, low[d])
-      } else {
-        if cut[d] == high[d] { prove ranks.of(c, high[c] - 1) <= ranks.of(d, high[d]) }
-      }
-    }
-  }
-}
-
-pub proof fn is_a_whole_cut(ranks: Ranks, sizes: [Int], low: [Int], high: [Int], cut: [Int]) {
-  claim if is_cut(ranks, sizes, low)
-      and is_cut(ranks, sizes, high)
-      and is_cut_within(ranks, low, high, cut, 1) {
-    is_cut(ranks, sizes, cut)
-  } by {
-    cuts_nest(ranks, zeros(sizes.size), sizes, low, high, cut)
-  }
-}
-
 // Of two cuts, one has all that the other has before it.
 pub proof fn cuts_in_order(ranks: Ranks, sizes: [Int], low: [Int], high: [Int]) {
   require is_exact(ranks, sizes), is_cut(ranks, sizes, low), is_cut(ranks, sizes, high)
   require low.sum() <= high.sum()
-  claim every c in 0..sizes.size { low[c] <= high[c] } by {
-    if low[c] > high[c] {
-      prove every d in 0..sizes.size { high[d] <= low[d] } by {
-        if high[d] > low[d] {
-          prove ranks.of(c, low[c] - 1) <= ranks.of(d, low[d])
-          prove ranks.of(d, high[d] - 1) <= ranks.of(c, high[c])
-          ranks.differ(c, high[c], d, low[d])
-        }
-      }
-
-      sums_in_order(high, low)
-    }
-  }
+  claim every c in 0..sizes.size { low[c] <= high[c] }
 }
 
 pub proof fn cuts_are_unique(ranks: Ranks, sizes: [Int], cut: [Int], other: [Int]) {
@@ -199,7 +149,6 @@ pub proof fn cuts_are_unique(ranks: Ranks, sizes: [Int], cut: [Int], other: [Int
   claim cut == other
 
   cuts_in_order(ranks, sizes, cut, other)
-  cuts_in_order(ranks, sizes, other, cut)
 }
 
 // Whether a count is a whole number of blocks.
@@ -209,12 +158,6 @@ pub spec fn is_aligned(count: Int, stride: Int) -> Bool {
   claim if count == 0 or stride == 1 { result }
 
   count == 0 or (stride > 0 and count % stride == 0)
-}
-
-pub proof fn blocks_follow(count: Int, stride: Int) {
-  require is_aligned(count, stride), count >= 0, stride > 0
-  claim is_aligned(count + stride, stride)
-  claim if count > 0 { count >= stride and is_aligned(count - stride, stride) }
 }
 
 pub proof fn blocks_halve(count: Int, stride: Int) {

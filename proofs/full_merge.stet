@@ -3,8 +3,7 @@
 
 import ../catalog { Entry }
 import ./cuts {
-  cuts_are_unique, cuts_in_order, is_cut, is_cut_before, is_cut_below, is_exact, sums_in_order,
-  zeros,
+  cuts_are_unique, cuts_in_order, is_cut, is_cut_before, is_cut_below, is_exact, zeros,
 }
 import ./ranks { Ranks }
 
@@ -66,31 +65,13 @@ pub spec fn can_merge(ranks: Ranks, sizes: [Int]) -> Bool {
   is_exact(ranks, sizes) and sizes.size <= 1 << 56 and every size in sizes { size <= 1 << 56 }
 }
 
-proof fn next_keeps_a_cut(ranks: Ranks, sizes: [Int], cut: [Int], catalog: Int) {
-  require is_cut(ranks, sizes, cut), is_next(ranks, sizes, cut, catalog)
-  claim is_cut(ranks, sizes, cut.with_item_at(catalog, cut[catalog] + 1))
-}
-
-proof fn has_next(ranks: Ranks, sizes: [Int], cut: [Int]) {
-  require is_cut(ranks, sizes, cut), cut.sum() < sizes.sum()
-  claim is_next(ranks, sizes, cut, next_among(ranks, sizes, cut, sizes.size))
-
-  if next_among(ranks, sizes, cut, sizes.size) < 0 { sums_in_order(sizes, cut) }
-}
-
 pub proof fn counts_are_a_cut(ranks: Ranks, sizes: [Int], position: Int) {
   require can_merge(ranks, sizes), 0 <= position <= sizes.sum()
   decreases position
   claim is_cut(ranks, sizes, counts_at(ranks, sizes, position))
   claim counts_at(ranks, sizes, position).sum() == position
 
-  unfold counts_at(ranks, sizes, position)
-  if position > 0 {
-    cut = counts_at(ranks, sizes, position - 1)
-    counts_are_a_cut(ranks, sizes, position - 1)
-    has_next(ranks, sizes, cut)
-    next_keeps_a_cut(ranks, sizes, cut, next_among(ranks, sizes, cut, sizes.size))
-  }
+  if position > 0 { counts_are_a_cut(ranks, sizes, position - 1) }
 }
 
 // One step of the merge.
@@ -103,9 +84,6 @@ pub proof fn takes_next(ranks: Ranks, sizes: [Int], position: Int) {
   claim counts_at(ranks, sizes, position + 1) == cut.with_item_at(title.catalog, title.index + 1)
 
   counts_are_a_cut(ranks, sizes, position)
-  has_next(ranks, sizes, cut)
-  unfold title_at(ranks, sizes, position)
-  unfold counts_at(ranks, sizes, position + 1)
 }
 
 // However a cut was found, the merge goes through it.
@@ -113,7 +91,6 @@ pub proof fn passes_through(ranks: Ranks, sizes: [Int], cut: [Int]) {
   require can_merge(ranks, sizes), is_cut(ranks, sizes, cut)
   claim 0 <= cut.sum() <= sizes.sum() and cut == counts_at(ranks, sizes, cut.sum())
 
-  sums_in_order(cut, sizes)
   counts_are_a_cut(ranks, sizes, cut.sum())
   cuts_are_unique(ranks, sizes, cut, counts_at(ranks, sizes, cut.sum()))
 }
@@ -125,8 +102,6 @@ pub proof fn next_is_merged(ranks: Ranks, sizes: [Int], cut: [Int], catalog: Int
   claim 0 <= cut.sum() < sizes.sum() and title.catalog == catalog and title.index == cut[catalog]
 
   passes_through(ranks, sizes, cut)
-  sums_in_order(cut, sizes)
-  takes_next(ranks, sizes, cut.sum())
   ranks.differ(catalog, cut[catalog], title.catalog, title.index)
 }
 
@@ -148,27 +123,12 @@ pub proof fn counts_the_earlier(ranks: Ranks, sizes: [Int], cut: [Int], position
   }
 }
 
-pub proof fn counts_are_before_title(ranks: Ranks, sizes: [Int], position: Int) {
-  require can_merge(ranks, sizes), 0 <= position < sizes.sum()
-  claim is_cut_before(
-    ranks,
-    sizes,
-    counts_at(ranks, sizes, position),
-    title_at(ranks, sizes, position),
-  )
-
-  counts_are_a_cut(ranks, sizes, position)
-  takes_next(ranks, sizes, position)
-}
-
 pub proof fn title_follows_its_cut(ranks: Ranks, sizes: [Int], cut: [Int], entry: Entry) {
   require can_merge(ranks, sizes), is_cut_before(ranks, sizes, cut, entry)
   claim is_cut(ranks, sizes, cut)
   claim if entry.index < sizes[entry.catalog] {
     0 <= cut.sum() < sizes.sum() and title_at(ranks, sizes, cut.sum()) == entry
   }
-
-  prove is_cut(ranks, sizes, cut)
 
   if entry.index < sizes[entry.catalog] { next_is_merged(ranks, sizes, cut, entry.catalog) }
 }
@@ -203,18 +163,10 @@ pub proof fn counts_the_lower(ranks: Ranks, sizes: [Int], cut: [Int], bound: Int
   require can_merge(ranks, sizes), is_cut_below(ranks, sizes, cut, bound)
   claim is_cut(ranks, sizes, cut) and cut.sum() == count_below(ranks, sizes, bound)
 
-  prove is_cut(ranks, sizes, cut)
-
-  passes_through(ranks, sizes, cut)
   prove every position, title in full_merge(ranks, sizes) {
     (ranks.of(title.catalog, title.index) < bound) == (position < cut.sum())
   } by {
     counts_the_earlier(ranks, sizes, cut, position)
-    if position < cut.sum() {
-      prove ranks.of(title.catalog, title.index) <= ranks.of(title.catalog, cut[title.catalog] - 1)
-    } else {
-      prove ranks.of(title.catalog, cut[title.catalog]) <= ranks.of(title.catalog, title.index)
-    }
   }
 
   first_ones_count(
@@ -240,17 +192,13 @@ pub proof fn rank_gives_position(ranks: Ranks, sizes: [Int], position: Int) {
   next = counts_at(ranks, sizes, position + 1)
   takes_next(ranks, sizes, position)
   counts_are_a_cut(ranks, sizes, position)
-  counts_are_a_cut(ranks, sizes, position + 1)
-  prove every c in 0..sizes.size { cut[c] == 0 or ranks.of(c, cut[c] - 1) < rank } by {
-    ranks.differ(c, cut[c] - 1, title.catalog, title.index)
-  }
+  prove every c in 0..sizes.size { cut[c] == 0 or ranks.of(c, cut[c] - 1) < rank }
 
   prove every c in 0..sizes.size { next[c] == sizes[c] or rank < ranks.of(c, next[c]) } by {
     ranks.differ(c, next[c], title.catalog, title.index)
   }
 
   counts_the_lower(ranks, sizes, cut, rank)
-  counts_the_lower(ranks, sizes, next, rank + 1)
 }
 
 // The merge has every title that it has counted, at the position that the title's rank gives.
@@ -262,10 +210,7 @@ proof fn has_what_it_counted(ranks: Ranks, sizes: [Int], entry: Entry, steps: In
   spec position = count_below(ranks, sizes, ranks.of(entry.catalog, entry.index))
   claim 0 <= position < steps and title_at(ranks, sizes, position) == entry
 
-  if steps == 0 {
-    unfold counts_at(ranks, sizes, steps)
-  } else {
-    takes_next(ranks, sizes, steps - 1)
+  if steps > 0 {
     rank_gives_position(ranks, sizes, steps - 1)
     if title_at(ranks, sizes, steps - 1) != entry {
       has_what_it_counted(ranks, sizes, entry, steps - 1)
@@ -294,7 +239,6 @@ pub proof fn ranks_rise(ranks: Ranks, sizes: [Int], earlier: Int, later: Int) {
   counts_are_a_cut(ranks, sizes, later)
   rank_gives_position(ranks, sizes, later)
   counts_the_earlier(ranks, sizes, cut, earlier)
-  prove ranks.of(first.catalog, first.index) <= ranks.of(first.catalog, cut[first.catalog] - 1)
 }
 
 pub proof fn counts_are_of_titles(ranks: Ranks, sizes: [Int], position: Int, catalog: Int) {
@@ -303,9 +247,7 @@ pub proof fn counts_are_of_titles(ranks: Ranks, sizes: [Int], position: Int, cat
   claim counts_at(ranks, sizes, position)[catalog]
     == full_merge(ranks, sizes)[..position].count(entry => entry.catalog == catalog)
 
-  if position == 0 {
-    unfold counts_at(ranks, sizes, position)
-  } else {
+  if position > 0 {
     takes_next(ranks, sizes, position - 1)
     counts_are_of_titles(ranks, sizes, position - 1, catalog)
   }
@@ -326,27 +268,11 @@ pub proof fn lower_ranks_come_first(ranks: Ranks, sizes: [Int], bound: Int, posi
     } by {
       if i < position { ranks_rise(ranks, sizes, i, position) }
     }
-
-    first_ones_count(
-      all[..position + 1],
-      entry => ranks.of(entry.catalog, entry.index) < bound,
-      position + 1,
-    )
-    count_join(
-      all[..position + 1],
-      all[position + 1..],
-      entry => ranks.of(entry.catalog, entry.index) < bound,
-    )
   } else {
     prove every i, entry in all[position..] { ranks.of(entry.catalog, entry.index) >= bound } by {
       if i > 0 { ranks_rise(ranks, sizes, position, position + i) }
     }
 
     first_ones_count(all[position..], entry => ranks.of(entry.catalog, entry.index) < bound, 0)
-    count_join(
-      all[..position],
-      all[position..],
-      entry => ranks.of(entry.catalog, entry.index) < bound,
-    )
   }
 }

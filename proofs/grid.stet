@@ -19,7 +19,6 @@ proof fn Grid.is_in_order(self, earlier: Int, later: Int) {
   spec second = @full_merge()[later]
   claim precedes(@catalogs, first, second)
 
-  @is_switched()
   rank_gives_position(ranks_of(@catalogs), @sizes, earlier)
   rank_gives_position(ranks_of(@catalogs), @sizes, later)
   ranks_rise(ranks_of(@catalogs), @sizes, earlier, later)
@@ -32,10 +31,8 @@ proof fn Grid.has_if_shown(self, entry: Entry) {
     == (entry.catalog < @sizes.size and entry.index < @sizes[entry.catalog])
 
   ranks = ranks_of(@catalogs)
-  @is_switched()
   if entry.catalog < @sizes.size and entry.index < @sizes[entry.catalog] {
     title_is_at_its_count(ranks, @sizes, entry)
-    prove @full_merge()[count_below(ranks, @sizes, ranks.of(entry.catalog, entry.index))] == entry
   } else {
     prove every position, title in @full_merge() { title != entry } by {
       rank_gives_position(ranks, @sizes, position)
@@ -64,19 +61,6 @@ proof fn counts_by_rank<C: Catalog>(catalogs: [C], sizes: [Int], entry: Entry) {
     ranks_agree(catalogs, other.catalog, other.index, entry.catalog, entry.index)
     ranks_agree(catalogs, entry.catalog, entry.index, other.catalog, other.index)
   }
-
-  count_same(
-    all,
-    other => precedes(catalogs, other, entry),
-    other => ranks.of(other.catalog, other.index) < rank,
-  )
-  count_same(
-    all,
-    other => not precedes(catalogs, entry, other),
-    other => ranks.of(other.catalog, other.index) < rank + 1,
-  )
-  unfold count_below(ranks, sizes, rank)
-  unfold count_below(ranks, sizes, rank + 1)
 }
 
 proof fn Grid.places_title_of(self, page: Page, at: Int) {
@@ -93,24 +77,8 @@ proof fn Grid.places_title_of(self, page: Page, at: Int) {
     @count_before(entry) == page.start + at and @count_through(entry) == page.start + at + 1
   }
 
-  @is_switched()
   rank_gives_position(ranks, page.cursor.sizes, page.start + at)
   counts_by_rank(@catalogs, @sizes, entry)
-}
-
-proof fn search_ends_before_title(
-  ranks: Ranks,
-  sizes: [Int],
-  low: [Int],
-  high: [Int],
-  cut: [Int],
-  entry: Entry,
-) {
-  require surround(ranks, sizes, low, high, entry)
-  require splits_at(ranks, low, high, cut, 1, ranks.of(entry.catalog, entry.index))
-  require entry.catalog < cut.size
-    and min(entry.index, sizes.get(entry.catalog) else 0) == cut[entry.catalog]
-  claim is_cut_before(ranks, sizes, cut, entry)
 }
 
 proof fn search_ends_at_key<C: Catalog>(
@@ -133,7 +101,6 @@ proof fn Grid.counts_lesser_keys(self, cut: [Int], key: C.Key) {
     == @full_merge().count(entry => is_below(@catalogs, entry.catalog, entry.index, key))
 
   ranks = ranks_of(@catalogs)
-  @is_switched()
   prove every c in 0..cut.size {
     every d in 0..cut.size {
       if cut[c] > 0 and cut[d] < @sizes[d] { ranks.of(c, cut[c] - 1) <= ranks.of(d, cut[d]) }
@@ -142,8 +109,6 @@ proof fn Grid.counts_lesser_keys(self, cut: [Int], key: C.Key) {
     lower_ranks_are_below(@catalogs, d, cut[d], c, cut[c] - 1, key)
   }
 
-  prove is_cut(ranks, @sizes, cut)
-  full_merge.passes_through(ranks, @sizes, cut)
   prove every position, title in @full_merge() {
     is_below(@catalogs, title.catalog, title.index, key) == (position < cut.sum())
   } by {
@@ -166,7 +131,6 @@ internal proof fn Grid.counts_to_position(self, position: Int) {
   spec entry = @full_merge()[position]
   claim @count_before(entry) == position and @count_through(entry) == position + 1
 
-  @is_switched()
   rank_gives_position(ranks_of(@catalogs), @sizes, position)
   counts_by_rank(@catalogs, @sizes, entry)
 }
@@ -180,7 +144,6 @@ internal proof fn Grid.counts_split_it(self, entry: Entry) {
   } by {
     ranks = ranks_of(@catalogs)
     rank = ranks.of(entry.catalog, entry.index)
-    @is_switched()
     counts_by_rank(@catalogs, @sizes, entry)
     rank_gives_position(ranks, @sizes, position)
     full_merge.lower_ranks_come_first(ranks, @sizes, rank, position)

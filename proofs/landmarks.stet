@@ -37,14 +37,6 @@ spec fn is_title_below<C: Catalog>(catalogs: [C], title: Entry, key: C.Key) -> B
   is_below(catalogs, title.catalog, title.index, key)
 }
 
-proof fn rows_stay(counts: [u32], more: [u32], rows: Int, landmark: Int) {
-  require counts.size == rows * more.size, 0 <= landmark <= rows
-  claim row(counts + more, landmark, more.size)
-    == if landmark < rows { row(counts, landmark, more.size) } else { more }
-
-  scaling_keeps_order(landmark, rows, more.size)
-}
-
 proof fn adding_keeps_them_true(
   ranks: Ranks,
   before: Landmarks,
@@ -57,37 +49,12 @@ proof fn adding_keeps_them_true(
   require counts.size == cut.size and every c in 0..cut.size { counts[c] == cut[c] }
   require after.titles == before.titles + [title], after.counts == before.counts + counts
   claim after.are_true(ranks)
-
-  unfold before.are_true(ranks)
-  prove every landmark, each_title in after.titles {
-    is_landmark(ranks, row(after.counts, landmark, ranks.catalog_count()), each_title)
-  } by {
-    rows_stay(before.counts, counts, before.titles.size, landmark)
-  }
-
-  unfold after.are_true(ranks)
 }
 
 // That stays true when catalogs are switched off.
 proof fn Landmarks.is_before_its_title(self, ranks: Ranks, landmark: Int, sizes: [Int]) {
   require @are_true(ranks), is_exact(ranks, sizes), 0 <= landmark < @titles.size
   claim is_cut_before(ranks, sizes, @shown_cut(landmark, sizes), @titles[landmark])
-
-  prove is_landmark(ranks, row(@counts, landmark, sizes.size), @titles[landmark])
-}
-
-proof fn Landmarks.has_title_on_one_side(self, ranks: Ranks, landmark: Int, entry: Entry) {
-  require @are_true(ranks), 0 <= landmark < @titles.size
-  require entry.catalog < ranks.catalog_count(), entry.index < ranks.count(entry.catalog)
-
-  spec rank = ranks.of(@titles[landmark].catalog, @titles[landmark].index)
-  claim if @count(landmark, ranks.catalog_count(), entry.catalog) <= entry.index {
-    rank <= ranks.of(entry.catalog, entry.index)
-  } else {
-    ranks.of(entry.catalog, entry.index) <= rank
-  }
-
-  prove is_landmark(ranks, row(@counts, landmark, ranks.catalog_count()), @titles[landmark])
 }
 
 proof fn Landmarks.has_key_on_one_side<C: Catalog>(
@@ -114,7 +81,6 @@ proof fn Landmarks.has_key_on_one_side<C: Catalog>(
       }
   } by {
     title = @titles[landmark]
-    @is_before_its_title(ranks, landmark, sizes)
     lower_ranks_are_below(catalogs, c, cut[c] - 1, title.catalog, title.index, key)
     lower_ranks_are_below(catalogs, title.catalog, title.index, c, cut[c], key)
   }

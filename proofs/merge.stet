@@ -114,36 +114,6 @@ spec fn moved(cut: [Int], direction: Direction, stride: Int, catalog: Int) -> [I
   )
 }
 
-proof fn one_head_changes<C: Catalog>(
-  catalogs: [C],
-  limit: [Int],
-  cut: [Int],
-  next: [Int],
-  direction: Direction,
-  offset: Int,
-  heads: [C.Key?],
-  next_heads: [C.Key?],
-  catalog: Int,
-) {
-  require are_heads(catalogs, limit, cut, direction, offset, heads), 0 <= catalog < cut.size
-  require next.size == cut.size and next == cut.with_item_at(catalog, next[catalog])
-  require next_heads.size == heads.size
-    and 0 <= catalog < heads.size
-    and identical(next_heads, heads.with_item_at(catalog, next_heads[catalog]))
-  require catalog < limit.size
-    and catalog < next.size
-    and catalog < next_heads.size
-    and is_head(
-      catalogs,
-      catalog,
-      next[catalog] + offset,
-      limit[catalog],
-      direction,
-      next_heads[catalog],
-    )
-  claim are_heads(catalogs, limit, next, direction, offset, next_heads)
-}
-
 proof fn is_at_limit<C: Catalog>(
   catalogs: [C],
   low: [Int],
@@ -161,11 +131,6 @@ proof fn is_at_limit<C: Catalog>(
   require every c in 0..heads.size { beats(heads, direction, leader, c) }
 
   claim cut == limit
-
-  prove every c in 0..cut.size { cut[c] == limit[c] } by {
-    prove beats(heads, direction, leader, c) and heads[c] is none
-    prove is_head(catalogs, c, cut[c] + offset_of(direction, 1), limit[c], direction, heads[c])
-  }
 }
 
 proof fn winner_outranks<C: Catalog>(
@@ -197,7 +162,6 @@ proof fn winner_outranks<C: Catalog>(
   }
 
   ranks_agree(catalogs, c, i, d, j)
-  ranks_agree(catalogs, d, j, c, i)
 }
 
 proof fn winner_is_first<C: Catalog>(
@@ -264,8 +228,6 @@ proof fn step_stays_on_blocks(
       direction,
     )
   claim is_on_blocks(low, high, moved(cut, direction, stride, catalog), stride)
-
-  cuts.blocks_follow(cut[catalog] - low[catalog], stride)
 }
 
 proof fn step_keeps_a_cut(
@@ -282,9 +244,6 @@ proof fn step_keeps_a_cut(
   require entry.catalog < cut.size
     and entry.index == cut[entry.catalog] + offset_of(direction, stride)
   claim is_at(ranks, low, high, moved(cut, direction, stride, entry.catalog), stride, entry)
-
-  step_stays_on_blocks(low, high, cut, direction, stride, entry.catalog)
-  cases direction
 }
 
 proof fn step_is_merged(
@@ -308,10 +267,7 @@ proof fn step_is_merged(
 
   if direction is :forward {
     next_is_merged(ranks, sizes, cut, entry.catalog)
-    prove entry == title_at(ranks, sizes, position + earlier.size)
   } else {
-    step_keeps_a_cut(ranks, low, sizes, cut, direction, 1, entry)
     next_is_merged(ranks, sizes, moved(cut, direction, 1, entry.catalog), entry.catalog)
-    prove entry == title_at(ranks, sizes, position - 1 - earlier.size)
   }
 }

@@ -4,7 +4,7 @@
 // most that one" holds for any catalogs, and only a proof that needs ranks to differ has to ask.
 
 import ../catalog { Catalog }
-import ../order { are_sorted, comes_before, has_title, is_below, is_sorted, keys_in }
+import ../order { are_sorted, comes_before, has_title, is_below, keys_in }
 
 // There's a row for each catalog, or else no rows.
 pub spec type Ranks { rows: List<List<Int>> }
@@ -94,8 +94,6 @@ pub proof fn ranks_agree<C: Catalog>(catalogs: [C], c: Int, i: Int, d: Int, j: I
   }
 
   if are_sorted(catalogs) and has_title(catalogs, c, i) and has_title(catalogs, d, j) {
-    rank_is_counted(catalogs, c, i)
-    rank_is_counted(catalogs, d, j)
     counts_agree(catalogs, c, i, d, j)
   }
 }
@@ -116,12 +114,6 @@ pub proof fn lower_ranks_are_below<C: Catalog>(
   }
 
   ranks_agree(catalogs, d, j, c, i)
-}
-
-pub proof fn keys_are_known<C: Catalog>(catalogs: [C], catalog: Int) {
-  claim if are_sorted(catalogs) and 0 <= catalog < catalogs.size {
-    catalogs[catalog].keys() is not none and is_sorted(keys_in(catalogs, catalog))
-  }
 }
 
 // How many titles come before title i of catalog c, in the catalogs before d and the first j of
@@ -155,25 +147,6 @@ spec fn row_of<C: Catalog>(catalogs: [C], catalog: Int) -> [Int] {
   range_list(0, keys_in(catalogs, catalog).size).map(index => rank(catalogs, catalog, index))
 }
 
-proof fn rank_is_counted<C: Catalog>(catalogs: [C], c: Int, i: Int) {
-  require are_sorted(catalogs), has_title(catalogs, c, i)
-  claim ranks_of(catalogs).of(c, i) == rank(catalogs, c, i)
-
-  unfold ranks_of(catalogs)
-  prove ranks_of(catalogs).rows[c] == row_of(catalogs, c)
-}
-
-proof fn is_an_order<C: Catalog>(catalogs: [C], c: Int, i: Int, d: Int, j: Int, e: Int, k: Int) {
-  claim not comes_before(catalogs, c, i, c, i)
-  claim if has_title(catalogs, c, i) and has_title(catalogs, d, j) and (c != d or i != j) {
-    comes_before(catalogs, c, i, d, j) or comes_before(catalogs, d, j, c, i)
-  }
-
-  claim if comes_before(catalogs, c, i, d, j) and comes_before(catalogs, d, j, e, k) {
-    comes_before(catalogs, c, i, e, k)
-  }
-}
-
 proof fn counts_rise<C: Catalog>(catalogs: [C], c: Int, i: Int, d: Int, j: Int, e: Int, k: Int) {
   require comes_before(catalogs, c, i, d, j), c >= 0, has_title(catalogs, c, i), e >= 0, k >= 0
   decreases (e, k)
@@ -182,7 +155,6 @@ proof fn counts_rise<C: Catalog>(catalogs: [C], c: Int, i: Int, d: Int, j: Int, 
 
   if k > 0 {
     counts_rise(catalogs, c, i, d, j, e, k - 1)
-    is_an_order(catalogs, e, k - 1, c, i, d, j)
   } else {
     if e > 0 {
       counts_rise(catalogs, c, i, d, j, e - 1, keys_in(catalogs, e - 1).size)
@@ -195,7 +167,6 @@ proof fn counts_agree<C: Catalog>(catalogs: [C], c: Int, i: Int, d: Int, j: Int)
   claim comes_before(catalogs, c, i, d, j) == (rank(catalogs, c, i) < rank(catalogs, d, j))
   claim if rank(catalogs, c, i) == rank(catalogs, d, j) { c == d and i == j }
 
-  is_an_order(catalogs, c, i, d, j, c, i)
   if comes_before(catalogs, c, i, d, j) { counts_rise(catalogs, c, i, d, j, catalogs.size, 0) }
   if comes_before(catalogs, d, j, c, i) { counts_rise(catalogs, d, j, c, i, catalogs.size, 0) }
 }
@@ -207,8 +178,6 @@ proof fn row_rises<C: Catalog>(catalogs: [C], c: Int) {
   claim every later in 0..row.size {
     every earlier in 0..later { row[earlier] < row[later] }
   } by {
-    keys_are_known(catalogs, c)
-    prove comes_before(catalogs, c, earlier, c, later)
     counts_agree(catalogs, c, earlier, c, later)
   }
 }

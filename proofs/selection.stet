@@ -44,7 +44,6 @@ proof fn key_stands_for_title<C: Catalog>(
   }
 
   ranks_agree(catalogs, catalog, index, pivot.catalog, pivot.index)
-  ranks_agree(catalogs, pivot.catalog, pivot.index, catalog, index)
 }
 
 // Whether a title was put on the right side of a rank, if it's below the limit.

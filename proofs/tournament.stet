@@ -28,12 +28,6 @@ spec fn Bracket.right(self, node: Int) -> Int {
   if @is_match(node) { @matches[node - @players()].1 } else { 0 }
 }
 
-proof fn Bracket.sides_meet(self, node: Int) {
-  require @is_match(node)
-  claim @left(node) != @right(node)
-  claim @parent(@left(node)) == node and @parent(@right(node)) == node
-}
-
 // Whether a player's way to the final goes through a node.
 spec fn Bracket.is_under(self, player: Int, node: Int) -> Bool {
   decreases max(node, 0)
@@ -93,9 +87,6 @@ proof fn Bracket.one_way_up(self, player: Int, lower: Int, upper: Int) {
   decreases upper
   claim @parent(lower) <= upper
 
-  prove @is_match(upper)
-
-  @sides_meet(upper)
   side = if @is_under(player, @left(upper)) { @left(upper) } else { @right(upper) }
   if lower < side { @one_way_up(player, lower, side) }
   if side < lower { @one_way_up(player, side, lower) }
@@ -105,7 +96,6 @@ proof fn Bracket.one_side_only(self, player: Int, node: Int) {
   require @is_match(node)
   claim not (@is_under(player, @left(node)) and @is_under(player, @right(node)))
 
-  @sides_meet(node)
   if @is_under(player, @left(node)) and @is_under(player, @right(node)) {
     @one_way_up(player, min(@left(node), @right(node)), max(@left(node), @right(node)))
   }
@@ -132,16 +122,11 @@ proof fn Bracket.winner_beats<K: Ordered>(
   claim beats(keys, direction, @winner(keys, direction, node), player)
 
   if @is_match(node) {
-    (left, right) = (@winner(keys, direction, @left(node)), @winner(keys, direction, @right(node)))
     if @is_under(player, @left(node)) {
       @winner_beats(keys, direction, player, @left(node))
-      beats_is_an_order(keys, direction, right, left, player)
     } else {
       @winner_beats(keys, direction, player, @right(node))
-      beats_is_an_order(keys, direction, left, right, player)
     }
-  } else {
-    beats_is_an_order(keys, direction, player, player, player)
   }
 }
 
@@ -151,21 +136,6 @@ proof fn Bracket.winner_beats_all<K: Ordered>(self, keys: [K?], direction: Direc
 
   @reaches_root(player, player)
   @winner_beats(keys, direction, player, @root())
-}
-
-proof fn Bracket.match_is_played<K: Ordered>(self, keys: [K?], direction: Direction, number: Int) {
-  require 0 <= number < @matches.size
-
-  spec node = @players() + number
-  spec left = @winner(keys, direction, @matches[number].0)
-  spec right = @winner(keys, direction, @matches[number].1)
-  claim 0 <= @matches[number].0 < node and 0 <= @matches[number].1 < node
-  claim @winner(keys, direction, node)
-    == if beats(keys, direction, left, right) { left } else { right }
-  claim @loser(keys, direction, number)
-    == if beats(keys, direction, left, right) { right } else { left }
-
-  prove @left(node) == @matches[number].0 and @right(node) == @matches[number].1
 }
 
 spec fn differ_only_at<K: Ordered>(before: [K?], after: [K?], player: Int) -> Bool {
@@ -192,10 +162,6 @@ proof fn Bracket.winner_stands<K: Ordered>(
   if @is_match(node) {
     @winner_stands(before, after, direction, player, @left(node))
     @winner_stands(before, after, direction, player, @right(node))
-    (left, right) =
-      (@winner(after, direction, @left(node)), @winner(after, direction, @right(node)))
-    prove left != player and right != player
-    prove beats(before, direction, left, right) == beats(after, direction, left, right)
   }
 }
 
@@ -219,8 +185,6 @@ proof fn Bracket.losers_outlast_winner<K: Ordered>(
     best = @winner(before, direction, node)
     @winner_beats(before, direction, player, node)
     @winner_beats_all(before, direction, best)
-    beats_is_an_order(before, direction, best, player, player)
-    prove best == player
     @one_side_only(player, node)
     other = if @is_under(player, @left(node)) { @right(node) } else { @left(node) }
     @winner_stands(before, after, direction, player, other)
@@ -247,8 +211,6 @@ proof fn Bracket.next_match_is_replayed<K: Ordered>(
   claim @loser(keys, direction, number) == if wins { rival } else { leader }
 
   @one_side_only(player, @parent(node))
-  other = if @left(@parent(node)) == node { @right(@parent(node)) } else { @left(@parent(node)) }
-  prove rival == @winner(keys, direction, other)
   beats_is_an_order(keys, direction, leader, rival, rival)
 }
 
@@ -268,6 +230,5 @@ proof fn Bracket.skipped_matches_stand<K: Ordered>(
     @loser_without(keys, direction, player, number) == @loser(keys, direction, number)
   } by {
     if @is_under(player, @players() + number) { @one_way_up(player, node, @players() + number) }
-    prove not @is_under(player, @players() + number)
   }
 }
