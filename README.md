@@ -72,7 +72,27 @@ Nearly all of that memory is the titles themselves. bench/main.stet times single
 A program that jumps around 64 computed catalogs, with 2^56 titles in all, peaks at under 1 MB.
 
 ## What's proved
-- If a read fails in `set_switches`, `focus_at` or `focus_on`, the grid is left exactly as it was.
-- If the focused title is still shown after `set_switches`, it still has the focus, unless you passed `keeps_focus: false`. Its new position is only tested.
+These hold for sorted catalogs of any number and size, after any series of calls. The *full merge* is every title of the catalogs that are on, sorted by key, then by catalog, and then by index.
 
-The rest is only tested. Pages, paging, positions and where the focus goes are compared with a plain full merge, on generated catalogs that are full of ties, and in long sessions on Lists, `Titles` and catalogs that aren't in memory. Jumps are also tried on grids of up to 2^56 titles, with a limit on how many keys they read. Indexes, sums and the number of switches are checked at run time, where the compiler hasn't shown them to be safe.
+- **Pages.** Every page is the same slice of the full merge, and there's no page only if `start` is negative or that slice is empty. `counts_before` counts the titles of the full merge.
+- **Paging.** `page_after` starts with the first shown title that follows the old page, and `page_before` ends with the last one that precedes it, whatever has been switched since. Paging down from the top, or up from the end, shows each title exactly once.
+- **Positions.** `position_of` and `focus` give a title's place in the full merge, and `position_of_key` counts the titles with lesser keys.
+- **The focus.** It goes where `focus_at` or `focus_on` says. After a switch it stays on its title if that's still shown, and otherwise goes to the nearest following one, or else to the last. With `keeps_focus: false` it goes to the first.
+- **Failed reads.** If a read fails in `switch`, `set_switches`, `focus_at` or `focus_on`, the grid is left exactly as it was.
+- **What's kept.** A grid has at most 1,023 landmarks, the focus remembers at most 177 merged titles, and a page at most 160 besides its own.
+- **Jumps.** With k catalogs, a jump's merge starts at most 4k + 32 titles from its page, not counting those that the focus remembers.
+- `find_unsorted` returns none exactly when a catalog is sorted. `Titles.push` keeps the earlier titles, and `at` reads back what was pushed.
+
+The claims are in mergedlists.stet, order.stet defines the order, and proved.stet has the laws about several calls. The lemmas are in proofs/.
+
+### Where the proofs stop
+- They're about calls that return. That no call panics or runs forever is only tested. Indexes, sums, the number of switches and the ranges that a search is given are checked at run time, where the compiler hasn't shown them to be safe.
+- They're made for `List<Text>`, slices of Ints, `Titles`, the demo's catalogs, and a catalog that isn't in memory and may fail at any read. Other types run the same code. If a claim of your own relies on a grid's, your program proves it again for your type.
+- The claims about order only cover a catalog that says what its keys are, by `spec fn keys`. Lists, slices and `Titles` do. It's optional for your own type, is never run, and the demo shows how to write it.
+- A page has to come from a grid with the same catalogs, and nothing checks that.
+
+### What's only tested
+- How many keys are read, and so that a jump's search is short. Each kind of jump has a limit, in memory and not, on grids of up to 2^56 titles and catalogs on both sides of 2^32.
+- `Titles.of` and `Titles.sorted`, which index `find_unsorted` returns, and that a grid of unsorted catalogs still names titles that are shown.
+
+Pages, paging, positions and the focus are also compared with a plain full merge, on generated catalogs that are full of ties and in long sessions. Memory in bytes, which includes a call's working space and a list's spare room, was only measured by hand.
