@@ -74,6 +74,9 @@ fn switch_and_turn<C: Catalog>(edit grid: Grid<C>, page: Page, take switches: Li
   next = grid.page_after(page, page.entries.size)
   proof if applies {
     grid.is_fully_merged()
+
+    // The old page's last title is still one of the catalogs', even if it's hidden now.
+    grid.places_title_of(page, page.entries.size - 1)
     grid.counts_split_it(last)
   }
 

@@ -63,7 +63,7 @@ proof fn counts_by_rank<C: Catalog>(catalogs: [C], sizes: [Int], entry: Entry) {
   }
 }
 
-proof fn Grid.places_title_of(self, page: Page, at: Int) {
+internal proof fn Grid.places_title_of(self, page: Page, at: Int) {
   require @is_sound(), page.is_from(@catalogs), 0 <= at < page.entries.size
 
   spec ranks = ranks_of(@catalogs)
