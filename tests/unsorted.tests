@@ -9,6 +9,16 @@ test "find_unsorted points to the first title that's out of order" (titles: List
   }
 }
 
+const nan = 0.0 / 0.0
+
+test "a NaN has no place in the order, so find_unsorted points to it" {
+  expect find_unsorted<List<F64>>([3.0, nan, 1.0]) == 1
+  expect find_unsorted<List<F64>>([1.0, 4.0, nan]) == 2
+  expect find_unsorted<List<F64>>([nan]) == 0
+  expect find_unsorted<List<(Int, F64)>>([(1, 0.5), (2, nan), (3, 0.5)]) == 1
+  expect find_unsorted<List<F64>>([-F64.infinity(), 0.0, -0.0, F64.infinity()]) is none
+}
+
 type Step = jump(u8) | next | previous | focus_at(u8) | switch(u8, Bool)
 
 test "with unsorted catalogs, pages and the focus still name titles that are shown" (
