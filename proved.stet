@@ -135,6 +135,14 @@ pub fn grid_of_lists(take catalogs: List<List<Text>>) -> Grid<List<Text>> {
   Grid.new(catalogs)
 }
 
+// Floats are the only keys that can have no order, as a NaN doesn't. find_unsorted passes just the
+// lists that std calls sorted, and that have none.
+pub fn can_browse_floats(ratings: List<F64>) -> Bool {
+  claim result == (ratings.is_sorted() and not ratings.any(rating => rating.is_nan()))
+
+  find_unsorted(ratings) is none
+}
+
 // Makes every call at least once.
 fn browse<C: Catalog>(take catalogs: List<C>, position: Size, entry: Entry, key: C.Key)
     fails C.Failure {
@@ -155,6 +163,10 @@ pub fn browse_stored(take catalogs: List<Stored>, position: Size, entry: Entry, 
 }
 
 pub fn browse_lists(take catalogs: List<List<Text>>, position: Size, entry: Entry, key: Text) {
+  browse(catalogs, position, entry, key)
+}
+
+pub fn browse_floats(take catalogs: List<List<F64>>, position: Size, entry: Entry, key: F64) {
   browse(catalogs, position, entry, key)
 }
 
