@@ -2,9 +2,9 @@
 
 import type_parts { Slice }
 
-// A list of titles in which no key is less than the one before it. The package reads one key at a
-// time, so the titles can stay in a file or in a packed table. They mustn't change while a grid has
-// them.
+// A list of titles in which no key is less than the one before it, and none has a NaN. The package
+// reads one key at a time, so the titles can stay in a file or in a packed table. They mustn't
+// change while a grid has them.
 pub trait Catalog {
   // What the titles are sorted by. It may borrow from the catalog, as a Str does.
   type Key: Ordered
@@ -22,7 +22,9 @@ pub trait Catalog {
 
   // The index is always less than title_count().
   key_at(self, index: Size) -> Self.Key fails Self.Failure
-    claim if succeeds and @keys() is some(keys) and index < keys.size { result == keys[index] }
+    claim if succeeds and @keys() is some(keys) and index < keys.size {
+      identical(result, keys[index])
+    }
 
   // The rest are for the package's own catalogs, and only make them faster.
 

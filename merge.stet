@@ -7,13 +7,13 @@
 part proofs/merge
 
 import ./catalog { Catalog, Entry }
-import ./order { has_title, keys_in }
+import ./order { are_sorted, has_title, keys_in }
 import ./proofs/cuts {
   fits, is_aligned, is_between, is_cut, is_cut_within, splits_at, sums_in_order,
 }
 import ./proofs/full_merge { can_merge, next_is_merged, title_at }
 import ./proofs/ranks { Ranks, ranks_agree, ranks_of }
-import ./tournament { Bracket, Direction, Tournament, beats }
+import ./tournament { Bracket, Direction, Tournament, beats, have_an_order }
 
 // Favors the long catalogs. Any that isn't in memory may be off, and unable to give its size.
 pub fn bracket_for<C: Catalog>(catalogs: [C]) -> Bracket {

@@ -467,22 +467,26 @@ pub fn Grid.set_switches(edit self, take switches: List<Bool>, keeps_focus: Bool
   @switches = switches
 }
 
-// Returns the index of the first title whose key is less than the one before it, or none if the
-// catalog is sorted. It reads the whole catalog, which is why a grid doesn't check for itself.
+// Returns the index of the first title whose key is less than the one before it or has a NaN, or
+// none if the catalog is sorted. It reads the whole catalog, which is why a grid doesn't check for
+// itself.
 pub fn find_unsorted<C: Catalog>(titles: C) -> Size? fails C.Failure {
   claim if succeeds and titles.keys() is some(keys) { (result is none) == order.is_sorted(keys) }
 
   if titles.title_count() == 0 { return none }
   var previous = titles.key_at(0)
+  if has_nan(previous) { return 0 }
   for index in 1..titles.title_count() {
     invariant if titles.keys() is some(keys) {
-      previous == keys[index - 1] and order.is_sorted(keys[..index])
+      identical(previous, keys[index - 1]) and order.is_sorted(keys[..index])
     }
 
     key = titles.key_at(index)
-    if key < previous { return index }
+    if key < previous or has_nan(key) { return index }
     previous = key
   }
 
   none
 }
+
+fn has_nan<K: Ordered>(key: K) -> Bool { key != key }

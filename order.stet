@@ -2,9 +2,10 @@
 
 import ./catalog { Catalog, Entry }
 
+// A key that has a NaN isn't equal to itself, and has no place in the order.
 pub spec fn is_sorted<K: Ordered>(keys: [K]) -> Bool {
   every later in 0..keys.size {
-    every earlier in 0..later { not (keys[later] < keys[earlier]) }
+    keys[later] == keys[later] and every earlier in 0..later { not (keys[later] < keys[earlier]) }
   }
 }
 

@@ -146,6 +146,11 @@ pub spec fn beats<K: Ordered>(keys: [K?], direction: Direction, player: Int, riv
   }
 }
 
+// Whether none has a NaN. Otherwise a player may beat one who beats another, and lose to that one.
+pub spec fn have_an_order<K: Ordered>(keys: [K?]) -> Bool {
+  every player in 0..keys.size { keys[player] == keys[player] }
+}
+
 pub fn Tournament.new(
   bracket: Bracket,
   take keys: List<C.Key?>,
@@ -174,11 +179,16 @@ pub fn Tournament.new(
 
 // Returns the player whose key comes first, or none if no player has one.
 pub fn Tournament.winner(self) -> Size? {
-  claim every player in 0..@keys.size { beats(@keys, @direction, @leader, player) }
+  claim if result is none or have_an_order(@keys) {
+    every player in 0..@keys.size { beats(@keys, @direction, @leader, player) }
+  }
+
   claim 0 <= @leader < @keys.size and (result is none) == (@keys[@leader] is none)
   claim if result is some(winner) { winner == @leader }
 
-  prove every player in 0..@keys.size { beats(@keys, @direction, @leader, player) } by {
+  prove every player in 0..@keys.size {
+    if @keys[@leader] is none or have_an_order(@keys) { beats(@keys, @direction, @leader, player) }
+  } by {
     @bracket.winner_beats_all(@keys, @direction, player)
   }
 

@@ -65,7 +65,8 @@ spec fn is_head<C: Catalog>(
 
   key = head else return not is_within(index, bound, direction)
   is_within(index, bound, direction)
-    and (not has_title(catalogs, catalog, index) or key == keys_in(catalogs, catalog)[index])
+    and (not has_title(catalogs, catalog, index)
+      or identical(key, keys_in(catalogs, catalog)[index]))
 }
 
 spec fn are_heads<C: Catalog>(
@@ -152,7 +153,8 @@ proof fn winner_outranks<C: Catalog>(
     and c != d
     and is_head(catalogs, c, i, bound, direction, heads[c])
     and is_head(catalogs, d, j, other_bound, direction, heads[d])
-  require beats(heads, direction, c, d), is_within(j, other_bound, direction)
+  require beats(heads, direction, c, d) or not are_sorted(catalogs)
+  require is_within(j, other_bound, direction)
   require 0 <= i < ranks.count(c), 0 <= j < ranks.count(d)
 
   claim if direction is :forward {
@@ -183,10 +185,13 @@ proof fn winner_is_first<C: Catalog>(
   require 0 <= winner < cut.size
     and winner < limit.size
     and is_within(cut[winner] + offset, limit[winner], direction)
-  require every c in 0..heads.size { beats(heads, direction, winner, c) }
+  require if have_an_order(heads) {
+    every c in 0..heads.size { beats(heads, direction, winner, c) }
+  }
 
   claim is_first(ranks, low, high, cut, direction, stride, winner)
 
+  prove if are_sorted(catalogs) { have_an_order(heads) }
   rank = ranks.of(winner, cut[winner] + offset)
   prove every d in 0..cut.size {
     if d != winner and is_within(cut[d] + offset, limit[d], direction) {

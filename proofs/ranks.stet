@@ -148,6 +148,7 @@ spec fn row_of<C: Catalog>(catalogs: [C], catalog: Int) -> [Int] {
 }
 
 proof fn counts_rise<C: Catalog>(catalogs: [C], c: Int, i: Int, d: Int, j: Int, e: Int, k: Int) {
+  require are_sorted(catalogs)
   require comes_before(catalogs, c, i, d, j), c >= 0, has_title(catalogs, c, i), e >= 0, k >= 0
   decreases (e, k)
   claim counted(catalogs, c, i, e, k) + Int(c < e or (c == e and i < k))
@@ -163,7 +164,7 @@ proof fn counts_rise<C: Catalog>(catalogs: [C], c: Int, i: Int, d: Int, j: Int, 
 }
 
 proof fn counts_agree<C: Catalog>(catalogs: [C], c: Int, i: Int, d: Int, j: Int) {
-  require has_title(catalogs, c, i), has_title(catalogs, d, j)
+  require are_sorted(catalogs), has_title(catalogs, c, i), has_title(catalogs, d, j)
   claim comes_before(catalogs, c, i, d, j) == (rank(catalogs, c, i) < rank(catalogs, d, j))
   claim if rank(catalogs, c, i) == rank(catalogs, d, j) { c == d and i == j }
 
@@ -183,7 +184,7 @@ proof fn row_rises<C: Catalog>(catalogs: [C], c: Int) {
 }
 
 proof fn rows_differ<C: Catalog>(catalogs: [C], c: Int, d: Int) {
-  require c != d
+  require are_sorted(catalogs), c != d
   claim every i, number in row_of(catalogs, c) {
     every j, other in row_of(catalogs, d) { number != other }
   } by {

@@ -34,7 +34,7 @@ proof fn key_stands_for_title<C: Catalog>(
     and 0 <= index < ranks.count(catalog)
     and pivot.index < ranks.count(pivot.catalog)
     and (not has_title(catalogs, pivot.catalog, pivot.index)
-      or key == keys_in(catalogs, pivot.catalog)[pivot.index])
+      or identical(key, keys_in(catalogs, pivot.catalog)[pivot.index]))
   claim if applies and may_answer(catalogs, catalog, index, key, pivot.catalog, true) {
     ranks.of(catalog, index) <= ranks.of(pivot.catalog, pivot.index)
   }

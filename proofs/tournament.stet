@@ -76,7 +76,7 @@ proof fn beats_is_an_order<K: Ordered>(keys: [K?], direction: Direction, a: Int,
   require 0 <= a < keys.size, 0 <= b < keys.size, 0 <= c < keys.size
   claim beats(keys, direction, a, b) or beats(keys, direction, b, a)
   claim if beats(keys, direction, a, b) and beats(keys, direction, b, a) { a == b }
-  claim if beats(keys, direction, a, b) and beats(keys, direction, b, c) {
+  claim if have_an_order(keys) and beats(keys, direction, a, b) and beats(keys, direction, b, c) {
     beats(keys, direction, a, c)
   }
 }
@@ -119,7 +119,9 @@ proof fn Bracket.winner_beats<K: Ordered>(
   require keys.size == @players(), 0 <= player < keys.size, 0 <= node <= @root()
   require @is_under(player, node)
   decreases node
-  claim beats(keys, direction, @winner(keys, direction, node), player)
+
+  spec winner = @winner(keys, direction, node)
+  claim if keys[winner] is none or have_an_order(keys) { beats(keys, direction, winner, player) }
 
   if @is_match(node) {
     if @is_under(player, @left(node)) {
@@ -132,10 +134,27 @@ proof fn Bracket.winner_beats<K: Ordered>(
 
 proof fn Bracket.winner_beats_all<K: Ordered>(self, keys: [K?], direction: Direction, player: Int) {
   require keys.size == @players(), 0 <= player < keys.size
-  claim beats(keys, direction, @winner(keys, direction, @root()), player)
+
+  spec winner = @winner(keys, direction, @root())
+  claim if keys[winner] is none or have_an_order(keys) { beats(keys, direction, winner, player) }
 
   @reaches_root(player, player)
   @winner_beats(keys, direction, player, @root())
+}
+
+// Whoever wins the final has won each match on the way there.
+proof fn Bracket.wins_on_the_way<K: Ordered>(self, keys: [K?], direction: Direction, node: Int) {
+  spec player = @winner(keys, direction, @root())
+
+  require 0 <= node <= @root(), @is_under(player, node)
+  decreases @root() - node
+
+  claim @winner(keys, direction, node) == player
+
+  if node < @root() {
+    @wins_on_the_way(keys, direction, @parent(node))
+    @one_side_only(player, @parent(node))
+  }
 }
 
 spec fn differ_only_at<K: Ordered>(before: [K?], after: [K?], player: Int) -> Bool {
@@ -182,9 +201,7 @@ proof fn Bracket.losers_outlast_winner<K: Ordered>(
 
   node = @players() + number
   if @is_under(player, node) {
-    best = @winner(before, direction, node)
-    @winner_beats(before, direction, player, node)
-    @winner_beats_all(before, direction, best)
+    @wins_on_the_way(before, direction, node)
     @one_side_only(player, node)
     other = if @is_under(player, @left(node)) { @right(node) } else { @left(node) }
     @winner_stands(before, after, direction, player, other)

@@ -1,8 +1,6 @@
 #!/bin/sh
 # Releases a program that adds this package and has a catalog type of its own. Such a release proves
 # the package's claims again for that type, so they have to be true whatever it's sorted by.
-#
-# Run it from the package's folder.
 set -eu
 
 package=$PWD
