@@ -1,4 +1,6 @@
-import mergedlists { Entry, Grid }
+import mergedlists { Entry, Grid, Page }
+import sim
+import tasks
 import ../plain { Letter, full_merge, sorted_catalogs, switches_from }
 
 type PageSize = Int where 1 <= it <= 9
@@ -71,4 +73,20 @@ test "paging between switches takes the shown titles next to the old page" (
     page = found else continue
     expect page.entries == expected and shown.find(expected[0]) == page.start
   }
+}
+
+fn refuses(grid: Grid<List<Int>>, page: Page, is_forward: Bool) -> Bool {
+  sim.allow_panics(1)
+  tasks.isolated(() => {
+    _ = if is_forward { grid.page_after(page, 3) } else { grid.page_before(page, 3) }
+    false
+  }) catch _ {
+    true
+  }
+}
+
+test "a page from before a catalog gained a title is refused" {
+  page = try Grid<List<Int>>.new([[1, 3, 5, 7], [2, 4, 6, 8]]).page(2, 2)
+  refreshed = Grid<List<Int>>.new([[-1, 0, 1, 3, 5, 7], [2, 4, 6, 8]])
+  expect refuses(refreshed, page, each(true, false))
 }
