@@ -90,3 +90,27 @@ test "a page from before a catalog gained a title is refused" {
   refreshed = Grid<List<Int>>.new([[-1, 0, 1, 3, 5, 7], [2, 4, 6, 8]])
   expect refuses(refreshed, page, each(true, false))
 }
+
+type Refresh = add_title(Letter) | drop_title | add_catalog | drop_catalog
+
+test "so is a page from before any catalog grew, shrank, came or went" (
+  letters: List<List<Letter>>,
+  refresh: Refresh,
+  pick: u8,
+  place: u8,
+  is_forward: Bool,
+) {
+  // None is ever empty, since that would look like a catalog that's off.
+  var catalogs = sorted_catalogs((letters + [[]]).map(titles => titles + [2, 3]))
+  grid = Grid.new(catalogs)
+  page = try grid.page(Int(place) % grid.size, 2)
+  catalog = Int(pick) % catalogs.size
+  match refresh {
+    :add_title(letter) => catalogs[catalog] = (catalogs[catalog] + [Int(letter)]).sorted()
+    :drop_title => _ = catalogs[catalog].remove(0)
+    :add_catalog => catalogs.insert(catalog, [3])
+    :drop_catalog => _ = catalogs.remove(catalog)
+  }
+
+  expect refuses(Grid.new(catalogs), page, is_forward)
+}
