@@ -2,7 +2,7 @@
 
 ## Open questions
 - SPEC.md doesn't say where the focus goes when every catalog is switched off. For now there's no focus, and the grid remembers the title that had it last. When titles come back, the focus goes to that one, or to the nearest following one, or else to the last.
-- SPEC.md only has titles disappear when their catalog is switched off. So a catalog's contents are taken not to change while a grid has it, and new contents need a new grid.
+- SPEC.md only has titles disappear when their catalog is switched off. So a catalog's contents are taken not to change while a grid has it, and new contents need a new grid. Paging on from the old grid's page is refused if the catalogs' number or sizes show it, but a title that's replaced goes unnoticed. Should the focus and paging carry over to new contents? They'd have to keep a copy of a key.
 - SPEC.md says that a jump "merges only the visible page", on a device with little memory. For catalogs in memory, that's taken to allow a fixed number of landmarks, and merging a few dozen titles beside the page. It's taken to rule out an index of every title, though that would be much faster.
 
 ## Rules that must always hold
@@ -13,6 +13,7 @@
 5. A jump doesn't merge the pages before it. It reads a few titles of each catalog, and its memory grows only with the number of catalogs and the size of the page.
 
 ## Other rules
+- A key with a NaN has no place in the order, so its catalog counts as unsorted. 0.0 and -0.0 tie.
 - Titles that tie within one catalog keep the order that they have there.
 - Paging goes on from a title, and not from a position. So after a switch, the next page begins with the first shown title that follows the old page's last one, even if that one is now hidden.
 - Paging back to the start gives a short page, and not a full one that overlaps.

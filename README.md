@@ -43,7 +43,7 @@ A sorted List or slice is a catalog. To sort by something other than the whole i
 For text, `Titles` is a catalog that's smaller and faster than a `List<Text>`. It takes 4 bytes for each title beyond its text, and holds up to 4 GiB of text. Make one with `Titles.of(list)`, or with `Titles.new()` and `push`, and call `sorted()` if the titles aren't in order yet. `size()` and `at(index)` read it.
 
 - A grid doesn't check that its catalogs are sorted, since that would read them all, and it gives wrong pages if they aren't. `find_unsorted(catalog)` checks one. A catalog with a NaN in any key isn't sorted, even after `sort`. Text compares by its bytes, so use a folded key to ignore case.
-- A catalog mustn't change while a grid has it.
+- A catalog mustn't change while a grid has it. For new contents, make a new grid, and don't page on from the old one's pages. `page_after` and `page_before` panic if the number of catalogs or a size gives such a page away, and otherwise may return wrong titles.
 - A catalog that can no longer be read can still be switched off. The grid then reads it only to place one of its titles (the focus, or a page's edge) in a catalog that comes on. To avoid that, pass `keeps_focus: false` to `set_switches`, and ask for the page by its position.
 
 ## Speed
@@ -89,7 +89,7 @@ The claims are in mergedlists.stet, order.stet defines the order, and proved.ste
 - They're about calls that return. That no call panics or runs forever is only tested. Indexes, sums, the number of switches and the ranges that a search is given are checked at run time, where the compiler hasn't shown them to be safe.
 - They're made for `List<Text>`, `List<F64>`, slices of Ints, `Titles`, the demo's catalogs, and a catalog that isn't in memory and may fail at any read. Other types run the same code. If your program has a catalog type of its own, its release proves the claims that it needs again for that type.
 - The claims about order only cover a catalog that says what its keys are, by `spec fn keys`. Lists, slices and `Titles` do. It's optional for your own type, is never run, and the demo shows how to write it.
-- A page has to come from a grid with the same catalogs, and nothing checks that.
+- A page has to come from a grid with the same catalogs. Only their number is checked, and the size of each that both the page and the grid show.
 
 ### What's only tested
 - How many keys are read, and so that a jump's search is short. Each kind of jump has a limit, in memory and not, on grids of up to 2^56 titles and catalogs on both sides of 2^32.

@@ -225,9 +225,20 @@ pub fn Grid.page(self, start: Int, count: Size) -> Page? fails C.Failure {
   @page_at(@cursor_at(start, start, end), end - start)
 }
 
-// Returns up to `count` titles that follow a page's last one, or none if there aren't any. It needs
-// no search, and if catalogs have been switched since, it still goes on from that title.
+// Whether a page could have come from these catalogs, as far as their number and sizes show. A
+// switch only changes a size to 0 or from it.
+fn Grid.could_have_made(self, page: Page) -> Bool {
+  sizes = page.cursor.sizes
+  sizes.size == @sizes.size and every catalog, size in sizes {
+    size == @sizes[catalog] or size == 0 or @sizes[catalog] == 0
+  }
+}
+
+// Returns up to `count` titles that follow a page's last one, or none if there aren't any. If
+// catalogs have been switched since, it still goes on from that title, and only searches those that
+// have come on.
 pub fn Grid.page_after(self, page: Page, count: Size) -> Page? fails C.Failure {
+  require @could_have_made(page)
   spec from = @count_through(page.entries[page.entries.size - 1])
   spec is_known = @is_sound() and page.is_from(@catalogs)
   claim if succeeds and is_known { @is_slice(result, from, from + count) }
@@ -242,6 +253,7 @@ pub fn Grid.page_after(self, page: Page, count: Size) -> Page? fails C.Failure {
 
 // Like page_after, for the titles that lead up to a page's first one.
 pub fn Grid.page_before(self, page: Page, count: Size) -> Page? fails C.Failure {
+  require @could_have_made(page)
   spec to = @count_before(page.entries[0])
   spec is_known = @is_sound() and page.is_from(@catalogs)
   claim if succeeds and is_known { @is_slice(result, to - count, to) }
