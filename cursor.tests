@@ -1,3 +1,4 @@
+import sim
 import ./plain { sizes_of }
 
 test "however far a cursor goes, it remembers at most 80 titles on each side" {
@@ -10,4 +11,17 @@ test "however far a cursor goes, it remembers at most 80 titles on each side" {
     cursor = cursor.merged(catalogs, bracket, start, start, start + 40)
     expect cursor.behind <= 80 and cursor.order.size - cursor.behind <= 40 + 80
   }
+}
+
+// Whether that many more titles would fit in the memory that it holds.
+fn Cursor.has_room_for(edit self, count: Size) -> Bool {
+  sim.bytes_allocated(() => @order.reserve_exact(count)) == 0
+}
+
+test "a short page that follows a long one doesn't hold the long one's memory" {
+  catalogs = List.filled_by(3, _ => List.filled_by(20_000, i => i))
+  bracket = merge.bracket_for(catalogs)
+  long = Cursor.new(sizes_of(catalogs), [0, 0, 0]).merged(catalogs, bracket, 0, 0, 50_000)
+  var short = long.merged(catalogs, bracket, 50_000, 50_000, 50_001)
+  expect not short.has_room_for(1000)
 }
