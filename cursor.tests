@@ -25,3 +25,16 @@ test "a short page that follows a long one doesn't hold the long one's memory" {
   var short = long.merged(catalogs, bracket, 50_000, 50_000, 50_001)
   expect not short.has_room_for(1000)
 }
+
+test "wherever a cursor goes, its spare room is no more than it uses" (moves: List<(i8, u8)>) {
+  catalogs = List.filled_by(3, _ => List.filled_by(2000, i => i))
+  bracket = merge.bracket_for(catalogs)
+  var cursor = Cursor.new(sizes_of(catalogs), [1000, 1000, 1000])
+  for (step, count) in moves {
+    start = (cursor.position + 8 * Int(step)).clamp(0, 4000)
+    cursor = cursor.merged(catalogs, bracket, start, start, start + 4 * Int(count))
+
+    // Even the shortest list has room for four.
+    expect not cursor.has_room_for(cursor.order.size + 5)
+  }
+}
