@@ -136,10 +136,14 @@ fn Cursor.keep_only(edit self, start: Int, end: Int) {
     if (old self).is_true(ranks) { @is_true(ranks) }
   }
 
+  held = @order.size
   @order.truncate(end - @start())
   extra = max(start - @start(), 0)
   @order.remove_range(0, extra)
   @behind -= extra
+
+  // A short page mustn't keep the memory of a long one that it came from.
+  if 2 * @order.size < held { @order.shrink_to_fit() }
 }
 
 // Moves among the merged titles.
