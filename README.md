@@ -80,7 +80,7 @@ These hold for sorted catalogs of any number and size, after any series of calls
 - **The focus.** It goes where `focus_at` or `focus_on` says. After a switch it stays on its title if that's still shown, and otherwise goes to the nearest following one, or else to the last. With `keeps_focus: false` it goes to the first.
 - **Failed reads.** If a read fails in `switch`, `set_switches`, `focus_at` or `focus_on`, the grid is left exactly as it was.
 - **What's kept.** A grid has at most 1,023 landmarks, the focus remembers at most 177 merged titles, and a page at most 160 besides its own.
-- **Jumps.** With k catalogs, a jump's merge starts at most 4k + 32 titles from its page, not counting those that the focus remembers.
+- **Jumps.** With k catalogs, `page`, `counts_before` and `focus_at` start their merge at most 4k + 32 titles from those that they want, not counting any that the focus remembers. `focus_at` wants at most 17. That the search for the starting place is short is only tested.
 - `find_unsorted` returns none exactly when a catalog is sorted. `Titles.push` keeps the earlier titles, and `at` reads back what was pushed.
 
 The claims are in mergedlists.stet, order.stet defines the order, and proved.stet has the laws about several calls. The lemmas are in proofs/.

@@ -168,6 +168,10 @@ pub fn Grid.counts_before(self, position: Int) -> List<Size>? fails C.Failure {
     }
   }
 
+  claim before Cursor.merged(cursor, _, _, _, from, to) {
+    from == position and to == position and @is_near(cursor, from, to)
+  }
+
   if not (0 <= position <= @size) { return none }
   prove every catalog in 0..@sizes.size {
     if @is_sound() {
@@ -182,6 +186,13 @@ pub fn Grid.counts_before(self, position: Int) -> List<Size>? fails C.Failure {
   @cursor_at(position, position, position).cut
 }
 
+// A jump only merges from a cut that's near its page, however far it goes. Each call that jumps to
+// a position claims this.
+spec fn Grid.is_near(self, cursor: Cursor, start: Int, end: Int) -> Bool {
+  nearby = 4 * @catalogs.size + 32 + cursor.remembered()
+  not @is_sound() or start - nearby <= cursor.position <= end + nearby
+}
+
 // Returns a cursor at `position` that has merged start..end.
 fn Grid.cursor_at(self, position: Size, start: Size, end: Size) -> Cursor fails C.Failure {
   proved require start <= position <= end <= @size
@@ -190,12 +201,8 @@ fn Grid.cursor_at(self, position: Size, start: Size, end: Size) -> Cursor fails 
   claim if succeeds { result.remembered() <= end - start + 160 }
   claim if succeeds and @is_sound() { result.is_true(ranks) and result.covers(start, end) }
 
-  // A jump only merges from a cut that's near its page, however far it goes.
   claim before Cursor.merged(cursor, _, _, _, from, to) {
-    nearby = 4 * @catalogs.size + 32 + cursor.remembered()
-    if @is_sound() {
-      from == start and to == end and start - nearby <= cursor.position <= end + nearby
-    }
+    from == start and to == end and @is_near(cursor, start, end)
   }
 
   // From this far away, a merge costs about as much as a search. In memory that cost is the keys
@@ -219,6 +226,9 @@ fn Grid.cursor_at(self, position: Size, start: Size, end: Size) -> Cursor fails 
 pub fn Grid.page(self, start: Int, count: Size) -> Page? fails C.Failure {
   claim if succeeds and start < 0 { result is none }
   claim if succeeds and start >= 0 and @is_sound() { @is_slice(result, start, start + count) }
+  claim before Cursor.merged(cursor, _, _, _, from, to) {
+    from == start and to <= start + count and @is_near(cursor, from, to)
+  }
 
   if not (0 <= start < @size) or count == 0 { return none }
   end = min(start + count, @size)
@@ -365,6 +375,10 @@ pub fn Grid.focus_at(edit self, position: Int) -> Bool fails C.Failure {
     } else {
       identical(self, old self)
     }
+  }
+
+  claim before Cursor.merged(cursor, _, _, _, from, to) {
+    from <= position < to <= from + 17 and (old self).is_near(cursor, from, to)
   }
 
   if not (0 <= position < @size) { return false }
