@@ -81,7 +81,7 @@ These hold for sorted catalogs of any number and size, after any series of calls
 - **Failed reads.** If a read fails in `switch`, `set_switches`, `focus_at` or `focus_on`, the grid is left exactly as it was.
 - **What's kept.** A grid has at most 1,023 landmarks, the focus remembers at most 177 merged titles, and a page at most 160 besides its own.
 - **Jumps.** With k catalogs, `page`, `counts_before` and `focus_at` start their merge at most 4k + 32 titles from those that they want, not counting any that the focus remembers. `focus_at` wants at most 17. That the search for the starting place is short is only tested.
-- `find_unsorted` returns none exactly when a catalog is sorted. `Titles.push` keeps the earlier titles, and `at` reads back what was pushed.
+- `find_unsorted` returns none exactly when a catalog is sorted, and otherwise the first title that's out of order. `Titles.of` has the titles that it's given, `push` keeps the earlier titles, and `at` reads back what was pushed.
 
 The claims are in mergedlists.stet, order.stet defines the order, and proved.stet has the laws about several calls. The lemmas are in proofs/.
 
@@ -93,6 +93,6 @@ The claims are in mergedlists.stet, order.stet defines the order, and proved.ste
 
 ### What's only tested
 - How many keys are read, and so that a jump's search is short. Each kind of jump has a limit, in memory and not, on grids of up to 2^56 titles and catalogs on both sides of 2^32.
-- `Titles.of` and `Titles.sorted`, which index `find_unsorted` returns, and that a grid of unsorted catalogs still names titles that are shown.
+- `Titles.sorted`, and that a grid of unsorted catalogs still names titles that are shown.
 
-Pages, paging, positions and the focus are also compared with a plain full merge, on generated catalogs that are full of ties and in long sessions. Memory in bytes, which includes a call's working space and a list's spare room, was only measured by hand.
+Pages, paging, positions and the focus are also compared with a plain full merge, on generated catalogs that are full of ties and in long sessions. A test limits the spare room in the list of remembered titles. Otherwise memory in bytes, which includes a call's working space, was only measured by hand.

@@ -498,6 +498,9 @@ pub fn Grid.set_switches(edit self, take switches: List<Bool>, keeps_focus: Bool
 // itself.
 pub fn find_unsorted<C: Catalog>(titles: C) -> Size? fails C.Failure {
   claim if succeeds and titles.keys() is some(keys) { (result is none) == order.is_sorted(keys) }
+  claim if succeeds and titles.keys() is some(keys) and result is some(index) {
+    index < keys.size and order.is_sorted(keys[..index]) and not order.is_sorted(keys[..index + 1])
+  }
 
   if titles.title_count() == 0 { return none }
   var previous = titles.key_at(0)

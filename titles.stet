@@ -18,12 +18,25 @@ pub spec fn Titles.all(self) -> [[u8]] {
   range_list(0, @starts.size - 1).map(index => @text.bytes[@starts[index]..@starts[index + 1]])
 }
 
-pub fn Titles.new() -> Titles { Titles { text: "", starts: [0] } }
+pub fn Titles.new() -> Titles {
+  claim result.all().is_empty()
+
+  Titles { text: "", starts: [0] }
+}
 
 // Keeps the titles in the order that they're given.
 pub fn Titles.of(titles: [Text]) -> Titles {
+  claim result.all().size == titles.size
+  claim every index, title in titles { result.all()[index] == title.bytes }
+
   var packed = Titles.with_room(titles.size, titles.sum(title => title.size))
-  for title in titles { packed.push(title) }
+  for done, title in titles {
+    invariant packed.all().size == done
+    invariant every index in 0..done { packed.all()[index] == titles[index].bytes }
+
+    packed.push(title)
+  }
+
   packed
 }
 
