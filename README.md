@@ -92,7 +92,7 @@ The claims are in mergedlists.stet, order.stet defines the order, and proved.ste
 - A page has to come from a grid with the same catalogs. Only their number is checked, and the size of each that both the page and the grid show.
 
 ### What's only tested
-- How many keys are read, and so that a jump's search is short. Each kind of jump has a limit, in memory and not, on grids of up to 2^56 titles and catalogs on both sides of 2^32.
+- How many keys are read, and so that a jump's search is short. Each kind of jump has a limit, in memory and not, on grids of up to 2^56 titles and catalogs on both sides of 2^32. So does each call in a session on very uneven catalogs, with any of them off.
 - `Titles.sorted`, and that a grid of unsorted catalogs still names titles that are shown.
 
 Pages, paging, positions and the focus are also compared with a plain full merge, on generated catalogs that are full of ties and in long sessions. A test limits the spare room in the list of remembered titles. Otherwise memory in bytes, which includes a call's working space, was only measured by hand.
