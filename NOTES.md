@@ -3,7 +3,7 @@
 ## Open questions
 - SPEC.md doesn't say where the focus goes when every catalog is switched off. For now there's no focus, and the grid remembers the title that had it last. When titles come back, the focus goes to that one, or to the nearest following one, or else to the last.
 - SPEC.md only has titles disappear when their catalog is switched off. So a catalog's contents are taken not to change while a grid has it, and new contents need a new grid. Paging on from the old grid's page is refused if the catalogs' number or sizes show it, but a title that's replaced goes unnoticed. Should the focus and paging carry over to new contents? They'd have to keep a copy of a key.
-- SPEC.md says that a jump "merges only the visible page", on a device with little memory. For catalogs in memory, that's taken to allow a fixed number of landmarks, and merging a few dozen titles beside the page. It's taken to rule out an index of every title, though that would be much faster.
+- SPEC.md says that a jump "merges only the visible page", on a device with little memory. For catalogs in memory, that's taken to allow a fixed number of landmarks, and merging a few dozen titles beside the page. For k catalogs that aren't in memory, it's taken to allow merging up to 4k titles from the focus to the page, in place of a search. It's taken to rule out an index of every title, though that would be much faster.
 
 ## Rules that must always hold
 1. Every page is the same slice of a full merge of the catalogs that are on, and titles that tie come in catalog order.
