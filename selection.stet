@@ -115,7 +115,6 @@ pub fn cut_at<C: Catalog>(
   var pivot: Entry? = none  // At first it's before every title.
   width = ranges.width(ranges.widest())
   levels = u64(width).bit_width()
-  prove is_between(ranges.low, cut, ranges.high)
   for level in reverse 0..levels {
     // Each count is a whole number of blocks past `low`, so a step back can't go below that.
     invariant is_on_blocks(ranges.low, ranges.high, cut, 1 << level)
@@ -184,11 +183,11 @@ fn halve<C: Catalog>(catalogs: [C], ranges: Ranges, edit cut: [Size], stride: Si
         key_stands_for_title(catalogs, catalog, index, key, pivot)
       }
 
-      prove if is_at_pivot { is_halved(ranks, catalog, index, limit, passed, rank) }
       cut[catalog] += stride * Int(passed)
     }
   }
 
+  // Each of the old blocks is two of the new ones.
   prove every c in 0..cut.size { cuts.is_aligned(cut[c] - ranges.low[c], stride) } by {
     blocks_halve(start[c] - ranges.low[c], stride)
   }

@@ -30,13 +30,7 @@ pub fn Titles.of(titles: [Text]) -> Titles {
   claim every index, title in titles { result.all()[index] == title.bytes }
 
   var packed = Titles.with_room(titles.size, titles.sum(title => title.size))
-  for done, title in titles {
-    invariant packed.all().size == done
-    invariant every index in 0..done { packed.all()[index] == titles[index].bytes }
-
-    packed.push(title)
-  }
-
+  for title in titles { packed.push(title) }
   packed
 }
 

@@ -189,14 +189,8 @@ pub proof fn rank_gives_position(ranks: Ranks, sizes: [Int], position: Int) {
   claim count_below(ranks, sizes, rank + 1) == position + 1
 
   cut = counts_at(ranks, sizes, position)
-  next = counts_at(ranks, sizes, position + 1)
   takes_next(ranks, sizes, position)
   counts_are_a_cut(ranks, sizes, position)
-  prove every c in 0..sizes.size { cut[c] == 0 or ranks.of(c, cut[c] - 1) < rank }
-
-  prove every c in 0..sizes.size { next[c] == sizes[c] or rank < ranks.of(c, next[c]) } by {
-    ranks.differ(c, next[c], title.catalog, title.index)
-  }
 
   counts_the_lower(ranks, sizes, cut, rank)
 }

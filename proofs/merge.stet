@@ -191,6 +191,7 @@ proof fn winner_is_first<C: Catalog>(
 
   claim is_first(ranks, low, high, cut, direction, stride, winner)
 
+  // Sorted catalogs have no NaN, and in any others all ranks are equal.
   prove if are_sorted(catalogs) { have_an_order(heads) }
   rank = ranks.of(winner, cut[winner] + offset)
   prove every d in 0..cut.size {

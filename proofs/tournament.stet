@@ -72,15 +72,6 @@ spec fn Bracket.loser_without<K: Ordered>(
   @loser(keys, direction, number)
 }
 
-proof fn beats_is_an_order<K: Ordered>(keys: [K?], direction: Direction, a: Int, b: Int, c: Int) {
-  require 0 <= a < keys.size, 0 <= b < keys.size, 0 <= c < keys.size
-  claim beats(keys, direction, a, b) or beats(keys, direction, b, a)
-  claim if beats(keys, direction, a, b) and beats(keys, direction, b, a) { a == b }
-  claim if have_an_order(keys) and beats(keys, direction, a, b) and beats(keys, direction, b, c) {
-    beats(keys, direction, a, c)
-  }
-}
-
 // The nodes on a player's way follow one another.
 proof fn Bracket.one_way_up(self, player: Int, lower: Int, upper: Int) {
   require 0 <= lower < upper <= @root(), @is_under(player, lower), @is_under(player, upper)
@@ -228,7 +219,6 @@ proof fn Bracket.next_match_is_replayed<K: Ordered>(
   claim @loser(keys, direction, number) == if wins { rival } else { leader }
 
   @one_side_only(player, @parent(node))
-  beats_is_an_order(keys, direction, leader, rival, rival)
 }
 
 // A player isn't in the matches between one of its nodes and the next, nor in those before its
