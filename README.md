@@ -89,7 +89,7 @@ The claims are in mergedlists.stet, order.stet defines the order, and proved.ste
 - They're about calls that return. That no call panics or runs forever is only tested. Indexes, sums, the number of switches and the ranges that a search is given are checked at run time, where the compiler hasn't shown them to be safe.
 - They're made for `List<Text>`, `List<F64>`, slices of Ints, `Titles`, the demo's catalogs, and a catalog that isn't in memory and may fail at any read. Other types run the same code. If your program has a catalog type of its own, its release proves the claims that it needs again for that type.
 - The claims about order only cover a catalog that says what its keys are, by `spec fn keys`. Lists, slices and `Titles` do. It's optional for your own type, is never run, and the demo shows how to write it.
-- A page has to come from a grid with the same catalogs. Only their number is checked, and the size of each that both the page and the grid show.
+- A page has to come from a grid with the same catalogs. Only their number is checked, and the size of each that both the page and the grid show. That this check passes every page of the grid's own is proved.
 
 ### What's only tested
 - How many keys are read, and so that a jump's search is short. Each kind of jump has a limit, in memory and not, on grids of up to 2^56 titles and catalogs on both sides of 2^32. So does each call in a session on very uneven catalogs, with any of them off.

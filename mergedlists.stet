@@ -238,6 +238,9 @@ pub fn Grid.page(self, start: Int, count: Size) -> Page? fails C.Failure {
 // Whether a page could have come from these catalogs, as far as their number and sizes show. A
 // switch only changes a size to 0 or from it.
 fn Grid.could_have_made(self, page: Page) -> Bool {
+  // A page of its own is never refused.
+  claim if @is_sound() and page.is_from(@catalogs) { result }
+
   sizes = page.cursor.sizes
   sizes.size == @sizes.size and every catalog, size in sizes {
     size == @sizes[catalog] or size == 0 or @sizes[catalog] == 0
