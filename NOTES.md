@@ -1,16 +1,15 @@
 # Notes
 
 ## Open questions
-- SPEC.md doesn't say where the focus goes when every catalog is switched off. For now there's no focus, and the grid remembers the title that had it last. When titles come back, the focus goes to that one, or to the nearest following one, or else to the last.
-- SPEC.md only has titles disappear when their catalog is switched off. So a catalog's contents are taken not to change while a grid has it, and new contents need a new grid. Paging on from the old grid's page is refused if the catalogs' number or sizes show it, but a title that's replaced goes unnoticed. Should the focus and paging carry over to new contents? They'd have to keep a copy of a key.
-- SPEC.md says that a jump "merges only the visible page", on a device with little memory. For catalogs in memory, that's taken to allow a fixed number of landmarks, and merging a few dozen titles beside the page. For k catalogs that aren't in memory, it's taken to allow merging up to 4k titles from the focus to the page, in place of a search. It's taken to rule out an index of every title, though that would be much faster.
+None.
 
 ## Rules that must always hold
 1. Every page is the same slice of a full merge of the catalogs that are on, and titles that tie come in catalog order.
-2. Paging forward or backward never skips or repeats a title.
+2. Paging forward or backward never skips or repeats a title, and a page from before a refresh never leads to another page.
 3. A title's position is where a full merge has it.
-4. Switching catalogs leaves the focus on its title. If that title disappears, the focus goes to the nearest following one, or else to the last.
+4. Switching or refreshing catalogs leaves the focus on its title. If that title disappears, the focus goes to the nearest following one, or else to the last.
 5. A jump doesn't merge the pages before it. It reads a few titles of each catalog, and its memory grows only with the number of catalogs and the size of the page.
+6. After any refreshes and switches, every page and position is what a new grid with the same contents and switches gives.
 
 ## Other rules
 - A key with a NaN has no place in the order, so its catalog counts as unsorted. 0.0 and -0.0 tie.
@@ -18,5 +17,15 @@
 - Paging goes on from a title, and not from a position. So after a switch, the next page begins with the first shown title that follows the old page's last one, even if that one is now hidden.
 - Paging back to the start gives a short page, and not a full one that overlaps.
 - A grid that has never had a focus gives it to the first title that's shown.
+- While no title is shown there's no focus, and the grid remembers the title that had it last. When titles come back, the focus goes to that one, or to the nearest following one, or else to the last.
 - Once the focus has moved off a hidden title, it doesn't go back when that title returns.
+- With catalogs in memory, a jump may use a fixed number of landmarks, and merge a few dozen titles beside its page. With k catalogs that aren't in memory, it may merge up to 4k titles from the focus to the page, in place of a search. There's no index of every title.
 - Only catalogs that say `is_in_memory`, as Lists, slices and `Titles` do, are read ahead of the focus, or read for landmarks. Those are read even while they're off.
+- A refresh replaces the contents of any catalogs and adds any after the last, all at once. Existing catalogs keep their numbers and switches. Naming one twice, or one that doesn't exist, is a panic.
+- Across a refresh, the same title has the same catalog, an equal key, and as many titles with that key before it there. If fewer are left it's gone, and its place is just after them.
+- A refresh follows the remembered title as it does the focus. If it removes either and leaves nothing shown, the grid is as if it had never had a focus.
+- A refresh that's handed the page on screen says where to redraw from. If the focus was on that page it keeps its slot, or the redraw is from 0 if too few titles precede it. Otherwise it's from the page's first title, or the nearest following one shown, or else the last. There's no position if nothing is shown, or if no page was handed over.
+- A remembered title isn't a focus, so it keeps no slot. If nothing was shown before a refresh, the redraw goes by the page's first title.
+- Every successful refresh puts all earlier pages out of date, even one that names no catalog. Paging on from such a page, or handing it to a refresh, is a panic. So it is for another grid's page, if the catalogs' number or sizes give it away. The check gives a caller no build warning.
+- A refresh whose read fails changes nothing, and pages stay current. It reads a catalog that's off and not in memory only if that holds a title being followed. If the caller doesn't keep the place, it reads no replaced contents, and the focus and the screen go to the first title.
+- A refresh reads no more keys than a few jumps if the catalogs aren't in memory. If they are, it costs about what a new grid does, and later jumps are as quick. It keeps no replaced contents, and copies no catalog.
