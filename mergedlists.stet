@@ -247,15 +247,20 @@ fn Grid.could_have_made(self, page: Page) -> Bool {
   }
 }
 
+// This isn't a `require`, since no caller could prove it, and so each would get a warning.
+fn Grid.check_page(self, page: Page) {
+  if not @could_have_made(page) { panic("the page is from a grid with other catalogs") }
+}
+
 // Returns up to `count` titles that follow a page's last one, or none if there aren't any. If
 // catalogs have been switched since, it still goes on from that title, and only searches those that
 // have come on.
 pub fn Grid.page_after(self, page: Page, count: Size) -> Page? fails C.Failure {
-  require @could_have_made(page)
   spec from = @count_through(page.entries[page.entries.size - 1])
   spec is_known = @is_sound() and page.is_from(@catalogs)
   claim if succeeds and is_known { @is_slice(result, from, from + count) }
 
+  @check_page(page)
   proof if is_known { @places_title_of(page, page.entries.size - 1) }
   end = page.start + page.entries.size
   if page.cursor.sizes == @sizes { return @page_between(page.cursor, end, end + count) }
@@ -266,11 +271,11 @@ pub fn Grid.page_after(self, page: Page, count: Size) -> Page? fails C.Failure {
 
 // Like page_after, for the titles that lead up to a page's first one.
 pub fn Grid.page_before(self, page: Page, count: Size) -> Page? fails C.Failure {
-  require @could_have_made(page)
   spec to = @count_before(page.entries[0])
   spec is_known = @is_sound() and page.is_from(@catalogs)
   claim if succeeds and is_known { @is_slice(result, to - count, to) }
 
+  @check_page(page)
   proof if is_known { @places_title_of(page, 0) }
   if page.cursor.sizes == @sizes {
     return @page_between(page.cursor, page.start - count, page.start)
