@@ -64,6 +64,12 @@ pub fn nearest<C: Catalog>(catalogs: [C], bracket: Bracket, cursor: Cursor) -> B
   Bookmark.new(cursor.merged(catalogs, bracket, position, position, position + 1))
 }
 
+// Marks the first title, if any is shown.
+pub fn first<C: Catalog>(catalogs: [C], bracket: Bracket, sizes: [Size]) -> Bookmark?
+    fails C.Failure {
+  nearest(catalogs, bracket, Cursor.new(sizes, List.filled(sizes.size, 0)))
+}
+
 // Marks the same title among the catalogs that are now on, or the nearest if it isn't shown.
 pub fn Bookmark.after_switch<C: Catalog>(
   self,

@@ -19,6 +19,7 @@ import ./proofs/full_merge {
   rank_gives_position, ranks_rise, title_at, title_follows_its_cut, title_is_at_its_count,
 }
 import ./proofs/ranks { lower_ranks_are_below, ranks_agree, ranks_of }
+import ./replacement
 import ./selection { Ranges }
 import ./titles
 import ./tournament { Bracket }
@@ -45,20 +46,25 @@ pub type Grid<C: Catalog> {
   landmarks: Landmarks,
   // The focused title. While no title is shown, it's the one that had the focus last.
   focused: Bookmark?,
+  // How many refreshes there have been.
+  edition: Int,
 }
   claim @switches.size == @catalogs.size and @sizes.size == @catalogs.size and @size == @sizes.sum()
   claim @size == 0 or (@focused is some(mark) and mark.cursor.sizes == @sizes)
   // What it keeps doesn't grow with the number of titles, or with use.
   claim @landmarks.size() <= 1023 * (@catalogs.size + 1)
   claim if @focused is some(mark) { mark.cursor.remembered() <= 177 }
-  claim every method { identical(@catalogs, old @catalogs) }
-  claim every method {
+  claim every method except [refresh] {
+    identical(@catalogs, old @catalogs) and @edition == old @edition
+  }
+  claim every method except [refresh] {
     if (old self).is_sound() { @is_sound() }
   }
 
 // Whether its catalogs are sorted, and all that it has worked out is true of them. That's so of a
-// new grid whose catalogs `are_sorted`, and every method keeps it so. The prover can't read a claim
-// on the type itself that calls a member of Catalog.
+// new grid whose catalogs `are_sorted`, and every method keeps it so, unless a refresh brings one
+// that isn't sorted. The prover can't read a claim on the type itself that calls a member of
+// Catalog.
 pub spec fn Grid.is_sound(self) -> Bool {
   are_sorted(@catalogs)
     and are_shown_sizes(@catalogs, @switches, @sizes)
@@ -118,6 +124,8 @@ pub type Page {
   pub readonly entries: List<Entry>,
   // It's just before the first entry.
   cursor: Cursor,
+  // The edition that the grid had then.
+  edition: Int,
 }
   claim @entries.size > 0
   // What it keeps only grows with its own size.
@@ -153,6 +161,7 @@ pub fn Grid.new(take catalogs: List<C>, take switches: List<Bool>? = none) -> Gr
     bracket,
     landmarks,
     focused: none,
+    edition: 0,
   }
 
   grid.set_switches(switches else List.filled(count, true))
@@ -247,14 +256,22 @@ fn Grid.could_have_made(self, page: Page) -> Bool {
   }
 }
 
+// Whether the grid has been refreshed since it made a page, and so would refuse it. It's also true
+// of another grid's page, if the catalogs' number or sizes give that away.
+pub fn Grid.is_out_of_date(self, page: Page) -> Bool {
+  page.edition != @edition or not @could_have_made(page)
+}
+
 // This isn't a `require`, since no caller could prove it, and so each would get a warning.
 fn Grid.check_page(self, page: Page) {
-  if not @could_have_made(page) { panic("the page is from a grid with other catalogs") }
+  if @is_out_of_date(page) {
+    panic("the page is from before a refresh, or from another grid")
+  }
 }
 
 // Returns up to `count` titles that follow a page's last one, or none if there aren't any. If
 // catalogs have been switched since, it still goes on from that title, and only searches those that
-// have come on.
+// have come on. It panics if the page `is_out_of_date`.
 pub fn Grid.page_after(self, page: Page, count: Size) -> Page? fails C.Failure {
   spec from = @count_through(page.entries[page.entries.size - 1])
   spec is_known = @is_sound() and page.is_from(@catalogs)
@@ -302,7 +319,7 @@ fn Grid.page_at(self, take cursor: Cursor, count: Size) -> Page {
     cursor.position + count <= @size and @is_slice(result, cursor.position, cursor.position + count)
   }
 
-  Page { start: cursor.position, entries: cursor.entries(count), cursor }
+  Page { start: cursor.position, entries: cursor.entries(count), cursor, edition: @edition }
 }
 
 // Whether there's such a title, and its catalog is on.
@@ -472,17 +489,7 @@ pub fn Grid.set_switches(edit self, take switches: List<Bool>, keeps_focus: Bool
     @has_focus_from(none)
   }
 
-  var sizes = List<Size>()
-  for i, titles in @catalogs {
-    invariant if @is_sound() {
-      every c in 0..i {
-        sizes[c] == if switches[c] { keys_in(@catalogs, c).size } else { 0 }
-      }
-    }
-
-    sizes.push(if switches[i] { titles.title_count() } else { 0 })
-  }
-
+  sizes = shown_sizes(@catalogs, switches)
   prove if @is_sound() { are_switched(ranks_of(@catalogs), sizes) }
   proof if @is_sound() and @focused is some(mark) {
     rank_gives_position(ranks_of(@catalogs), mark.cursor.sizes, mark.cursor.position)
@@ -493,12 +500,63 @@ pub fn Grid.set_switches(edit self, take switches: List<Bool>, keeps_focus: Bool
   if keeps_focus and @focused is some(before) {
     if before.after_switch(@catalogs, @bracket, sizes) is some(after) { @focused = after }
   } else {
-    @focused = bookmark.nearest(@catalogs, @bracket, Cursor.new(sizes, List.filled(sizes.size, 0)))
+    @focused = bookmark.first(@catalogs, @bracket, sizes)
   }
 
   @size = sizes.sum()
   @sizes = sizes
   @switches = switches
+}
+
+// A catalog that's off isn't asked for its size, since it may be unable to give it.
+fn shown_sizes<C: Catalog>(catalogs: [C], switches: [Bool]) -> List<Size> {
+  claim result.size == catalogs.size
+  claim if are_sorted(catalogs) and switches.size == catalogs.size {
+    are_shown_sizes(catalogs, switches, result)
+  }
+
+  var sizes = List<Size>()
+  for i, titles in catalogs {
+    invariant if are_sorted(catalogs) and switches.size == catalogs.size {
+      every c in 0..i {
+        sizes[c] == if switches[c] { keys_in(catalogs, c).size } else { 0 }
+      }
+    }
+
+    sizes.push(if switches[i] { titles.title_count() } else { 0 })
+  }
+
+  sizes
+}
+
+// Gives new sorted contents to the catalogs that `replaced` names by number, and puts those in
+// `added` after the last, each with its switch. It panics if a catalog is named twice, or doesn't
+// exist. Every earlier page is then out of date.
+pub fn Grid.refresh(edit self, take replaced: List<(Size, C)>, take added: List<(C, Bool)> = [])
+    fails C.Failure {
+  var others = replacement.by_number(replaced, @catalogs.size)
+  switches = @switches + added.map(((_, is_on)) => is_on)
+
+  // A search needs the catalogs in one list, so they go in first, and come out if a read fails.
+  replacement.exchange(edit @catalogs, edit others)
+  for (titles, _) in take added { @catalogs.push(titles) }
+  sizes = shown_sizes(@catalogs, switches)
+  bracket = merge.bracket_for(@catalogs)
+  (landmarks, focused) = {
+    (Landmarks.new(@catalogs, bracket), bookmark.first(@catalogs, bracket, sizes))
+  } catch failure {
+    @catalogs.truncate(others.size)
+    replacement.exchange(edit @catalogs, edit others)
+    fail failure
+  }
+
+  @switches = switches
+  @size = sizes.sum()
+  @sizes = sizes
+  @bracket = bracket
+  @landmarks = landmarks
+  @focused = focused
+  @edition += 1
 }
 
 // Returns the index of the first title whose key is less than the one before it or has a NaN, or
