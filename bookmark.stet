@@ -70,6 +70,14 @@ pub fn first<C: Catalog>(catalogs: [C], bracket: Bracket, sizes: [Size]) -> Book
   nearest(catalogs, bracket, Cursor.new(sizes, List.filled(sizes.size, 0)))
 }
 
+// Marks a title as if only its own catalog were on, so the others aren't read.
+pub fn alone<C: Catalog>(catalogs: [C], entry: Entry) -> Bookmark {
+  var sizes = List<Size>.filled(catalogs.size, 0), cut = List<Size>.filled(catalogs.size, 0)
+  sizes[entry.catalog] = catalogs[entry.catalog].title_count()
+  cut[entry.catalog] = entry.index
+  Bookmark.of(entry, Cursor.new(sizes, cut))
+}
+
 // Marks the same title among the catalogs that are now on, or the nearest if it isn't shown.
 pub fn Bookmark.after_switch<C: Catalog>(
   self,

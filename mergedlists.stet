@@ -10,6 +10,7 @@ part proofs/grid
 import ./bookmark { Bookmark }
 import ./catalog
 import ./cursor { Cursor, are_switched }
+import ./follow
 import ./landmarks { Landmarks }
 import ./merge
 import ./order { are_sorted, has_title, is_below, keys_in, precedes }
@@ -532,8 +533,16 @@ fn shown_sizes<C: Catalog>(catalogs: [C], switches: [Bool]) -> List<Size> {
 // Gives new sorted contents to the catalogs that `replaced` names by number, and puts those in
 // `added` after the last, each with its switch. It panics if a catalog is named twice, or doesn't
 // exist. Every earlier page is then out of date.
-pub fn Grid.refresh(edit self, take replaced: List<(Size, C)>, take added: List<(C, Bool)> = [])
-    fails C.Failure {
+//
+// The focus stays on its title, or if that's gone goes to the nearest following one, or else to the
+// last. That may read the replaced contents. With `keeps_place: false` it goes to the first title,
+// and they aren't read.
+pub fn Grid.refresh(
+  edit self,
+  take replaced: List<(Size, C)>,
+  take added: List<(C, Bool)> = [],
+  keeps_place: Bool = true,
+) fails C.Failure {
   var others = replacement.by_number(replaced, @catalogs.size)
   switches = @switches + added.map(((_, is_on)) => is_on)
 
@@ -543,7 +552,13 @@ pub fn Grid.refresh(edit self, take replaced: List<(Size, C)>, take added: List<
   sizes = shown_sizes(@catalogs, switches)
   bracket = merge.bracket_for(@catalogs)
   (landmarks, focused) = {
-    (Landmarks.new(@catalogs, bracket), bookmark.first(@catalogs, bracket, sizes))
+    mark = if keeps_place and @focused is some(before) {
+      follow.mark(@catalogs, others, bracket, sizes, before.entry)
+    } else {
+      bookmark.first(@catalogs, bracket, sizes)
+    }
+
+    (Landmarks.new(@catalogs, bracket), mark)
   } catch failure {
     @catalogs.truncate(others.size)
     replacement.exchange(edit @catalogs, edit others)
