@@ -71,3 +71,17 @@ pub fn mark<C: Catalog>(
   if place.is_gone { return none }
   bookmark.alone(catalogs, Entry { catalog: title.catalog, index: place.index })
 }
+
+// Returns where to redraw a screen that had these entries. `had_focus` is the title that had the
+// focus, and `focus` is the position that has it now.
+pub fn screen<C: Catalog>(
+  catalogs: [C],
+  replaced: [C?],
+  sizes: [Size],
+  entries: [Entry],
+  had_focus: Entry?,
+  focus: Size,
+) -> Size fails C.Failure {
+  if had_focus is some(title) and entries.find(title) is some(slot) { return max(focus - slot, 0) }
+  min(cut_before(catalogs, replaced, sizes, entries[0]).sum(), sizes.sum() - 1)
+}

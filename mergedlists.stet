@@ -535,14 +535,21 @@ fn shown_sizes<C: Catalog>(catalogs: [C], switches: [Bool]) -> List<Size> {
 // exist. Every earlier page is then out of date.
 //
 // The focus stays on its title, or if that's gone goes to the nearest following one, or else to the
-// last. That may read the replaced contents. With `keeps_place: false` it goes to the first title,
-// and they aren't read.
+// last. Given the page on `screen`, it returns the position to redraw from, unless nothing is
+// shown. That keeps the focus in its slot if it was on the page, and otherwise follows the first
+// title.
+//
+// Following a title may read the replaced contents. If they're gone for good, pass
+// `keeps_place: false` to start the focus and the screen at the first title.
 pub fn Grid.refresh(
   edit self,
   take replaced: List<(Size, C)>,
   take added: List<(C, Bool)> = [],
+  screen: Page? = none,
   keeps_place: Bool = true,
-) fails C.Failure {
+) -> Size? fails C.Failure {
+  if screen is some(page) { @check_page(page) }
+  had_focus = @focus()?.entry
   var others = replacement.by_number(replaced, @catalogs.size)
   switches = @switches + added.map(((_, is_on)) => is_on)
 
@@ -550,15 +557,26 @@ pub fn Grid.refresh(
   replacement.exchange(edit @catalogs, edit others)
   for (titles, _) in take added { @catalogs.push(titles) }
   sizes = shown_sizes(@catalogs, switches)
+  size = sizes.sum()
   bracket = merge.bracket_for(@catalogs)
-  (landmarks, focused) = {
+  (landmarks, focused, start) = {
     mark = if keeps_place and @focused is some(before) {
       follow.mark(@catalogs, others, bracket, sizes, before.entry)
     } else {
       bookmark.first(@catalogs, bracket, sizes)
     }
 
-    (Landmarks.new(@catalogs, bracket), mark)
+    redraw: Size? = if screen is some(page) and size > 0 and mark is some(after) {
+      if keeps_place {
+        follow.screen(@catalogs, others, sizes, page.entries, had_focus, after.cursor.position)
+      } else {
+        0
+      }
+    } else {
+      none
+    }
+
+    (Landmarks.new(@catalogs, bracket), mark, redraw)
   } catch failure {
     @catalogs.truncate(others.size)
     replacement.exchange(edit @catalogs, edit others)
@@ -566,12 +584,13 @@ pub fn Grid.refresh(
   }
 
   @switches = switches
-  @size = sizes.sum()
   @sizes = sizes
+  @size = size
   @bracket = bracket
   @landmarks = landmarks
   @focused = focused
   @edition += 1
+  start
 }
 
 // Returns the index of the first title whose key is less than the one before it or has a NaN, or

@@ -33,9 +33,12 @@ fn show(grid: Grid<OpenFile>) { Console.print("has {grid.catalogs.map(file => fi
 
 fn main() {
   var grid = Grid.new([open(1, "Up"), open(2, "Heat")])
-  grid.refresh([(0, open(3, "Alien"))])
+  _ = grid.refresh([(0, open(3, "Alien"))])
   show(grid)
-  grid.refresh([(1, open(4, "Jaws"))], [(open(5, ""), true)]) catch _ { Console.print("failed") }
+  _ = grid.refresh([(1, open(4, "Jaws"))], [(open(5, ""), true)]) catch _ {
+    Console.print("failed")
+  }
+
   show(grid)
 }
 END

@@ -41,7 +41,7 @@ test "a refreshed grid is a full merge of the new contents, with the same switch
     }
   }
 
-  grid.refresh(replaced, added)
+  _ = grid.refresh(replaced, added)
   expect grid.catalogs == catalogs and grid.switches == switches
   expect entries_of(grid) == merge_of_switched_on(catalogs, switches)
 }
@@ -49,13 +49,13 @@ test "a refreshed grid is a full merge of the new contents, with the same switch
 test "slices can be refreshed" {
   numbers: List<Int> = [1, 2, 3, 4, 5]
   var grid = Grid<[Int]>.new([numbers[..1], numbers[3..]])
-  grid.refresh([(0, numbers[1..3])], [(numbers[..1], true)])
+  _ = grid.refresh([(0, numbers[1..3])], [(numbers[..1], true)])
   expect catalog_order(grid) == [2, 0, 0, 1, 1]
 }
 
 test "so can packed titles" {
   var grid = Grid.new([Titles.of(["Alien"]), Titles.of(["Heat"])])
-  grid.refresh([(0, Titles.of(["Alien", "Up"]))], [(Titles.of(["Brazil"]), true)])
+  _ = grid.refresh([(0, Titles.of(["Alien", "Up"]))], [(Titles.of(["Brazil"]), true)])
   expect catalog_order(grid) == [0, 2, 1, 0]
 }
 
@@ -73,7 +73,7 @@ test "naming a catalog twice, or one that doesn't exist yet, is refused" {
   second: Size = each(0, 1, 2, 3)
   is_refused = panics(() => {
     var grid = films()
-    grid.refresh([(0, ["Babe"]), (second, ["Kes"])], [(["Rocky"], true)])
+    _ = grid.refresh([(0, ["Babe"]), (second, ["Kes"])], [(["Rocky"], true)])
   })
 
   expect is_refused == (second != 1)
@@ -89,11 +89,23 @@ test "every refresh puts earlier pages out of date, and paging on from them is r
   grid.switch(0, each(true, false))
   expect not grid.is_out_of_date(page)
 
-  grid.refresh(if each(true, false) { [(1, ["Brazil", "Heat", "Rocky"])] } else { [] })
-  if each(true, false) { grid.refresh([(1, ["Brazil", "Heat", "Jaws"])]) }
+  _ = grid.refresh(if each(true, false) { [(1, ["Brazil", "Heat", "Rocky"])] } else { [] })
+  if each(true, false) { _ = grid.refresh([(1, ["Brazil", "Heat", "Jaws"])]) }
   (is_forward, count) = (each(true, false), each(0, 2))
   expect grid.is_out_of_date(page) and panics(() => turn(grid, page, is_forward, count))
 
   fresh = try grid.page(1, 1)
   expect not grid.is_out_of_date(fresh) and not panics(() => turn(grid, fresh, is_forward, count))
+}
+
+test "so is handing one to a refresh, even one that doesn't keep the place" {
+  (is_current, keeps_place) = (each(true, false), each(true, false))
+  is_refused = panics(() => {
+    var grid = films()
+    screen = grid.page(2, 2)
+    if not is_current { _ = grid.refresh([]) }
+    _ = grid.refresh([], [], screen, keeps_place)
+  })
+
+  expect is_refused != is_current
 }
