@@ -35,3 +35,31 @@ pub fn count_by_catalog(entries: [Entry], catalog_count: Size) -> List<Size> {
   for entry in entries { counts[entry.catalog] += 1 }
   counts
 }
+
+// What makes a title the same across a refresh: its key, its catalog, and how many titles with that
+// key come before it there. These are in the same order as the titles.
+pub type Identity = (Int, Int, Int)
+
+pub fn identity_of(catalogs: [List<Int>], entry: Entry) -> Identity {
+  titles = catalogs[entry.catalog]
+  key = titles[entry.index]
+  (key, entry.catalog, titles[..entry.index].count(other => other == key))
+}
+
+// Lists the titles of the catalogs that are on, in order.
+pub fn identities(catalogs: [List<Int>], switches: [Bool]) -> List<Identity> {
+  var all = List<Identity>()
+  for catalog, titles in catalogs {
+    if not switches[catalog] { continue }
+    for tied in titles.chunks_by(key => key) {
+      for ties, key in tied { all.push((key, catalog, ties)) }
+    }
+  }
+
+  all.sorted()
+}
+
+// Returns the position of a title, or of the nearest following one, or else of the last.
+pub fn nearest(shown: [Identity], title: Identity) -> Size? {
+  shown.find_where(other => other >= title) else Size.of(shown.size - 1)
+}
