@@ -143,3 +143,32 @@ test "so they are in memory" (seed: u32, are_sorted: Bool) {
   var grid = Grid.new(catalogs.map(stairs => Resident { stairs }))
   browse(edit rng, catalogs, edit grid)
 }
+
+test "a refresh of uneven catalogs reads no more than two jumps may" (seed: u32, are_sorted: Bool) {
+  var rng = random.new(seed), catalogs = random_catalogs(edit rng, are_sorted)
+  var grid = Grid.new(catalogs)
+  _ = grid.focus_at(rng.below(grid.size + 1))
+  screen = grid.page(rng.below(grid.size + 1), 40)
+  grid.set_switches(catalogs.map(_ => rng.chance(0.7)))
+
+  // It searches the old contents of the titles that it follows, and the new contents of all.
+  longest = catalogs.map(stairs => u64(stairs.size).bit_width()).max() else 0
+  var replaced = List<(Size, Stairs)>(), added = List<(Stairs, Bool)>()
+  for catalog, stairs in random_catalogs(edit rng, are_sorted) {
+    if catalog < catalogs.size {
+      replaced.push((catalog, stairs))
+      catalogs[catalog] = stairs
+    } else {
+      added.push((stairs, rng.chance(0.7)))
+      catalogs.push(stairs)
+    }
+  }
+
+  before = Meter.reads
+  start = grid.refresh(replaced, added, screen)
+  halvings = catalogs.sum(stairs => u64(stairs.size).bit_width())
+  expect Meter.reads - before <= 2 * (2 * halvings + longest + catalogs.size + 4)
+  expect (start is none) == (screen is none or grid.size == 0) and (start else -1) < grid.size
+  if grid.focus() is some(focus) { expect_at(grid, catalogs, focus.entry, focus.position) }
+  browse(edit rng, catalogs, edit grid)
+}

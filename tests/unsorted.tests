@@ -19,7 +19,7 @@ test "a NaN has no place in the order, so find_unsorted points to it" {
   expect find_unsorted<List<F64>>([-F64.infinity(), 0.0, -0.0, F64.infinity()]) is none
 }
 
-type Step = jump(u8) | next | previous | focus_at(u8) | switch(u8, Bool)
+type Step = jump(u8) | next | previous | focus_at(u8) | switch(u8, Bool) | refresh(u8, List<u8>)
 
 test "with unsorted catalogs, pages and the focus still name titles that are shown" (
   titles: List<List<u8>>,
@@ -46,6 +46,11 @@ fn expect_shown_titles(titles: [List<u8>], steps: [Step]) {
       :previous => page = checked(grid, grid.page_before(page, 3)) else page
       :focus_at(place) => _ = grid.focus_at(place)
       :switch(pick, is_on) => grid.switch(Int(pick) % grid.catalogs.size, is_on)
+      :refresh(pick, contents) => {
+        // The added catalog makes sure that there's a page to go on with.
+        start = grid.refresh([(Int(pick) % grid.catalogs.size, contents)], [([2, 1], true)], page)
+        page = checked(grid, grid.page(start else -1, 3)) else panic("a redraw has a title")
+      }
     }
 
     if grid.focus() is some(focus) {
