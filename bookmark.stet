@@ -2,7 +2,8 @@
 
 import ./catalog { Catalog, Entry }
 import ./cursor { Cursor, are_switched }
-import ./proofs/full_merge { count_below, title_at, title_is_at_its_count }
+import ./order { are_sorted, has_title }
+import ./proofs/full_merge { count_below, title_at, title_follows_its_cut, title_is_at_its_count }
 import ./proofs/ranks { Ranks, ranks_of }
 import ./tournament { Bracket }
 
@@ -72,9 +73,16 @@ pub fn first<C: Catalog>(catalogs: [C], bracket: Bracket, sizes: [Size]) -> Book
 
 // Marks a title as if only its own catalog were on, so the others aren't read.
 pub fn alone<C: Catalog>(catalogs: [C], entry: Entry) -> Bookmark {
+  spec ranks = ranks_of(catalogs)
+  spec is_known = are_sorted(catalogs) and has_title(catalogs, entry.catalog, entry.index)
+  claim result.entry == entry and result.cursor.remembered() == 0
+  claim if is_known { result.is_true(ranks) }
+
   var sizes = List<Size>.filled(catalogs.size, 0), cut = List<Size>.filled(catalogs.size, 0)
   sizes[entry.catalog] = catalogs[entry.catalog].title_count()
   cut[entry.catalog] = entry.index
+  proof if is_known { title_follows_its_cut(ranks, sizes, cut, entry) }
+
   Bookmark.of(entry, Cursor.new(sizes, cut))
 }
 

@@ -3,9 +3,18 @@
 // `replaced` has each catalog's old contents, or none if they haven't changed. A `title` is an
 // entry of those, and its catalog needn't be on.
 
+part proofs/follow
+
 import ./bookmark { Bookmark }
 import ./catalog { Catalog, Entry }
-import ./cursor { Cursor }
+import ./cursor { Cursor, are_switched }
+import ./order {
+  are_sorted, comes_before_old, has_title, is_nearest, is_same_or_gone, is_sorted, keys_in,
+  ties_before,
+}
+import ./proofs/cuts { is_cut }
+import ./proofs/full_merge { counts_the_earlier, full_merge }
+import ./proofs/ranks { ranks_agree, ranks_of }
 import ./selection { Ranges }
 import ./tournament { Bracket }
 
@@ -15,23 +24,71 @@ data Place { index: Size, is_gone: Bool }
 // Finds the title that has an equal key, and as many with that key before it. Ties may be many, so
 // they're counted by binary search.
 fn place_in<C: Catalog>(after: C, before: C, index: Size) -> Place fails C.Failure {
+  spec keys = after.keys() else []
+  spec old_keys = before.keys() else []
+  spec is_known =
+    after.keys() is not none and is_sorted(keys) and is_sorted(old_keys) and index < old_keys.size
+  claim if succeeds and is_known { result.is_true(keys, old_keys, index) }
+
   key = before.key_at(index)
   ties = index - count_lesser(before, index, key)
+  proof if is_known {
+    ties_follow_the_lesser(old_keys, index - ties, old_keys[index], index)
+  }
+
   size = after.title_count()
   first = count_lesser(after, size, key)
   found = min(ties + 1, size - first)
     .partition_point(i => { not C.is_key_less(key, after.key_at(first + i)) })
+
+  prove every i in 0..keys.size {
+    if is_known {
+      (keys[i] < old_keys[index]) == (i < first)
+        and if keys[i] == old_keys[index] { ties_before(keys, i) == i - first }
+    }
+  } by {
+    ties_follow_the_lesser(keys, first, old_keys[index], i)
+  }
+
+  prove if is_known and found > 0 { keys[first + found - 1] == old_keys[index] }
+  prove if is_known and found <= ties and first + found < keys.size {
+    old_keys[index] < keys[first + found]
+  }
+
+  prove every i in first..first + found {
+    if is_known { keys[i] == old_keys[index] }
+  }
+
+  prove every i in first + found..keys.size {
+    if is_known and found <= ties { old_keys[index] < keys[i] }
+  }
 
   Place { index: first + min(found, ties), is_gone: found <= ties }
 }
 
 // Returns how many of a catalog's first `count` titles have keys that are less than this one.
 fn count_lesser<C: Catalog>(titles: C, count: Size, key: C.Key) -> Size fails C.Failure {
+  claim if succeeds { result <= count }
+  claim if succeeds and titles.keys() is some(keys) and count <= keys.size {
+    (result == 0 or keys[result - 1] < key) and (result == count or not (keys[result] < key))
+  }
+
   count.partition_point(index => C.is_key_less(titles.key_at(index), key))
 }
 
 fn place_of<C: Catalog>(catalogs: [C], replaced: [C?], title: Entry) -> Place fails C.Failure {
-  before = replaced[title.catalog] else return Place { index: title.index, is_gone: false }
+  spec keys = keys_in(catalogs, title.catalog)
+  spec is_known = can_follow(catalogs, replaced, title)
+  claim if succeeds and is_known {
+    result.is_true(keys, keys_before(catalogs, replaced, title.catalog), title.index)
+  }
+
+  before = replaced[title.catalog] else {
+    place = Place { index: title.index, is_gone: false }
+    proof if is_known { unchanged_keeps_its_place(keys, place) }
+    return place
+  }
+
   place_in(catalogs[title.catalog], before, title.index)
 }
 
@@ -42,6 +99,20 @@ pub fn cut_before<C: Catalog>(
   sizes: [Size],
   title: Entry,
 ) -> List<Size> fails C.Failure {
+  spec ranks = ranks_of(catalogs)
+  spec old_keys = keys_before(catalogs, replaced, title.catalog)
+  spec is_known = can_follow(catalogs, replaced, title) and are_switched(ranks, sizes)
+  claim if succeeds and is_known and sizes.sum() > 0 {
+    is_cut(ranks, sizes, result)
+      and is_nearest(
+        catalogs,
+        full_merge(ranks, sizes),
+        min(result.sum(), sizes.sum() - 1),
+        old_keys,
+        title,
+      )
+  }
+
   var ranges = Ranges.whole(sizes)
   if sizes[title.catalog] > 0 {
     own = place_of(catalogs, replaced, title).index
@@ -50,7 +121,23 @@ pub fn cut_before<C: Catalog>(
   }
 
   before = replaced[title.catalog] else catalogs[title.catalog]
-  selection.cut_before_key(catalogs, ranges, before.key_at(title.index), title.catalog)
+  key = before.key_at(title.index)
+  cut = selection.cut_before_key(catalogs, ranges, key, title.catalog)
+  proof if is_known and sizes.sum() > 0 {
+    prove identical(key, old_keys[title.index])
+    prove every c in 0..sizes.size {
+      every i in 0..sizes[c] {
+        comes_before_old(catalogs, c, i, old_keys, title) == (i < cut[c])
+      }
+    } by {
+      prove is_sorted(keys_in(catalogs, c)) and sizes[c] == keys_in(catalogs, c).size
+      cases c == title.catalog
+    }
+
+    split_gives_the_nearest(catalogs, sizes, cut, old_keys, title)
+  }
+
+  cut
 }
 
 // Marks the same title, or else the nearest that's shown. If none is shown, it marks the same title
@@ -62,6 +149,20 @@ pub fn mark<C: Catalog>(
   sizes: [Size],
   title: Entry,
 ) -> Bookmark? fails C.Failure {
+  spec ranks = ranks_of(catalogs)
+  spec old_keys = keys_before(catalogs, replaced, title.catalog)
+  spec is_known = can_follow(catalogs, replaced, title) and are_switched(ranks, sizes)
+  claim if succeeds and sizes.sum() > 0 { result is some(found) and found.cursor.sizes == sizes }
+  claim if succeeds and result is some(found) { found.cursor.remembered() <= 161 }
+  claim if succeeds and is_known and result is some(found) { found.is_true(ranks) }
+  claim if succeeds and is_known and sizes.sum() > 0 and result is some(found) {
+    is_nearest(catalogs, full_merge(ranks, sizes), found.cursor.position, old_keys, title)
+  }
+
+  claim if succeeds and is_known and sizes.sum() == 0 {
+    is_same_or_gone(catalogs, result?.entry, old_keys, title)
+  }
+
   if sizes.sum() > 0 {
     cut = cut_before(catalogs, replaced, sizes, title)
     return bookmark.nearest(catalogs, bracket, Cursor.new(sizes, cut))

@@ -13,7 +13,7 @@ import ./cursor { Cursor, are_switched }
 import ./follow
 import ./landmarks { Landmarks }
 import ./merge
-import ./order { are_sorted, has_title, is_below, keys_in, precedes }
+import ./order { are_sorted, has_title, is_below, is_nearest, is_same_or_gone, keys_in, precedes }
 import ./proofs/cuts { is_between, is_cut, surround_key }
 import ./proofs/full_merge {
   count_below, counts_are_of_titles, counts_at, counts_the_earlier, first_ones_count,
@@ -113,7 +113,7 @@ pub spec fn Grid.is_slice(self, page: Page?, from: Int, to: Int) -> Bool {
   start < end
     and found.start == start
     and found.entries == @full_merge()[start..end]
-    and found.is_from(@catalogs)
+    and @has_made(found)
 }
 
 pub data Focus { entry: Entry, position: Size }
@@ -139,6 +139,14 @@ pub spec fn Page.is_from<C: Catalog>(self, catalogs: [C]) -> Bool {
     and @cursor.covers(@start, @start + @entries.size)
     and merge.are_merged(ranks_of(catalogs), @cursor.sizes, @start, :forward, @entries)
 }
+
+// Whether it made this page, and hasn't been refreshed since.
+pub spec fn Grid.has_made(self, page: Page) -> Bool {
+  page.edition == @edition and page.is_from(@catalogs)
+}
+
+// Whether it has been refreshed since it made this page.
+pub spec fn Grid.is_newer_than(self, page: Page) -> Bool { page.edition < @edition }
 
 // Starts with the focus on the first title, and every catalog on unless `switches` says otherwise.
 // Each catalog has to be sorted, and those that are on can have up to 2^56 titles between them.
@@ -260,11 +268,16 @@ fn Grid.could_have_made(self, page: Page) -> Bool {
 // Whether the grid has been refreshed since it made a page, and so would refuse it. It's also true
 // of another grid's page, if the catalogs' number or sizes give that away.
 pub fn Grid.is_out_of_date(self, page: Page) -> Bool {
+  claim if @is_newer_than(page) { result }
+  claim if @is_sound() and @has_made(page) { not result }
+
   page.edition != @edition or not @could_have_made(page)
 }
 
 // This isn't a `require`, since no caller could prove it, and so each would get a warning.
 fn Grid.check_page(self, page: Page) {
+  claim not @is_out_of_date(page)
+
   if @is_out_of_date(page) {
     panic("the page is from before a refresh, or from another grid")
   }
@@ -276,6 +289,7 @@ fn Grid.check_page(self, page: Page) {
 pub fn Grid.page_after(self, page: Page, count: Size) -> Page? fails C.Failure {
   spec from = @count_through(page.entries[page.entries.size - 1])
   spec is_known = @is_sound() and page.is_from(@catalogs)
+  claim not @is_out_of_date(page)
   claim if succeeds and is_known { @is_slice(result, from, from + count) }
 
   @check_page(page)
@@ -291,6 +305,7 @@ pub fn Grid.page_after(self, page: Page, count: Size) -> Page? fails C.Failure {
 pub fn Grid.page_before(self, page: Page, count: Size) -> Page? fails C.Failure {
   spec to = @count_before(page.entries[0])
   spec is_known = @is_sound() and page.is_from(@catalogs)
+  claim not @is_out_of_date(page)
   claim if succeeds and is_known { @is_slice(result, to - count, to) }
 
   @check_page(page)
@@ -530,6 +545,48 @@ fn shown_sizes<C: Catalog>(catalogs: [C], switches: [Bool]) -> List<Size> {
   sizes
 }
 
+// Whether its catalogs are those of the grid `before`, with just these changes.
+pub spec fn Grid.has_contents(
+  self,
+  before: Grid<C>,
+  replaced: [(Size, C)],
+  added: [(C, Bool)],
+) -> Bool {
+  count = before.catalogs.size
+  @catalogs.size == count + added.size
+    and @switches == before.switches + added.map(addition => addition.1)
+    and (every change in replaced {
+      change.0 < count and identical(@catalogs[change.0], change.1)
+    })
+    and (every i, addition in added { identical(@catalogs[count + i], addition.0) })
+    and every c, titles in before.catalogs {
+      identical(@catalogs[c], titles) or replaced.any(change => change.0 == c)
+    }
+}
+
+// Whether a position has a title of the grid `before`, or the nearest following one, or else the
+// last.
+pub spec fn Grid.follows(self, before: Grid<C>, title: Entry, position: Int) -> Bool {
+  is_nearest(@catalogs, @full_merge(), position, keys_in(before.catalogs, title.catalog), title)
+}
+
+// Whether the focus has followed the title that had it last in the grid `before`. If none is shown,
+// that title is remembered unless it's gone.
+pub spec fn Grid.has_focus_after(self, before: Grid<C>) -> Bool {
+  title = before.last_focused() else return @has_focus_from(none)
+  if @focus() is some(focus) { return @follows(before, title, focus.position) }
+  is_same_or_gone(@catalogs, @last_focused(), keys_in(before.catalogs, title.catalog), title)
+}
+
+// Whether this is where to redraw a page of the grid `before`.
+pub spec fn Grid.redraws(self, before: Grid<C>, page: Page, start: Int) -> Bool {
+  if before.focus() is some(had) and page.entries.find(had.entry) is some(slot) {
+    @focus() is some(focus) and start == max(focus.position - slot, 0)
+  } else {
+    @follows(before, page.entries[0], start)
+  }
+}
+
 // Gives new sorted contents to the catalogs that `replaced` names by number, and puts those in
 // `added` after the last, each with its switch. It panics if a catalog is named twice, or doesn't
 // exist. Every earlier page is then out of date.
@@ -548,6 +605,24 @@ pub fn Grid.refresh(
   screen: Page? = none,
   keeps_place: Bool = true,
 ) -> Size? fails C.Failure {
+  spec before = old self
+  claim if fails { identical(self, before) }
+  claim if succeeds { @has_contents(before, old replaced, old added) }
+  claim if succeeds and before.is_sound() and are_sorted(@catalogs) {
+    @is_sound() and if keeps_place { @has_focus_after(before) }
+  }
+
+  claim if succeeds and not keeps_place { @has_focus_from(none) and (result else 0) == 0 }
+  claim if succeeds { (result is none) == (screen is none or @size == 0) }
+  claim if succeeds and before.is_sound() and are_sorted(@catalogs) and keeps_place {
+    if screen is some(page) and before.has_made(page) and result is some(start) {
+      @redraws(before, page, start)
+    }
+  }
+
+  claim if screen is some(page) { not before.is_out_of_date(page) }
+  claim if succeeds { @edition == before.edition + 1 }
+
   if screen is some(page) { @check_page(page) }
   had_focus = @focus()?.entry
   var others = replacement.by_number(replaced, @catalogs.size)
@@ -555,13 +630,33 @@ pub fn Grid.refresh(
 
   // A search needs the catalogs in one list, so they go in first, and come out if a read fails.
   replacement.exchange(edit @catalogs, edit others)
-  for (titles, _) in take added { @catalogs.push(titles) }
+  spec exchanged = @catalogs
+  for done, (titles, _) in take added {
+    invariant @catalogs.size == exchanged.size + done
+    invariant every c in 0..exchanged.size { identical(@catalogs[c], exchanged[c]) }
+    invariant every i in 0..done { identical(@catalogs[exchanged.size + i], (old added)[i].0) }
+
+    @catalogs.push(titles)
+  }
+
   sizes = shown_sizes(@catalogs, switches)
+  spec is_known = before.is_sound() and are_sorted(@catalogs)
+  prove if is_known { are_switched(ranks_of(@catalogs), sizes) }
+  proof if is_known and @focused is some(last) {
+    rank_gives_position(ranks_of(before.catalogs), last.cursor.sizes, last.cursor.position)
+    follow.old_title_is_known(before.catalogs, @catalogs, others, last.entry)
+  }
+
+  proof if is_known and screen is some(page) and before.has_made(page) {
+    before.places_title_of(page, 0)
+    follow.old_title_is_known(before.catalogs, @catalogs, others, page.entries[0])
+  }
+
   size = sizes.sum()
   bracket = merge.bracket_for(@catalogs)
   (landmarks, focused, start) = {
-    mark = if keeps_place and @focused is some(before) {
-      follow.mark(@catalogs, others, bracket, sizes, before.entry)
+    mark = if keeps_place and @focused is some(last) {
+      follow.mark(@catalogs, others, bracket, sizes, last.entry)
     } else {
       bookmark.first(@catalogs, bracket, sizes)
     }

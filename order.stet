@@ -52,3 +52,78 @@ pub spec fn precedes<C: Catalog>(catalogs: [C], entry: Entry, other: Entry) -> B
 pub spec fn is_below<C: Catalog>(catalogs: [C], catalog: Int, index: Int, key: C.Key) -> Bool {
   has_title(catalogs, catalog, index) and keys_in(catalogs, catalog)[index] < key
 }
+
+// How many titles before this one in its catalog have an equal key.
+pub spec fn ties_before<K: Ordered>(keys: [K], index: Int) -> Int {
+  opaque
+
+  if 0 <= index < keys.size { keys[..index].count(key => key == keys[index]) } else { 0 }
+}
+
+// Whether an entry is the same as a `title` from before a refresh, whose catalog had `old_keys`.
+pub spec fn is_same_title<C: Catalog>(
+  catalogs: [C],
+  entry: Entry,
+  old_keys: [C.Key],
+  title: Entry,
+) -> Bool {
+  keys = keys_in(catalogs, entry.catalog)
+  entry.catalog == title.catalog
+    and entry.index < keys.size
+    and title.index < old_keys.size
+    and keys[entry.index] == old_keys[title.index]
+    and ties_before(keys, entry.index) == ties_before(old_keys, title.index)
+}
+
+// Whether a title comes before such an old one, or before its place if it's gone. The order is by
+// key, then by catalog, and then by the number of ties before it.
+pub spec fn comes_before_old<C: Catalog>(
+  catalogs: [C],
+  catalog: Int,
+  index: Int,
+  old_keys: [C.Key],
+  title: Entry,
+) -> Bool {
+  opaque
+
+  if not has_title(catalogs, catalog, index) or title.index >= old_keys.size { return false }
+  keys = keys_in(catalogs, catalog)
+  if keys[index] < old_keys[title.index] { return true }
+  if old_keys[title.index] < keys[index] { return false }
+  if catalog != title.catalog { return catalog < title.catalog }
+  ties_before(keys, index) < ties_before(old_keys, title.index)
+}
+
+// Whether a position in `shown` has the first title that doesn't come before an old one, or else
+// the last.
+pub spec fn is_nearest<C: Catalog>(
+  catalogs: [C],
+  shown: [Entry],
+  position: Int,
+  old_keys: [C.Key],
+  title: Entry,
+) -> Bool {
+  0 <= position < shown.size
+    and (every at in 0..position {
+      comes_before_old(catalogs, shown[at].catalog, shown[at].index, old_keys, title)
+    })
+    and (position == shown.size - 1
+      or not comes_before_old(
+        catalogs,
+        shown[position].catalog,
+        shown[position].index,
+        old_keys,
+        title,
+      ))
+}
+
+// Whether an entry is the same as an old title, or is none because that's gone.
+pub spec fn is_same_or_gone<C: Catalog>(
+  catalogs: [C],
+  entry: Entry?,
+  old_keys: [C.Key],
+  title: Entry,
+) -> Bool {
+  if entry is some(found) { return is_same_title(catalogs, found, old_keys, title) }
+  every other: Entry { not is_same_title(catalogs, other, old_keys, title) }
+}

@@ -4,7 +4,7 @@
 // that it's given, so it also gives a grid each kind of catalog.
 
 import ./mergedlists { Catalog, Entry, Grid, Page, Titles, find_unsorted }
-import ./order { precedes }
+import ./order { are_sorted, is_same_title, keys_in, precedes }
 
 // Paging forward from the first page shows each title exactly once, in order.
 fn page_down<C: Catalog>(grid: Grid<C>, count: Size) -> List<Entry> fails C.Failure {
@@ -108,6 +108,85 @@ fn switch_with_focus<C: Catalog>(edit grid: Grid<C>, take switches: List<Bool>) 
   }
 }
 
+// If the focused title is still shown after a refresh, it still has the focus.
+fn refresh_with_focus<C: Catalog>(
+  edit grid: Grid<C>,
+  take replaced: List<(Size, C)>,
+  take added: List<(C, Bool)>,
+) fails C.Failure {
+  spec before = old grid
+  claim if succeeds
+      and before.is_sound()
+      and are_sorted(grid.catalogs)
+      and before.last_focused() is some(title) {
+    every entry in grid.full_merge() {
+      if is_same_title(grid.catalogs, entry, keys_in(before.catalogs, title.catalog), title) {
+        grid.focus()?.entry == entry
+      }
+    }
+  }
+
+  _ = grid.refresh(replaced, added)
+  proof if before.is_sound()
+      and are_sorted(grid.catalogs)
+      and before.last_focused() is some(title)
+      and grid.focus() is some(focus) {
+    grid.same_title_is_nearest(keys_in(before.catalogs, title.catalog), title, focus.position)
+  }
+}
+
+// Whatever is refreshed and switched, a new grid gives the same page and the same position.
+fn is_like_new<C: Catalog + Copy>(
+  edit grid: Grid<C>,
+  take replaced: List<(Size, C)>,
+  take added: List<(C, Bool)>,
+  take switches: List<Bool>,
+  start: Size,
+  count: Size,
+  entry: Entry,
+) -> Bool fails C.Failure {
+  claim if succeeds and (old grid).is_sound() and are_sorted(grid.catalogs) { result }
+
+  _ = grid.refresh(replaced, added)
+  grid.set_switches(switches)
+  fresh = Grid.new(copy grid.catalogs, copy grid.switches)
+  spec applies = (old grid).is_sound() and are_sorted(grid.catalogs)
+  prove if applies { grid.full_merge() == fresh.full_merge() }
+
+  (page, new_page) = (grid.page(start, count), fresh.page(start, count))
+  prove if applies { page?.entries == new_page?.entries }
+
+  (position, new_position) = (grid.position_of(entry), fresh.position_of(entry))
+  prove if applies { position == new_position } by {
+    if position is some(at) { grid.counts_to_position(at) }
+    if new_position is some(at) { grid.counts_to_position(at) }
+  }
+
+  page?.entries == new_page?.entries and position == new_position
+}
+
+// A page from before a refresh never leads to another page, whatever is switched or refreshed next.
+fn refresh_and_turn<C: Catalog>(
+  edit grid: Grid<C>,
+  page: Page,
+  take replaced: List<(Size, C)>,
+  take switches: List<Bool>,
+  refreshes: Size,
+  is_forward: Bool,
+) -> Page? fails C.Failure {
+  claim if (old grid).has_made(page) { fails }
+
+  _ = grid.refresh(replaced)
+  grid.set_switches(switches)
+  for _ in 0..refreshes {
+    invariant if (old grid).has_made(page) { grid.is_newer_than(page) }
+
+    _ = grid.refresh([])
+  }
+
+  if is_forward { grid.page_after(page, 1) } else { grid.page_before(page, 1) }
+}
+
 // It may refuse any read, at any time.
 pub port Storage {
   can_read(index: Size) -> Bool
@@ -144,7 +223,7 @@ pub fn can_browse_floats(ratings: List<F64>) -> Bool {
 }
 
 // Makes every call at least once.
-fn browse<C: Catalog>(take catalogs: List<C>, position: Size, entry: Entry, key: C.Key)
+fn browse<C: Catalog + Copy>(take catalogs: List<C>, position: Size, entry: Entry, key: C.Key)
     fails C.Failure {
   _ = find_unsorted(catalogs[0])
   var grid = Grid.new(catalogs)
@@ -156,6 +235,10 @@ fn browse<C: Catalog>(take catalogs: List<C>, position: Size, entry: Entry, key:
   page = grid.page(position, position) else return
   _ = switch_and_turn(edit grid, page, copy grid.switches)
   switch_with_focus(edit grid, copy grid.switches)
+  _ = grid.refresh([], [], page)
+  refresh_with_focus(edit grid, [], [])
+  _ = is_like_new(edit grid, [], [], copy grid.switches, position, position, entry)
+  _ = refresh_and_turn(edit grid, page, [], copy grid.switches, position, true)
 }
 
 pub fn browse_stored(take catalogs: List<Stored>, position: Size, entry: Entry, key: Int) {

@@ -152,3 +152,23 @@ internal proof fn Grid.counts_split_it(self, entry: Entry) {
     ranks_agree(@catalogs, entry.catalog, entry.index, other.catalog, other.index)
   }
 }
+
+// If an old title is still shown, no other is nearer to it.
+internal proof fn Grid.same_title_is_nearest(self, old_keys: [C.Key], title: Entry, position: Int) {
+  require @is_sound(), is_nearest(@catalogs, @full_merge(), position, old_keys, title)
+  claim every at, entry in @full_merge() {
+    if order.is_same_title(@catalogs, entry, old_keys, title) { at == position }
+  } by {
+    prove not order.comes_before_old(@catalogs, entry.catalog, entry.index, old_keys, title)
+    if position < at {
+      nearest = @full_merge()[position]
+      keys = keys_in(@catalogs, entry.catalog)
+      @is_in_order(position, at)
+      if nearest.catalog == entry.catalog and keys[nearest.index] == keys[entry.index] {
+        follow.ties_rise(keys, nearest.index, entry.index)
+      }
+
+      prove order.comes_before_old(@catalogs, nearest.catalog, nearest.index, old_keys, title)
+    }
+  }
+}

@@ -21,17 +21,20 @@ Ratings is Catalog {
 }
 
 fn main() {
-  grid = Grid.new([Ratings { stars: [1.5, 4.0] }, Ratings { stars: [2.5, 4.0] }])
+  var grid = Grid.new([Ratings { stars: [1.5, 4.0] }, Ratings { stars: [2.5, 4.0] }])
   if grid.catalogs.any(ratings => find_unsorted(ratings) is not none) { return }
   page = grid.page(1, 3) else return
   if grid.page_after(page, 3) is not none or grid.page_before(page, 3) is none { return }
   Console.print("{page.entries.map(entry => entry.catalog)}")
+  start = grid.refresh([(0, Ratings { stars: [0.5, 1.0, 1.5] })], screen: page) else return
+  Console.print("{start}")
 }
 END
 
-# Turning a page mustn't give the program a warning.
+# Turning a page or refreshing mustn't give the program a warning.
 stet check > check.txt 2>&1 || { cat check.txt; exit 1; }
 if grep -i warning check.txt; then exit 1; fi
 
 stet release
-[ "$(out/main)" = "[1, 0, 1]" ]
+[ "$(out/main)" = "[1, 0, 1]
+3" ]
