@@ -124,14 +124,10 @@ pub fn cut_before<C: Catalog>(
   key = before.key_at(title.index)
   cut = selection.cut_before_key(catalogs, ranges, key, title.catalog)
   proof if is_known and sizes.sum() > 0 {
-    prove identical(key, old_keys[title.index])
     prove every c in 0..sizes.size {
       every i in 0..sizes[c] {
         comes_before_old(catalogs, c, i, old_keys, title) == (i < cut[c])
       }
-    } by {
-      prove is_sorted(keys_in(catalogs, c)) and sizes[c] == keys_in(catalogs, c).size
-      cases c == title.catalog
     }
 
     split_gives_the_nearest(catalogs, sizes, cut, old_keys, title)

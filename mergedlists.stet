@@ -533,12 +533,6 @@ fn shown_sizes<C: Catalog>(catalogs: [C], switches: [Bool]) -> List<Size> {
 
   var sizes = List<Size>()
   for i, titles in catalogs {
-    invariant if are_sorted(catalogs) and switches.size == catalogs.size {
-      every c in 0..i {
-        sizes[c] == if switches[c] { keys_in(catalogs, c).size } else { 0 }
-      }
-    }
-
     sizes.push(if switches[i] { titles.title_count() } else { 0 })
   }
 

@@ -33,27 +33,12 @@ spec fn Place.is_true<K: Ordered>(self, keys: [K], old_keys: [K], index: Int) ->
   }
 }
 
-proof fn first_has_no_ties<K: Ordered>(keys: [K], index: Int) {
-  require is_sorted(keys), 0 <= index < keys.size, index == 0 or keys[index - 1] < keys[index]
-  claim ties_before(keys, index) == 0
-
-  prove every i in 0..index { keys[i] != keys[index] }
-
-  unfold ties_before(keys, index)
-}
-
 pub proof fn ties_rise<K: Ordered>(keys: [K], earlier: Int, later: Int) {
   require is_sorted(keys), 0 <= earlier <= later < keys.size, keys[earlier] == keys[later]
   decreases later
   claim ties_before(keys, later) == ties_before(keys, earlier) + later - earlier
 
-  if earlier < later {
-    prove keys[later - 1] == keys[later]
-    ties_rise(keys, earlier, later - 1)
-    prove keys[..later - 1].count(key => key == keys[later])
-      == keys[..later - 1].count(key => key == keys[later - 1])
-    prove ties_before(keys, later) == ties_before(keys, later - 1) + 1
-  }
+  if earlier < later { ties_rise(keys, earlier, later - 1) }
 }
 
 // Whether this many keys are less than one.
@@ -68,10 +53,7 @@ proof fn ties_follow_the_lesser<K: Ordered>(keys: [K], first: Int, key: K, index
   claim (keys[index] < key) == (index < first)
   claim if keys[index] == key { ties_before(keys, index) == index - first }
 
-  if keys[index] == key {
-    first_has_no_ties(keys, first)
-    ties_rise(keys, first, index)
-  }
+  if keys[index] == key { ties_rise(keys, first, index) }
 }
 
 proof fn unchanged_keeps_its_place<K: Ordered>(keys: [K], place: Place) {
@@ -124,16 +106,9 @@ proof fn split_gives_the_nearest<C: Catalog>(
       if cut[c] > 0 and cut[d] < sizes[d] { ranks.of(c, cut[c] - 1) <= ranks.of(d, cut[d]) }
     }
   } by {
-    prove comes_before_old(catalogs, c, cut[c] - 1, old_keys, title)
-    prove not comes_before_old(catalogs, d, cut[d], old_keys, title)
-    if c != d {
-      prove not order.comes_before(catalogs, d, cut[d], c, cut[c] - 1)
-    }
-
     ranks_agree(catalogs, d, cut[d], c, cut[c] - 1)
   }
 
-  prove is_cut(ranks, sizes, cut)
   prove every position, entry in shown {
     comes_before_old(catalogs, entry.catalog, entry.index, old_keys, title)
       == (position < cut.sum())

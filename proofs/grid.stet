@@ -159,7 +159,6 @@ internal proof fn Grid.same_title_is_nearest(self, old_keys: [C.Key], title: Ent
   claim every at, entry in @full_merge() {
     if order.is_same_title(@catalogs, entry, old_keys, title) { at == position }
   } by {
-    prove not order.comes_before_old(@catalogs, entry.catalog, entry.index, old_keys, title)
     if position < at {
       nearest = @full_merge()[position]
       keys = keys_in(@catalogs, entry.catalog)
@@ -167,8 +166,6 @@ internal proof fn Grid.same_title_is_nearest(self, old_keys: [C.Key], title: Ent
       if nearest.catalog == entry.catalog and keys[nearest.index] == keys[entry.index] {
         follow.ties_rise(keys, nearest.index, entry.index)
       }
-
-      prove order.comes_before_old(@catalogs, nearest.catalog, nearest.index, old_keys, title)
     }
   }
 }
