@@ -1,5 +1,5 @@
 # mergedlists
-Finds any page of the combined order of many sorted lists, without merging the pages before it. It's made for a screen that shows one alphabetical grid from dozens of catalogs, on a device with little memory. It also gives a title's overall position, and keeps the focus on a title as catalogs are switched on and off.
+Finds any page of the combined order of many sorted lists, without merging the pages before it. It's made for a screen that shows one alphabetical grid from dozens of catalogs, on a device with little memory. It also gives a title's overall position, and keeps the focus on a title as catalogs are switched on and off, or refreshed.
 
 Add it to a program with `stet add PATH/TO/THIS/FOLDER tv/mergedlists`.
 
@@ -36,6 +36,8 @@ Positions count from 0, among the catalogs that are on. An `Entry` names a title
 | `focus()` | Returns the focused `entry` and its `position`, or none if no title is shown. |
 | `focus_at(position)`, `focus_on(entry)` | Move the focus, or return false if no such title is shown. |
 | `switch(catalog, is_on)`, `set_switches(switches)` | Switch catalogs. If the focused title disappears, the focus goes to the nearest following one, or else to the last. |
+| `refresh(replaced, added, screen)` | Gives catalogs new contents and adds others, and returns the position to redraw the screen from. |
+| `is_out_of_date(page)` | Says whether the grid has been refreshed since it made a page. |
 
 ## Catalogs
 A sorted List or slice is a catalog. To sort by something other than the whole item, or to leave the titles in a file, give your own type the trait `Catalog`, with `title_count` and `key_at`, as the demo does. If `key_at` can fail, the grid's calls pass that failure on. If it's cheap and can't fail, also write `is_in_memory = true` there, and the grid will be as quick to jump as with Lists.
@@ -43,8 +45,35 @@ A sorted List or slice is a catalog. To sort by something other than the whole i
 For text, `Titles` is a catalog that's smaller and faster than a `List<Text>`. It takes 4 bytes for each title beyond its text, and holds up to 4 GiB of text. Make one with `Titles.of(list)`, or with `Titles.new()` and `push`, and call `sorted()` if the titles aren't in order yet. `size()` and `at(index)` read it.
 
 - A grid doesn't check that its catalogs are sorted, since that would read them all, and it gives wrong pages if they aren't. `find_unsorted(catalog)` checks one. A catalog with a NaN in any key isn't sorted, even after `sort`. Text compares by its bytes, so use a folded key to ignore case.
-- A catalog mustn't change while a grid has it. For new contents, make a new grid, and don't page on from the old one's pages. `page_after` and `page_before` panic if the number of catalogs or a size gives such a page away, and otherwise may return wrong titles.
+- A catalog's titles mustn't change behind the grid's back. Give it new contents with `refresh`, and keep the old ones readable until that returns.
+- Use a page only with the grid that made it. Another grid's page counts as out of date if the number of refreshes, the number of catalogs or a size gives it away, and otherwise may lead to wrong titles.
 - A catalog that can no longer be read can still be switched off. The grid then reads it only to place one of its titles (the focus, or a page's edge) in a catalog that comes on. To avoid that, pass `keeps_focus: false` to `set_switches`, and ask for the page by its position.
+
+## Refreshing
+`refresh` takes new sorted contents for any catalogs, each with its number, and any catalogs to add after the last, each with its switch. It all happens at once, and existing catalogs keep their numbers and switches. It panics if a catalog is named twice, or doesn't exist yet.
+
+```stet
+import tv/mergedlists { Grid }
+
+fn main() {
+  var grid = Grid<List<Text>>.new([["Alien", "Heat", "Up"], ["Brazil", "Heat", "Jaws"]])
+  _ = grid.focus_at(4)
+  screen = grid.page(3, 3)
+
+  // Catalog 1 gains Babe, and catalog 2 is new and on. Jaws stays in the screen's second slot.
+  start = grid.refresh([(1, ["Babe", "Brazil", "Heat", "Jaws"])], [(["Fargo"], true)], screen)
+  page = grid.page(start else return, 3) else return
+
+  // Prints Heat, Jaws and Up.
+  for entry in page.entries { Console.print(grid.catalogs[entry.catalog][entry.index]) }
+}
+```
+
+- **The same title** has the same catalog, an equal key, and as many titles with that key before it in its catalog. So a grid can't tell apart titles that tie in one catalog, except by their order. The second Heat stays the second Heat, even if it's now another film. If only one is left, it's the second that counts as gone, whichever was removed, and its place is just after the first. To tell them apart, put something more in the key, such as the year.
+- **The focus** stays on its title. If that's gone, it goes to the nearest following title that's shown, or else to the last. The title that's remembered while nothing is shown is followed too. If a refresh removes the focused or remembered title and leaves nothing shown, the grid forgets it.
+- **The screen** is optional, and may be a page from before a switch. If the focus was on it, the result keeps the focus in the same slot, or is 0 if too few titles precede it. Otherwise it's the position of the page's first title, or of the nearest following one, or else of the last. It's none if nothing is shown, or there's no screen.
+- **Earlier pages** are out of date after every refresh that succeeds, and their entries may name other titles or none. `page_after`, `page_before` and `refresh` panic if they're given one.
+- **If a read fails,** the refresh fails, the new contents are dropped, and the grid and its pages are as they were. A catalog that's off and not in memory is read only if it holds a title that's being followed. If the old contents can't be read any more, pass `keeps_place: false`. Then they aren't read, and the focus and the screen go to the first title.
 
 ## Speed
 A jump narrows a range in every catalog at once. For k catalogs of n titles, it reads O(k log n) keys, and needs a few numbers and one key for each catalog.
@@ -52,6 +81,7 @@ A jump narrows a range in every catalog at once. For k catalogs of n titles, it 
 - If the catalogs are in memory, `Grid.new` finds up to 1,023 landmarks, and a search starts from the two nearest. Each takes 4 bytes for each catalog, and 16 more. For the load below that's 210 KB, and 10 to 20 ms. A jump may then merge a few dozen titles beside its page, to save a second search.
 - The focus and each page remember up to 80 merged titles on each side, so going back over those reads nothing.
 - A page near the focus needs no search. So to jump and move the focus, move the focus first.
+- A refresh makes one search for the focus, and at most one more for the screen. If the catalogs are in memory it also finds the landmarks again, so it takes about as long as `Grid.new`, as bench/refresh.stet shows. It drops the replaced contents, and copies no catalog.
 
 bench/browse.stet has 48 catalogs with a million titles of text in all. Each round jumps to a page of 40, puts the focus in it and moves it 20 times, turns 5 pages, asks for a title's position, and switches a catalog. On one core of a busy x86-64 server, where times vary by 20% or more:
 
@@ -78,21 +108,24 @@ These hold for sorted catalogs of any number and size, after any series of calls
 - **Paging.** `page_after` starts with the first shown title that follows the old page, and `page_before` ends with the last one that precedes it, whatever has been switched since. Paging down from the top, or up from the end, shows each title exactly once.
 - **Positions.** `position_of` and `focus` give a title's place in the full merge, and `position_of_key` counts the titles with lesser keys.
 - **The focus.** It goes where `focus_at` or `focus_on` says. After a switch it stays on its title if that's still shown, and otherwise goes to the nearest following one, or else to the last. With `keeps_focus: false` it goes to the first.
-- **Failed reads.** If a read fails in `switch`, `set_switches`, `focus_at` or `focus_on`, the grid is left exactly as it was.
+- **Refreshes.** A refresh leaves just the contents and switches that it was asked for. If those are sorted, all that's said here holds of them, so pages and positions are those of a new grid. The focus, the remembered title and the position to redraw from are as Refreshing says, with `keeps_place` or without.
+- **Old pages.** A page from before a refresh is out of date, and neither `page_after`, `page_before` nor `refresh` ever returns when it's given one. A page that the grid has made since its last refresh is never out of date.
+- **Failed reads.** If a read fails in `switch`, `set_switches`, `refresh`, `focus_at` or `focus_on`, the grid is left exactly as it was.
 - **What's kept.** A grid has at most 1,023 landmarks, the focus remembers at most 177 merged titles, and a page at most 160 besides its own.
 - **Jumps.** With k catalogs, `page`, `counts_before` and `focus_at` start their merge at most 4k + 32 titles from those that they want, not counting any that the focus remembers. `focus_at` wants at most 17. That the search for the starting place is short is only tested.
 - `find_unsorted` returns none exactly when a catalog is sorted, and otherwise the first title that's out of order. `Titles.of` has the titles that it's given, `push` keeps the earlier titles, and `at` reads back what was pushed.
 
-The claims are in mergedlists.stet, order.stet defines the order, and proved.stet has the laws about several calls. The lemmas are in proofs/.
+The claims are in mergedlists.stet, order.stet defines the order and the same title, and proved.stet has the laws about several calls. The lemmas are in proofs/.
 
 ### Where the proofs stop
 - They're about calls that return. That no call panics or runs forever is only tested. Indexes, sums, the number of switches and the ranges that a search is given are checked at run time, where the compiler hasn't shown them to be safe.
 - They're made for `List<Text>`, `List<F64>`, slices of Ints, `Titles`, the demo's catalogs, and a catalog that isn't in memory and may fail at any read. Other types run the same code. If your program has a catalog type of its own, its release proves the claims that it needs again for that type.
 - The claims about order only cover a catalog that says what its keys are, by `spec fn keys`. Lists, slices and `Titles` do. It's optional for your own type, is never run, and the demo shows how to write it.
-- A page has to come from a grid with the same catalogs. Only their number is checked, and the size of each that both the page and the grid show. That this check passes every page of the grid's own is proved.
+- A page has to come from the same grid. A copy that's been refreshed separately is another grid. Only the numbers of refreshes and of catalogs are checked, and the size of each catalog that both the page and the grid show.
 
 ### What's only tested
 - How many keys are read, and so that a jump's search is short. Each kind of jump has a limit, in memory and not, on grids of up to 2^56 titles and catalogs on both sides of 2^32. So does each call in a session on very uneven catalogs, with any of them off.
+- How many keys a refresh reads, which catalogs it leaves unread, and that later jumps read no more than on a new grid. Also that it drops the replaced contents, and refuses a catalog that's named twice.
 - `Titles.sorted`, and that a grid of unsorted catalogs still names titles that are shown.
 
-Pages, paging, positions and the focus are also compared with a plain full merge, on generated catalogs that are full of ties and in long sessions. A test limits the spare room in the list of remembered titles. Otherwise memory in bytes, which includes a call's working space, was only measured by hand.
+Pages, paging, positions and the focus are also compared with a plain full merge, on generated catalogs that are full of ties and in long sessions. Sessions of refreshes are compared with a plain model. A test limits the spare room in the list of remembered titles. Otherwise memory in bytes, which includes a call's working space, was only measured by hand.

@@ -68,5 +68,6 @@ pub Slice<T: Ordered> is Catalog {
 // `<` on two `read T`s first tests them for equality, which doubles its time.
 inline fn is_less<T: Ordered>(item: T, other: T) -> Bool { item < other }
 
-// A title, by the number of its catalog and its index there. Switching catalogs doesn't change it.
+// A title, by the number of its catalog and its index there. Switching catalogs doesn't change it,
+// but a refresh may.
 pub data Entry { catalog: Size, index: Size }
