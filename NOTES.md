@@ -23,6 +23,7 @@ None.
 - Only catalogs that say `is_in_memory`, as Lists, slices and `Titles` do, are read ahead of the focus, or read for landmarks. Those are read even while they're off.
 - A refresh replaces the contents of any catalogs and adds any after the last, all at once. Existing catalogs keep their numbers and switches. Naming one twice, or one that doesn't exist, is a panic.
 - Across a refresh, the same title has the same catalog, an equal key, and as many titles with that key before it there. If fewer are left it's gone, and its place is just after them.
+- A refresh may mend a catalog that wasn't sorted. If a title being followed had a NaN in its key, the focus or the screen goes to the first title shown.
 - A refresh follows the remembered title as it does the focus. If it removes either and leaves nothing shown, the grid is as if it had never had a focus.
 - A refresh that's handed the page on screen says where to redraw from. If the focus was on that page it keeps its slot, or the redraw is from 0 if too few titles precede it. Otherwise it's from the page's first title, or the nearest following one shown, or else the last. There's no position if nothing is shown, or if no page was handed over.
 - A remembered title isn't a focus, so it keeps no slot. If nothing was shown before a refresh, the redraw goes by the page's first title.

@@ -126,6 +126,6 @@ The claims are in mergedlists.stet, order.stet defines the order and the same ti
 ### What's only tested
 - How many keys are read, and so that a jump's search is short. Each kind of jump has a limit, in memory and not, on grids of up to 2^56 titles and catalogs on both sides of 2^32. So does each call in a session on very uneven catalogs, with any of them off.
 - How many keys a refresh reads, which catalogs it leaves unread, and that later jumps read no more than on a new grid. Also that it drops the replaced contents, and refuses a catalog that's named twice.
-- `Titles.sorted`, and that a grid of unsorted catalogs still names titles that are shown.
+- `Titles.sorted`, that a grid of unsorted catalogs still names titles that are shown, and that its pages are right once a refresh has mended them.
 
 Pages, paging, positions and the focus are also compared with a plain full merge, on generated catalogs that are full of ties and in long sessions. Sessions of refreshes are compared with a plain model. A test limits the spare room in the list of remembered titles. Otherwise memory in bytes, which includes a call's working space, was only measured by hand.

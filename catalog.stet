@@ -68,6 +68,8 @@ pub Slice<T: Ordered> is Catalog {
 // `<` on two `read T`s first tests them for equality, which doubles its time.
 inline fn is_less<T: Ordered>(item: T, other: T) -> Bool { item < other }
 
+pub fn has_nan<K: Ordered>(key: K) -> Bool { key != key }
+
 // A title, by the number of its catalog and its index there. Switching catalogs doesn't change it,
 // but a refresh may.
 pub data Entry { catalog: Size, index: Size }

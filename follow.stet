@@ -6,7 +6,7 @@
 part proofs/follow
 
 import ./bookmark { Bookmark }
-import ./catalog { Catalog, Entry }
+import ./catalog { Catalog, Entry, has_nan }
 import ./cursor { Cursor, are_switched }
 import ./order {
   are_sorted, comes_before_old, has_title, is_nearest, is_same_or_gone, is_sorted, keys_in,
@@ -122,6 +122,9 @@ pub fn cut_before<C: Catalog>(
 
   before = replaced[title.catalog] else catalogs[title.catalog]
   key = before.key_at(title.index)
+
+  // A search for a NaN wouldn't give a cut, and that would spoil the pages of sorted new contents.
+  if has_nan(key) { return List.filled(sizes.size, 0) }
   cut = selection.cut_before_key(catalogs, ranges, key, title.catalog)
   proof if is_known and sizes.sum() > 0 {
     prove every c in 0..sizes.size {

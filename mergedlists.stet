@@ -8,7 +8,7 @@ pub module
 part proofs/grid
 
 import ./bookmark { Bookmark }
-import ./catalog
+import ./catalog { has_nan }
 import ./cursor { Cursor, are_switched }
 import ./follow
 import ./landmarks { Landmarks }
@@ -706,5 +706,3 @@ pub fn find_unsorted<C: Catalog>(titles: C) -> Size? fails C.Failure {
 
   none
 }
-
-fn has_nan<K: Ordered>(key: K) -> Bool { key != key }

@@ -1,4 +1,4 @@
-import mergedlists { Grid, Page, find_unsorted }
+import mergedlists { Entry, Grid, Page, find_unsorted }
 import random
 
 test "find_unsorted points to the first title that's out of order" (titles: List<u8>) {
@@ -62,4 +62,16 @@ fn expect_shown_titles(titles: [List<u8>], steps: [Step]) {
 fn checked(grid: Grid<List<u8>>, take page: Page?) -> Page? {
   if page is some(found) { expect found.entries.all(entry => grid.shows(entry)) }
   page
+}
+
+test "a refresh that mends an unsorted catalog gives a new grid's pages, wherever the focus was" {
+  unsorted: List<F64> = each([2.0, nan, 4.0], [nan, nan, 0.0], [4.0, 2.0, 0.0])
+  var grid = Grid<List<F64>>.new([[1.0, 5.0], unsorted, [0.0, 3.0]])
+  expect grid.focus_on(Entry { catalog: 1, index: each(0..3) })
+  _ = grid.refresh([(1, [2.0, 4.0])])
+
+  fresh = Grid.new(copy grid.catalogs)
+  expect grid.page(0, 6)?.entries == fresh.page(0, 6)?.entries
+  focus = try grid.focus()
+  expect fresh.position_of(focus.entry) == focus.position
 }
