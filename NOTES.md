@@ -1,7 +1,7 @@
 # Notes
 
 ## Open questions
-None.
+- What should a page that keeps ties together do when one film fills it and goes on past its edge? It can't be longer, and leaving the film off would leave it empty, so that paging would never reach those titles or any beyond them. Rule 2 wins for now: that page is full, and does break off partway through the film.
 
 ## Rules that must always hold
 1. Every page is the same slice of a full merge of the catalogs that are on, and titles that tie come in catalog order.
@@ -10,12 +10,16 @@ None.
 4. Switching or refreshing catalogs leaves the focus on its title. If that title disappears, the focus goes to the nearest following one, or else to the last.
 5. A jump doesn't merge the pages before it. It reads a few titles of each catalog, and its memory grows only with the number of catalogs and the size of the page.
 6. After any refreshes and switches, every page and position is what a new grid with the same contents and switches gives.
+7. A page that's asked to keep ties together doesn't break off partway through a film, unless that film fills it. It's never longer than was asked for.
 
 ## Other rules
 - A key with a NaN has no place in the order, so its catalog counts as unsorted. 0.0 and -0.0 tie.
 - Titles that tie within one catalog keep the order that they have there.
 - Paging goes on from a title, and not from a position. So after a switch, the next page begins with the first shown title that follows the old page's last one, even if that one is now hidden.
 - Paging back to the start gives a short page, and not a full one that overlaps.
+- Keeping ties together is chosen for each call, and is off unless asked for. Titles are the same film if they're shown and their keys tie, in one catalog or several.
+- It moves one edge: the end of a page at a position or after a page, or the start of a page before a page. If the title there ties with the shown one beyond it, that film's titles are left off. The other edge may still be partway through a film.
+- A page that's been shortened is like any other, and the titles that were left off aren't on it for paging or for a refresh. The option moves no focus, and takes no extra search.
 - A grid that has never had a focus gives it to the first title that's shown.
 - While no title is shown there's no focus, and the grid remembers the title that had it last. When titles come back, the focus goes to that one, or to the nearest following one, or else to the last.
 - Once the focus has moved off a hidden title, it doesn't go back when that title returns.
