@@ -22,6 +22,7 @@ import ./proofs/full_merge {
 import ./proofs/ranks { lower_ranks_are_below, ranks_agree, ranks_of }
 import ./replacement
 import ./selection { Ranges }
+import ./ties
 import ./titles
 import ./tournament { Bracket }
 
@@ -241,7 +242,11 @@ fn Grid.cursor_at(self, position: Size, start: Size, end: Size) -> Cursor fails 
 }
 
 // Returns `count` titles from `start`, or fewer at the end. It's none if that gives no title.
-pub fn Grid.page(self, start: Int, count: Size) -> Page? fails C.Failure {
+//
+// With `keeps_ties_together`, if its last title ties with the next one shown, it leaves that film's
+// titles off its end. If that would leave it empty, it keeps them all.
+pub fn Grid.page(self, start: Int, count: Size, keeps_ties_together: Bool = false) -> Page?
+    fails C.Failure {
   claim if succeeds and start < 0 { result is none }
   claim if succeeds and start >= 0 and @is_sound() { @is_slice(result, start, start + count) }
   claim before Cursor.merged(cursor, _, _, _, from, to) {
@@ -250,6 +255,10 @@ pub fn Grid.page(self, start: Int, count: Size) -> Page? fails C.Failure {
 
   if not (0 <= start < @size) or count == 0 { return none }
   end = min(start + count, @size)
+  if keeps_ties_together and end < @size {
+    return @page_from(@cursor_at(start, start, end + 1), start, count, true)
+  }
+
   @page_at(@cursor_at(start, start, end), end - start)
 }
 
@@ -285,8 +294,9 @@ fn Grid.check_page(self, page: Page) {
 
 // Returns up to `count` titles that follow a page's last one, or none if there aren't any. If
 // catalogs have been switched since, it still goes on from that title, and only searches those that
-// have come on. It panics if the page `is_out_of_date`.
-pub fn Grid.page_after(self, page: Page, count: Size) -> Page? fails C.Failure {
+// have come on. It panics if the page `is_out_of_date`. `keeps_ties_together` is as for `page`.
+pub fn Grid.page_after(self, page: Page, count: Size, keeps_ties_together: Bool = false) -> Page?
+    fails C.Failure {
   spec from = @count_through(page.entries[page.entries.size - 1])
   spec is_known = @is_sound() and page.is_from(@catalogs)
   claim not @is_out_of_date(page)
@@ -295,10 +305,12 @@ pub fn Grid.page_after(self, page: Page, count: Size) -> Page? fails C.Failure {
   @check_page(page)
   proof if is_known { @places_title_of(page, page.entries.size - 1) }
   end = page.start + page.entries.size
-  if page.cursor.sizes == @sizes { return @page_between(page.cursor, end, end + count) }
+  if page.cursor.sizes == @sizes {
+    return @page_from(page.cursor, end, count, keeps_ties_together)
+  }
 
   cursor = page.cursor.after_switch(@catalogs, @sizes, end, page.entries[page.entries.size - 1])
-  @page_between(cursor, cursor.position, cursor.position + count)
+  @page_from(cursor, cursor.position, count, keeps_ties_together)
 }
 
 // Like page_after, for the titles that lead up to a page's first one.
@@ -316,6 +328,23 @@ pub fn Grid.page_before(self, page: Page, count: Size) -> Page? fails C.Failure 
 
   cursor = page.cursor.after_switch(@catalogs, @sizes, page.start, page.entries[0])
   @page_between(cursor, cursor.position - count, cursor.position)
+}
+
+// Merges up to `count` titles from `start`, by going on from a cursor that's next to them.
+fn Grid.page_from(
+  self,
+  cursor: Cursor,
+  start: Size,
+  count: Size,
+  keeps_ties_together: Bool,
+) -> Page? fails C.Failure {
+  end = start + count
+  if not keeps_ties_together or count == 0 or end >= @size {
+    return @page_between(cursor, start, end)
+  }
+
+  wider = cursor.merged(@catalogs, @bracket, start, start, end + 1)
+  @page_between(wider, start, start + ties.kept_from_start(@catalogs, wider.entries(count + 1)))
 }
 
 // Merges as much of from..to as is in the grid, by going on from a cursor that's next to it.

@@ -1,0 +1,19 @@
+// Finds where a page has to stop so that it doesn't break off partway through a film, which is a
+// run of titles whose keys tie.
+//
+// If one film fills the page, the page keeps it all and does break off. An empty page would look
+// like the grid's end, and paging would skip every title from there on.
+
+import ./catalog { Catalog, Entry }
+
+// Returns how many of a page's first titles to keep. `entries` has the page and the title after it.
+pub fn kept_from_start<C: Catalog>(catalogs: [C], entries: [Entry]) -> Size fails C.Failure {
+  count = entries.size - 1
+  next = key_of(catalogs, entries[count])
+  last = entries[..count].find_last_where(entry => C.is_key_less(key_of(catalogs, entry), next))
+  if last is some(at) { at + 1 } else { count }
+}
+
+fn key_of<C: Catalog>(catalogs: [C], entry: Entry) -> C.Key fails C.Failure {
+  catalogs[entry.catalog].key_at(entry.index)
+}
