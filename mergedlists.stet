@@ -314,7 +314,11 @@ pub fn Grid.page_after(self, page: Page, count: Size, keeps_ties_together: Bool 
 }
 
 // Like page_after, for the titles that lead up to a page's first one.
-pub fn Grid.page_before(self, page: Page, count: Size) -> Page? fails C.Failure {
+//
+// With `keeps_ties_together`, if its first title ties with the previous one shown, it leaves that
+// film's titles off its start. If that would leave it empty, it keeps them all.
+pub fn Grid.page_before(self, page: Page, count: Size, keeps_ties_together: Bool = false) -> Page?
+    fails C.Failure {
   spec to = @count_before(page.entries[0])
   spec is_known = @is_sound() and page.is_from(@catalogs)
   claim not @is_out_of_date(page)
@@ -323,11 +327,11 @@ pub fn Grid.page_before(self, page: Page, count: Size) -> Page? fails C.Failure 
   @check_page(page)
   proof if is_known { @places_title_of(page, 0) }
   if page.cursor.sizes == @sizes {
-    return @page_between(page.cursor, page.start - count, page.start)
+    return @page_up_to(page.cursor, page.start, count, keeps_ties_together)
   }
 
   cursor = page.cursor.after_switch(@catalogs, @sizes, page.start, page.entries[0])
-  @page_between(cursor, cursor.position - count, cursor.position)
+  @page_up_to(cursor, cursor.position, count, keeps_ties_together)
 }
 
 // Merges up to `count` titles from `start`, by going on from a cursor that's next to them.
@@ -345,6 +349,18 @@ fn Grid.page_from(
 
   wider = cursor.merged(@catalogs, @bracket, start, start, end + 1)
   @page_between(wider, start, start + ties.kept_from_start(@catalogs, wider.entries(count + 1)))
+}
+
+// The same, for the titles that lead up to `end`.
+fn Grid.page_up_to(self, cursor: Cursor, end: Size, count: Size, keeps_ties_together: Bool) -> Page?
+    fails C.Failure {
+  start = end - count
+  if not keeps_ties_together or count == 0 or start <= 0 {
+    return @page_between(cursor, start, end)
+  }
+
+  wider = cursor.merged(@catalogs, @bracket, start - 1, start - 1, end)
+  @page_between(wider, end - ties.kept_from_end(@catalogs, wider.entries(count + 1)), end)
 }
 
 // Merges as much of from..to as is in the grid, by going on from a cursor that's next to it.

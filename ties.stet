@@ -14,6 +14,14 @@ pub fn kept_from_start<C: Catalog>(catalogs: [C], entries: [Entry]) -> Size fail
   if last is some(at) { at + 1 } else { count }
 }
 
+// Returns how many of a page's last titles to keep. `entries` has the title before it and the page.
+pub fn kept_from_end<C: Catalog>(catalogs: [C], entries: [Entry]) -> Size fails C.Failure {
+  count = entries.size - 1
+  previous = key_of(catalogs, entries[0])
+  first = entries[1..].find_where(entry => C.is_key_less(previous, key_of(catalogs, entry)))
+  if first is some(at) { count - at } else { count }
+}
+
 fn key_of<C: Catalog>(catalogs: [C], entry: Entry) -> C.Key fails C.Failure {
   catalogs[entry.catalog].key_at(entry.index)
 }

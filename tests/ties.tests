@@ -34,6 +34,8 @@ test "ties are only kept together if the call asks for it" {
   expect listed(grid, grid.page(0, 4)) == "0: Alien0 Brazil1 Fargo2 Heat0"
   short = try grid.page(0, 4, keeps_ties_together: true)
   expect listed(grid, grid.page_after(short, 2)) == "3: Heat0 Heat1"
+  expect listed(grid, grid.page_before(try grid.page(9, 2), 5))
+    == "4: Heat1 Heat2 Jaws0 Kes2 Rocky1"
 }
 
 test "a page keeps a film only if all the rest of its titles fit" {
@@ -43,6 +45,26 @@ test "a page keeps a film only if all the rest of its titles fit" {
     == "0: Alien0 Brazil1 Fargo2 Heat0 Heat1 Heat2"
 
   expect listed(grid, grid.page(6, 4, keeps_ties_together: true)) == "6: Jaws0 Kes2 Rocky1"
+}
+
+test "a film that doesn't fit at a page's start ends the page before" {
+  grid = films()
+  last = try grid.page(9, 2, keeps_ties_together: true)
+  expect listed(grid, last) == "9: Up0 Up1"
+  third = try grid.page_before(last, 5, keeps_ties_together: true)
+  expect listed(grid, third) == "6: Jaws0 Kes2 Rocky1"
+  second = try grid.page_before(third, 5, keeps_ties_together: true)
+  expect listed(grid, second) == "1: Brazil1 Fargo2 Heat0 Heat1 Heat2"
+  first = try grid.page_before(second, 5, keeps_ties_together: true)
+  expect listed(grid, first) == "0: Alien0"
+  expect grid.page_before(first, 5, keeps_ties_together: true) is none
+}
+
+test "a page before one that begins partway through a film still ends there" {
+  grid = films()
+  page = try grid.page(5, 2)
+  expect listed(grid, grid.page_before(page, 3, keeps_ties_together: true))
+    == "2: Fargo2 Heat0 Heat1"
 }
 
 test "a jump to partway through a film begins there" {
@@ -76,6 +98,12 @@ test "a refresh doesn't count a title that was left off as on the screen" {
   expect grid.focus() == Focus { entry: heat, position: 4 } and grid.is_out_of_date(screen)
 }
 
+test "a refresh follows the first title that a page kept" {
+  var grid = films()
+  screen = grid.page_before(try grid.page(9, 2), 5, keeps_ties_together: true)
+  expect grid.refresh([(2, ["Babe", "Fargo", "Heat", "Kes"])], screen: screen) == 7
+}
+
 test "a film that's longer than the page fills it, so that paging down skips nothing" {
   grid = films()
   first = try grid.page(2, 2, keeps_ties_together: true)
@@ -86,12 +114,21 @@ test "a film that's longer than the page fills it, so that paging down skips not
   expect listed(grid, grid.page(3, 1, keeps_ties_together: true)) == "3: Heat0"
 }
 
+test "so it does when paging up" {
+  grid = films()
+  page = try grid.page_before(try grid.page(6, 2), 2, keeps_ties_together: true)
+  expect listed(grid, page) == "4: Heat1 Heat2"
+  expect listed(grid, grid.page_before(page, 2, keeps_ties_together: true)) == "2: Fargo2 Heat0"
+}
+
 test "a page of no titles is none, and the largest count goes to the grid's end" {
   grid = films()
   page = try grid.page(3, 1)
   expect grid.page(each(-1, 11), 4, keeps_ties_together: true) is none
   expect grid.page(4, 0, keeps_ties_together: true) is none
   expect grid.page_after(page, 0, keeps_ties_together: true) is none
+  expect grid.page_before(page, 0, keeps_ties_together: true) is none
+  expect grid.page_before(page, 1 << 56, keeps_ties_together: true)?.entries.size == 3
   expect grid.page(4, 1 << 56, keeps_ties_together: true)?.entries.size == 7
   expect grid.page_after(page, 1 << 56, keeps_ties_together: true)?.entries.size == 7
 }
