@@ -25,6 +25,29 @@ pub fn merge_of_switched_on(catalogs: [List<Int>], switches: [Bool]) -> List<Ent
   full_merge(catalogs).filter(entry => switches[entry.catalog])
 }
 
+// Returns a page of the first `count` of these titles, which may keep ties together.
+pub fn first_page(
+  catalogs: [List<Int>],
+  titles: [Entry],
+  count: Size,
+  keeps_ties_together: Bool,
+) -> List<Entry> {
+  page = copy titles.first_items(count)
+  next = titles.get(count) else return page
+  others = page.filter(e => catalogs[e.catalog][e.index] != catalogs[next.catalog][next.index])
+  if keeps_ties_together and not others.is_empty() { others } else { page }
+}
+
+// The same, of the last ones.
+pub fn last_page(
+  catalogs: [List<Int>],
+  titles: [Entry],
+  count: Size,
+  keeps_ties_together: Bool,
+) -> List<Entry> {
+  first_page(catalogs, titles.reversed(), count, keeps_ties_together).reversed()
+}
+
 // Makes a switch for each catalog out of a generated number.
 pub fn switches_from(bits: u8, catalog_count: Size) -> List<Bool> {
   List.filled_by(catalog_count, catalog => (bits >> (catalog % 8)) % 2 == 0)

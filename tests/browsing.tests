@@ -3,7 +3,7 @@
 
 import mergedlists { Catalog, Entry, Focus, Grid, Titles }
 import random { Rng }
-import ../plain { count_by_catalog, full_merge }
+import ../plain { count_by_catalog, first_page, full_merge, last_page }
 
 data Stored { titles: List<Int> }
 
@@ -41,10 +41,12 @@ fn expect_a_full_merge<C: Catalog>(
     near = (shown.find(focused) else 0) + rng.between(-count, count)
     position = if rng.chance(0.7) { near } else { rng.below(shown.size + 1) }
     entry = if rng.chance(0.5) { shown.get(near) else all[0] } else { all[rng.below(all.size)] }
+    keeps_ties_together = rng.chance(0.5)
     match rng.below(9) {
       0 => {
-        found = grid.page(position, count)
-        expected = (shown.slice(position, shown.size) else shown[..0]).first_items(count)
+        found = grid.page(position, count, keeps_ties_together)
+        rest = shown.slice(position, shown.size) else shown[..0]
+        expected = first_page(numbers, rest, count, keeps_ties_together)
         expect (found is none) == expected.is_empty()
         page = found else continue
         expect page.start == position and page.entries == expected
@@ -54,9 +56,15 @@ fn expect_a_full_merge<C: Catalog>(
         edge = page.entries[if is_forward { page.entries.size - 1 } else { 0 }]
         cut = shown_before(all, grid.switches, edge) + Int(is_forward and grid.shows(edge))
         (found, expected) = if is_forward {
-          (grid.page_after(page, count), shown[cut..].first_items(count))
+          (
+            grid.page_after(page, count, keeps_ties_together),
+            first_page(numbers, shown[cut..], count, keeps_ties_together),
+          )
         } else {
-          (grid.page_before(page, count), shown[..cut].last_items(count))
+          (
+            grid.page_before(page, count, keeps_ties_together),
+            last_page(numbers, shown[..cut], count, keeps_ties_together),
+          )
         }
 
         expect (found is none) == expected.is_empty()

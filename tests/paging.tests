@@ -1,7 +1,7 @@
 import mergedlists { Entry, Grid, Page }
 import sim
 import tasks
-import ../plain { Letter, full_merge, sorted_catalogs, switches_from }
+import ../plain { Letter, first_page, full_merge, last_page, sorted_catalogs, switches_from }
 
 type PageSize = Int where 1 <= it <= 9
 
@@ -19,19 +19,20 @@ test "paging out from any page shows every title exactly once" (
   place: u8,
   count: PageSize,
 ) {
+  keeps_ties_together = each(false, true)
   catalogs = sorted_catalogs(letters + [[3]])
   grid = Grid.new(catalogs)
-  middle = try grid.page(Int(place) % grid.size, count)
+  middle = try grid.page(Int(place) % grid.size, count, keeps_ties_together)
 
   var seen = copy middle.entries, page = middle
-  while grid.page_before(page, count) is some(previous) {
+  while grid.page_before(page, count, keeps_ties_together) is some(previous) {
     expect previous.start + previous.entries.size == page.start
     seen = previous.entries + seen
     page = previous
   }
 
   page = middle
-  while grid.page_after(page, count) is some(next) {
+  while grid.page_after(page, count, keeps_ties_together) is some(next) {
     expect next.start == seen.size
     seen += next.entries
     page = next
@@ -40,27 +41,63 @@ test "paging out from any page shows every title exactly once" (
   expect seen == full_merge(catalogs)
 }
 
+test "if each film fits on a page, keeping ties together puts none on two pages" (
+  letters: List<List<Letter>>,
+  spare_slots: PageSize,
+) {
+  catalogs = sorted_catalogs(letters + [[3]])
+  grid = Grid.new(catalogs)
+  keys = catalogs.flat_map(titles => titles)
+  count = (try keys.map(key => keys.count(other => other == key)).max()) + spare_slots - 1
+  is_forward = each(true, false)
+
+  // To page up, it starts from the whole of the last film.
+  start = if is_forward { 0 } else { grid.position_of_key(try keys.max()) }
+  var seen = Set<Int>(), next = grid.page(start, count, keeps_ties_together: true)
+  while next is some(page) {
+    films = Set.of(page.entries.map(entry => catalogs[entry.catalog][entry.index]))
+    expect page.entries.size <= count and not seen.has_any(films)
+    seen.add_all(films)
+    next = if is_forward {
+      grid.page_after(page, count, keeps_ties_together: true)
+    } else {
+      grid.page_before(page, count, keeps_ties_together: true)
+    }
+  }
+
+  expect seen == Set.of(keys)
+}
+
 type Step = next(PageSize) | previous(PageSize) | jump(u8, PageSize) | set_switches(u8)
 
 test "paging between switches takes the shown titles next to the old page" (
   letters: List<List<Letter>>,
-  steps: List<Step>,
+  steps: List<(Step, Bool)>,
 ) {
   catalogs = sorted_catalogs(letters + [[1, 3], [3, 4]])
   all = full_merge(catalogs)
   var grid = Grid.new(catalogs), switches = List.filled(catalogs.size, true)
   var page = try grid.page(all.size / 2, 1)
-  for step in steps {
+  for (step, keeps_ties_together) in steps {
     shown = all.filter(e => switches[e.catalog])
     earlier = all[..try all.find(try page.entries.first())].filter(e => switches[e.catalog])
     later = all[(try all.find(try page.entries.last())) + 1..].filter(e => switches[e.catalog])
 
     (found, expected) = match step {
-      :next(count) => (grid.page_after(page, count), later.first_items(count))
-      :previous(count) => (grid.page_before(page, count), earlier.last_items(count))
+      :next(count) => (
+        grid.page_after(page, count, keeps_ties_together),
+        first_page(catalogs, later, count, keeps_ties_together),
+      )
+      :previous(count) => (
+        grid.page_before(page, count, keeps_ties_together),
+        last_page(catalogs, earlier, count, keeps_ties_together),
+      )
       :jump(place, count) => {
         start = Int(place) % (shown.size + 1)
-        (grid.page(start, count), shown[start..].first_items(count))
+        (
+          grid.page(start, count, keeps_ties_together),
+          first_page(catalogs, shown[start..], count, keeps_ties_together),
+        )
       }
       :set_switches(bits) => {
         switches = switches_from(bits, catalogs.size)
@@ -76,9 +113,15 @@ test "paging between switches takes the shown titles next to the old page" (
 }
 
 fn refuses(grid: Grid<List<Int>>, page: Page, is_forward: Bool) -> Bool {
+  keeps_ties_together = each(false, true)
   sim.allow_panics(1)
   tasks.isolated(() => {
-    _ = if is_forward { grid.page_after(page, 3) } else { grid.page_before(page, 3) }
+    _ = if is_forward {
+      grid.page_after(page, 3, keeps_ties_together)
+    } else {
+      grid.page_before(page, 3, keeps_ties_together)
+    }
+
     false
   }) catch _ {
     true

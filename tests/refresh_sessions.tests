@@ -73,7 +73,8 @@ fn expect_the_model<C: Catalog + Owned>(edit rng: Rng, catalog_of: fn(List<Int>)
         model.settle()
         grid.set_switches(model.switches)
       }
-      2 => screen = grid.page(position, 1 + rng.below(6)) else screen
+      2 => screen =
+        grid.page(position, 1 + rng.below(6), keeps_ties_together: rng.chance(0.5)) else screen
       else => {
         var replaced = List<(Size, List<Int>)>()
         for catalog, titles in model.catalogs {

@@ -37,13 +37,14 @@ test "so they do with unsorted catalogs that are long enough to have landmarks" 
 }
 
 fn expect_shown_titles(titles: [List<u8>], steps: [Step]) {
+  keeps_ties_together = each(false, true)
   var grid = Grid.new(titles.list() + [[2, 1]])
   var page = grid.page(0, 3) else panic("the grid has titles")
   for step in steps {
     match step {
-      :jump(place) => page = checked(grid, grid.page(place, 3)) else page
-      :next => page = checked(grid, grid.page_after(page, 3)) else page
-      :previous => page = checked(grid, grid.page_before(page, 3)) else page
+      :jump(place) => page = checked(grid, grid.page(place, 3, keeps_ties_together)) else page
+      :next => page = checked(grid, grid.page_after(page, 3, keeps_ties_together)) else page
+      :previous => page = checked(grid, grid.page_before(page, 3, keeps_ties_together)) else page
       :focus_at(place) => _ = grid.focus_at(place)
       :switch(pick, is_on) => grid.switch(Int(pick) % grid.catalogs.size, is_on)
       :refresh(pick, contents) => {
