@@ -1,6 +1,6 @@
 // How often catalogs are read, in memory or not, and what happens when a read fails.
 
-import mergedlists { Catalog, Entry, Focus, Grid }
+import mergedlists { Catalog, Entry, Focus, Grid, Page }
 
 port Storage {
   can_read(catalog: Size) -> Bool
@@ -151,6 +151,58 @@ test "a neighboring page reads only its own titles, and one more of each other c
   expect Storage.reads - before == 40 + 31
 }
 
+test "keeping ties together takes no extra search, among 48 catalogs that have the same keys" {
+  grid = Grid.new(List.filled_by(48, number => Series { number, size: 1 << 40, first: 0, gap: 1 }))
+  middle = 48 << 39
+  (page, extra) =
+    with_extra_reads(keeps_ties_together => grid.page(middle, 100, keeps_ties_together))
+  expect page.start == middle and page.entries.size == 96 and extra <= 200
+
+  (previous, extra_before) =
+    with_extra_reads(keeps_ties_together => grid.page_before(page, 100, keeps_ties_together))
+  expect previous.start == middle - 96 and previous.entries.size == 96 and extra_before <= 200
+
+  (next, extra_after) =
+    with_extra_reads(keeps_ties_together => grid.page_after(page, 100, keeps_ties_together))
+  expect next.start == middle + 96 and next.entries.size == 96 and extra_after <= 200
+}
+
+// Returns a page that keeps ties together, and how many more keys that read than one that doesn't.
+fn with_extra_reads(get: fn(Bool) -> Page? fails Unreadable) -> (Page, Int) {
+  before = Storage.reads
+  _ = get(false)
+  between = Storage.reads
+  page = get(true) else panic("there's such a page")
+  (page, (Storage.reads - between) - (between - before))
+}
+
+type Way = at_position | after | before
+
+fn page_beside(
+  grid: Grid<Series>,
+  page: Page,
+  way: Way,
+  count: Size,
+  keeps_ties_together: Bool,
+) -> Page? {
+  match way {
+    :at_position => grid.page(page.start + 1, count, keeps_ties_together)
+    :after => grid.page_after(page, count, keeps_ties_together)
+    :before => grid.page_before(page, count, keeps_ties_together)
+  }
+}
+
+test "keeping ties together reads no further than the next title, however long a film is" {
+  (layout, way) = (each(Layout.all), each(Way.all))
+  grid = grid_of(layout, 32, 1 << 51)
+  start = try grid.page(grid.size / 3, 1)
+  (page, extra) =
+    with_extra_reads(keeps_ties_together => page_beside(grid, start, way, 40, keeps_ties_together))
+
+  // It merges one more title, and compares that with the page's until one doesn't tie.
+  expect page.entries.size == 40 and extra <= if layout is :all_tied { 2 + 40 } else { 2 + 1 }
+}
+
 test "moving the focus to a nearby title needs no search" {
   var grid = grid_of(:interleaved, 32, 1_000_000)
   expect grid.focus_at(20_000_000)
@@ -242,4 +294,33 @@ test "whichever read fails, the call fails and the grid is as it was" {
   }
 
   panic("the call never succeeded")
+}
+
+// Each film is in all three catalogs.
+fn tied_grid() -> Grid<Series> {
+  Grid.new(List.filled_by(3, number => Series { number, size: 100, first: 0, gap: 1 }))
+}
+
+test "whichever read fails, a page that keeps ties together fails" {
+  way = each(Way.all)
+  grid = tied_grid()
+  start = try grid.page(149, 1)
+  for nth in 1..1000 {
+    Storage.fails_at_read = Storage.reads + nth
+    page = page_beside(grid, start, way, 7, true) catch _ { continue }
+    expect nth > 1 and (try Storage.fails_at_read) > Storage.reads
+    expect page?.entries.size == if way is :before { 5 } else { 6 }
+    return
+  }
+
+  panic("the call never succeeded")
+}
+
+test "keeping ties together doesn't read a catalog that has been switched off" {
+  way = each(Way.all)
+  var grid = tied_grid()
+  page = try grid.page(147, 3)
+  Storage.unplugged = each(0, 2)
+  grid.switch(try Storage.unplugged, false)
+  expect page_beside(grid, page, way, 5, true)?.entries.size == 4
 }

@@ -103,12 +103,13 @@ fn browse<C: Catalog>(edit rng: Rng, catalogs: [Stairs], edit grid: Grid<C>) fai
     catalog = rng.below(catalogs.size)
     entry = Entry { catalog, index: rng.below(catalogs[catalog].size + 1) }
     count = 1 + rng.below(40)
+    keeps_ties_together = rng.chance(0.5)
     before = Meter.reads
     var found: Page? = none
     match rng.below(9) {
-      0 => found = grid.page(position, count)
-      1 => found = grid.page_after(page, count)
-      2 => found = grid.page_before(page, count)
+      0 => found = grid.page(position, count, keeps_ties_together)
+      1 => found = grid.page_after(page, count, keeps_ties_together)
+      2 => found = grid.page_before(page, count, keeps_ties_together)
       3 => _ = grid.counts_before(position)
       4 => if grid.position_of(entry) is some(at) { expect_at(grid, catalogs, entry, at) }
       5 => _ = grid.focus_at(position)
@@ -120,7 +121,9 @@ fn browse<C: Catalog>(edit rng: Rng, catalogs: [Stairs], edit grid: Grid<C>) fai
       }
     }
 
-    expect Meter.reads - before <= max_reads
+    // Keeping ties together merges one more title, and may compare it with each of the page's.
+    for_ties = if keeps_ties_together and found is not none { 2 + count } else { 0 }
+    expect Meter.reads - before <= max_reads + for_ties
     if grid.focus() is some(focus) { expect_at(grid, catalogs, focus.entry, focus.position) }
 
     page = found else continue
