@@ -13,7 +13,9 @@ import ./cursor { Cursor, are_switched }
 import ./follow
 import ./landmarks { Landmarks }
 import ./merge
-import ./order { are_sorted, has_title, is_below, is_nearest, is_same_or_gone, keys_in, precedes }
+import ./order {
+  are_sorted, has_title, is_below, is_nearest, is_same_or_gone, keys_in, left_off, precedes,
+}
 import ./proofs/cuts { is_between, is_cut, surround_key }
 import ./proofs/full_merge {
   count_below, counts_are_of_titles, counts_at, counts_the_earlier, first_ones_count,
@@ -115,6 +117,20 @@ pub spec fn Grid.is_slice(self, page: Page?, from: Int, to: Int) -> Bool {
     and found.start == start
     and found.entries == @full_merge()[start..end]
     and @has_made(found)
+}
+
+// Where a page of `count` titles from `start` ends, if the full merge goes that far.
+pub spec fn Grid.end_of(self, start: Int, count: Int, keeps_ties_together: Bool) -> Int {
+  (all, end) = (@full_merge(), start + count)
+  if not (keeps_ties_together and 0 <= start < end < all.size) { return end }
+  end - left_off(@catalogs, all[start..end], all[end])
+}
+
+// Where a page of `count` titles up to `end` starts, if the full merge goes that far back.
+pub spec fn Grid.start_of(self, end: Int, count: Int, keeps_ties_together: Bool) -> Int {
+  (all, start) = (@full_merge(), end - count)
+  if not (keeps_ties_together and 0 < start < end <= all.size) { return start }
+  start + left_off(@catalogs, all[start..end], all[start - 1])
 }
 
 pub data Focus { entry: Entry, position: Size }
@@ -248,9 +264,12 @@ fn Grid.cursor_at(self, position: Size, start: Size, end: Size) -> Cursor fails 
 pub fn Grid.page(self, start: Int, count: Size, keeps_ties_together: Bool = false) -> Page?
     fails C.Failure {
   claim if succeeds and start < 0 { result is none }
-  claim if succeeds and start >= 0 and @is_sound() { @is_slice(result, start, start + count) }
+  claim if succeeds and start >= 0 and @is_sound() {
+    @is_slice(result, start, @end_of(start, count, keeps_ties_together))
+  }
+
   claim before Cursor.merged(cursor, _, _, _, from, to) {
-    from == start and to <= start + count and @is_near(cursor, from, to)
+    from == start and to <= start + count + Int(keeps_ties_together) and @is_near(cursor, from, to)
   }
 
   if not (0 <= start < @size) or count == 0 { return none }
@@ -300,7 +319,9 @@ pub fn Grid.page_after(self, page: Page, count: Size, keeps_ties_together: Bool 
   spec from = @count_through(page.entries[page.entries.size - 1])
   spec is_known = @is_sound() and page.is_from(@catalogs)
   claim not @is_out_of_date(page)
-  claim if succeeds and is_known { @is_slice(result, from, from + count) }
+  claim if succeeds and is_known {
+    @is_slice(result, from, @end_of(from, count, keeps_ties_together))
+  }
 
   @check_page(page)
   proof if is_known { @places_title_of(page, page.entries.size - 1) }
@@ -322,7 +343,9 @@ pub fn Grid.page_before(self, page: Page, count: Size, keeps_ties_together: Bool
   spec to = @count_before(page.entries[0])
   spec is_known = @is_sound() and page.is_from(@catalogs)
   claim not @is_out_of_date(page)
-  claim if succeeds and is_known { @is_slice(result, to - count, to) }
+  claim if succeeds and is_known {
+    @is_slice(result, @start_of(to, count, keeps_ties_together), to)
+  }
 
   @check_page(page)
   proof if is_known { @places_title_of(page, 0) }
@@ -342,24 +365,36 @@ fn Grid.page_from(
   count: Size,
   keeps_ties_together: Bool,
 ) -> Page? fails C.Failure {
+  spec is_known = @is_sound() and cursor.is_true(ranks_of(@catalogs)) and cursor.sizes == @sizes
+  claim if succeeds and is_known {
+    @is_slice(result, start, @end_of(start, count, keeps_ties_together))
+  }
+
   end = start + count
   if not keeps_ties_together or count == 0 or end >= @size {
     return @page_between(cursor, start, end)
   }
 
   wider = cursor.merged(@catalogs, @bracket, start, start, end + 1)
+  proof if is_known { @has_in_order(start, end + 1) }
   @page_between(wider, start, start + ties.kept_from_start(@catalogs, wider.entries(count + 1)))
 }
 
 // The same, for the titles that lead up to `end`.
 fn Grid.page_up_to(self, cursor: Cursor, end: Size, count: Size, keeps_ties_together: Bool) -> Page?
     fails C.Failure {
+  spec is_known = @is_sound() and cursor.is_true(ranks_of(@catalogs)) and cursor.sizes == @sizes
+  claim if succeeds and is_known and end <= @size {
+    @is_slice(result, @start_of(end, count, keeps_ties_together), end)
+  }
+
   start = end - count
   if not keeps_ties_together or count == 0 or start <= 0 {
     return @page_between(cursor, start, end)
   }
 
   wider = cursor.merged(@catalogs, @bracket, start - 1, start - 1, end)
+  proof if is_known and end <= @size { @has_in_order(start - 1, end) }
   @page_between(wider, end - ties.kept_from_end(@catalogs, wider.entries(count + 1)), end)
 }
 

@@ -48,6 +48,21 @@ pub spec fn precedes<C: Catalog>(catalogs: [C], entry: Entry, other: Entry) -> B
   comes_before(catalogs, entry.catalog, entry.index, other.catalog, other.index)
 }
 
+// Whether two titles' keys tie, which makes them the same film.
+pub spec fn are_tied<C: Catalog>(catalogs: [C], entry: Entry, other: Entry) -> Bool {
+  has_title(catalogs, entry.catalog, entry.index)
+    and has_title(catalogs, other.catalog, other.index)
+    and keys_in(catalogs, entry.catalog)[entry.index]
+      == keys_in(catalogs, other.catalog)[other.index]
+}
+
+// How many of a page's titles are left off to keep ties together: those that tie with the title
+// just `beyond` its edge, unless that's all of them.
+pub spec fn left_off<C: Catalog>(catalogs: [C], page: [Entry], beyond: Entry) -> Int {
+  tied = page.count(entry => are_tied(catalogs, entry, beyond))
+  if tied == page.size { 0 } else { tied }
+}
+
 // Whether a title's key is less than this one.
 pub spec fn is_below<C: Catalog>(catalogs: [C], catalog: Int, index: Int, key: C.Key) -> Bool {
   has_title(catalogs, catalog, index) and keys_in(catalogs, catalog)[index] < key

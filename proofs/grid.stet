@@ -25,6 +25,13 @@ proof fn Grid.is_in_order(self, earlier: Int, later: Int) {
   ranks_agree(@catalogs, first.catalog, first.index, second.catalog, second.index)
 }
 
+proof fn Grid.has_in_order(self, start: Int, end: Int) {
+  require @is_sound(), 0 <= start <= end <= @size
+  claim ties.are_in_order(@catalogs, @full_merge()[start..end])
+
+  @is_fully_merged()
+}
+
 proof fn Grid.has_if_shown(self, entry: Entry) {
   require @is_sound()
   claim @full_merge().has(entry)

@@ -1,0 +1,64 @@
+// Why the titles that tie with a page's neighbor are all at that edge of it.
+
+part of ties
+
+pub spec fn are_in_order<C: Catalog>(catalogs: [C], entries: [Entry]) -> Bool {
+  are_sorted(catalogs)
+    and (every entry in entries { has_title(catalogs, entry.catalog, entry.index) })
+    and every later in 0..entries.size {
+      every earlier in 0..later { precedes(catalogs, entries[earlier], entries[later]) }
+    }
+}
+
+// If the titles from `from` on tie with the last, and the one before them doesn't, no others do.
+proof fn last_ones_tie<C: Catalog>(catalogs: [C], entries: [Entry], from: Int) {
+  require are_in_order(catalogs, entries), 0 <= from < entries.size
+
+  spec count = entries.size - 1
+  spec next = entries[count]
+
+  require every i in from..count { are_tied(catalogs, entries[i], next) }
+  require from == 0 or not are_tied(catalogs, entries[from - 1], next)
+
+  claim entries[..count].count(entry => are_tied(catalogs, entry, next)) == count - from
+
+  prove every i, entry in entries[..from] { not are_tied(catalogs, entry, next) } by {
+    tie_has_no_gap(catalogs, entries, i, from - 1, count)
+  }
+
+  first_ones_count(entries[..from], entry => are_tied(catalogs, entry, next), 0)
+  first_ones_count(entries[from..count], entry => are_tied(catalogs, entry, next), count - from)
+}
+
+// If `count` titles after the first tie with it, and the one after them doesn't, no others do.
+proof fn first_ones_tie<C: Catalog>(catalogs: [C], entries: [Entry], count: Int) {
+  require are_in_order(catalogs, entries), 0 <= count < entries.size
+
+  spec page = entries[1..]
+
+  require every i in 0..count { are_tied(catalogs, page[i], entries[0]) }
+  require count == page.size or not are_tied(catalogs, page[count], entries[0])
+
+  claim page.count(entry => are_tied(catalogs, entry, entries[0])) == count
+
+  prove every i in count..page.size { not are_tied(catalogs, page[i], entries[0]) } by {
+    tie_has_no_gap(catalogs, entries, 0, count + 1, i + 1)
+  }
+
+  first_ones_count(page, entry => are_tied(catalogs, entry, entries[0]), count)
+}
+
+// A title between two that tie is the same film.
+pub proof fn tie_has_no_gap<C: Catalog>(
+  catalogs: [C],
+  entries: [Entry],
+  first: Int,
+  middle: Int,
+  last: Int,
+) {
+  require are_in_order(catalogs, entries), 0 <= first <= middle <= last < entries.size
+  claim if are_tied(catalogs, entries[first], entries[last]) {
+    are_tied(catalogs, entries[first], entries[middle])
+      and are_tied(catalogs, entries[middle], entries[last])
+  }
+}
