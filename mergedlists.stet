@@ -14,7 +14,8 @@ import ./follow
 import ./landmarks { Landmarks }
 import ./merge
 import ./order {
-  are_sorted, has_title, is_below, is_nearest, is_same_or_gone, keys_in, left_off, precedes,
+  are_sorted, are_tied, has_title, is_below, is_nearest, is_same_or_gone, keys_in, left_off,
+  precedes,
 }
 import ./proofs/cuts { is_between, is_cut, surround_key }
 import ./proofs/full_merge {

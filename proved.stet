@@ -4,56 +4,116 @@
 // that it's given, so it also gives a grid each kind of catalog.
 
 import ./mergedlists { Catalog, Entry, Grid, Page, Titles, find_unsorted }
-import ./order { are_sorted, is_same_title, keys_in, precedes }
+import ./order { are_sorted, are_tied, is_same_title, keys_in, precedes }
 
 // Paging forward from the first page shows each title exactly once, in order.
-fn page_down<C: Catalog>(grid: Grid<C>, count: Size) -> List<Entry> fails C.Failure {
+fn page_down<C: Catalog>(grid: Grid<C>, count: Size, keeps_ties_together: Bool) -> List<Entry>
+    fails C.Failure {
   spec applies = grid.is_sound() and count > 0
   claim if succeeds and applies { result == grid.full_merge() }
 
-  var seen = List<Entry>(), next = grid.page(0, count)
+  var seen = List<Entry>(), next = grid.page(0, count, keeps_ties_together)
   while next is some(page) {
     invariant if applies {
       seen.size <= grid.size
         and seen == grid.full_merge()[..seen.size]
-        and grid.is_slice(next, seen.size, seen.size + count)
+        and grid.is_slice(next, seen.size, grid.end_of(seen.size, count, keeps_ties_together))
     }
 
     seen.extend(page.entries)
     proof if applies { grid.counts_to_position(seen.size - 1) }
-    next = grid.page_after(page, count)
+    next = grid.page_after(page, count, keeps_ties_together)
   }
 
   seen
 }
 
 // So does paging backward from the last title.
-fn page_up<C: Catalog>(grid: Grid<C>, count: Size) -> List<Entry> fails C.Failure {
+fn page_up<C: Catalog>(grid: Grid<C>, count: Size, keeps_ties_together: Bool) -> List<Entry>
+    fails C.Failure {
   spec applies = grid.is_sound() and count > 0
   claim if succeeds and applies { result == grid.full_merge() }
 
   var seen = List<Entry>(), next = grid.page(grid.size - 1, 1)
   while next is some(page) {
     spec end = grid.size - seen.size
+    spec start = if seen.is_empty() {
+      end - 1
+    } else {
+      grid.start_of(end, count, keeps_ties_together)
+    }
 
     invariant if applies {
-      end >= 0
-        and seen == grid.full_merge()[end..]
-        and grid.is_slice(next, end - if seen.is_empty() { 1 } else { count }, end)
+      end >= 0 and seen == grid.full_merge()[end..] and grid.is_slice(next, start, end)
     }
 
     seen = page.entries + seen
     proof if applies { grid.counts_to_position(page.start) }
-    next = grid.page_before(page, count)
+    next = grid.page_before(page, count, keeps_ties_together)
   }
 
   seen
 }
 
+// Whether a page fits in `count` slots, and none of its films is also among the titles `beyond` its
+// edge, unless that one film is in every slot.
+spec fn has_whole_films<C: Catalog>(
+  grid: Grid<C>,
+  page: Page,
+  count: Int,
+  beyond: [Entry],
+) -> Bool {
+  page.entries.size <= count and every other in beyond {
+    if page.entries.any(entry => are_tied(grid.catalogs, entry, other)) {
+      page.entries.size == count
+        and page.entries.all(entry => are_tied(grid.catalogs, entry, other))
+    }
+  }
+}
+
+// A jump that keeps ties together hides no other choice of a film beyond the page's end.
+fn jump_keeping_ties<C: Catalog>(grid: Grid<C>, start: Int, count: Size) -> Page? fails C.Failure {
+  claim if succeeds and grid.is_sound() and result is some(found) {
+    has_whole_films(grid, found, count, grid.full_merge()[found.start + found.entries.size..])
+  }
+
+  proof if grid.is_sound() { grid.ends_between_films(start, count) }
+  grid.page(start, count, keeps_ties_together: true)
+}
+
+// Nor does a turn, in the direction that it goes, whatever has been switched since the old page.
+fn turn_keeping_ties<C: Catalog>(grid: Grid<C>, page: Page, count: Size, is_forward: Bool) -> Page?
+    fails C.Failure {
+  spec applies = grid.is_sound() and page.is_from(grid.catalogs)
+  claim if succeeds and applies and result is some(found) {
+    all = grid.full_merge()
+    beyond = if is_forward { all[found.start + found.entries.size..] } else { all[..found.start] }
+    has_whole_films(grid, found, count, beyond)
+  }
+
+  if is_forward {
+    proof if applies {
+      grid.ends_between_films(grid.count_through(page.entries[page.entries.size - 1]), count)
+    }
+
+    grid.page_after(page, count, keeps_ties_together: true)
+  } else {
+    proof if applies {
+      grid.starts_between_films(grid.count_before(page.entries[0]), count)
+    }
+
+    grid.page_before(page, count, keeps_ties_together: true)
+  }
+}
+
 // Whatever is switched after a page was made, the next page repeats nothing up to its last title,
 // and leaves out no shown title on the way to its own last one.
-fn switch_and_turn<C: Catalog>(edit grid: Grid<C>, page: Page, take switches: List<Bool>) -> Page?
-    fails C.Failure {
+fn switch_and_turn<C: Catalog>(
+  edit grid: Grid<C>,
+  page: Page,
+  take switches: List<Bool>,
+  keeps_ties_together: Bool,
+) -> Page? fails C.Failure {
   spec applies = (old grid).is_sound() and page.is_from((old grid).catalogs)
   spec last = page.entries[page.entries.size - 1]
   claim if succeeds and applies and result is some(next) {
@@ -71,7 +131,7 @@ fn switch_and_turn<C: Catalog>(edit grid: Grid<C>, page: Page, take switches: Li
   }
 
   grid.set_switches(switches)
-  next = grid.page_after(page, page.entries.size)
+  next = grid.page_after(page, page.entries.size, keeps_ties_together)
   proof if applies {
     grid.is_fully_merged()
 
@@ -173,6 +233,7 @@ fn refresh_and_turn<C: Catalog>(
   take switches: List<Bool>,
   refreshes: Size,
   is_forward: Bool,
+  keeps_ties_together: Bool,
 ) -> Page? fails C.Failure {
   claim if (old grid).has_made(page) { fails }
 
@@ -184,7 +245,11 @@ fn refresh_and_turn<C: Catalog>(
     _ = grid.refresh([])
   }
 
-  if is_forward { grid.page_after(page, 1) } else { grid.page_before(page, 1) }
+  if is_forward {
+    grid.page_after(page, 1, keeps_ties_together)
+  } else {
+    grid.page_before(page, 1, keeps_ties_together)
+  }
 }
 
 // It may refuse any read, at any time.
@@ -227,18 +292,19 @@ fn browse<C: Catalog + Copy>(take catalogs: List<C>, position: Size, entry: Entr
     fails C.Failure {
   _ = find_unsorted(catalogs[0])
   var grid = Grid.new(catalogs)
-  _ = (page_down(grid, position), page_up(grid, position))
+  _ = (page_down(grid, position, true), page_up(grid, position, true))
   _ = (grid.counts_before(position), grid.position_of(entry), grid.position_of_key(key))
   _ = grid.focus_at(position)
   _ = grid.focus_on(entry)
   grid.switch(entry.catalog, false)
   page = grid.page(position, position) else return
-  _ = switch_and_turn(edit grid, page, copy grid.switches)
+  _ = switch_and_turn(edit grid, page, copy grid.switches, true)
+  _ = (jump_keeping_ties(grid, position, position), turn_keeping_ties(grid, page, position, true))
   switch_with_focus(edit grid, copy grid.switches)
   _ = grid.refresh([], [], page)
   refresh_with_focus(edit grid, [], [])
   _ = is_like_new(edit grid, [], [], copy grid.switches, position, position, entry)
-  _ = refresh_and_turn(edit grid, page, [], copy grid.switches, position, true)
+  _ = refresh_and_turn(edit grid, page, [], copy grid.switches, position, true, true)
 }
 
 pub fn browse_stored(take catalogs: List<Stored>, position: Size, entry: Entry, key: Int) {

@@ -176,3 +176,82 @@ internal proof fn Grid.same_title_is_nearest(self, old_keys: [C.Key], title: Ent
     }
   }
 }
+
+// If a film is on both sides of a page's end, it fills the page.
+internal proof fn Grid.ends_between_films(self, start: Int, count: Int) {
+  require @is_sound()
+
+  spec all = @full_merge()
+  spec end = @end_of(start, count, true)
+  claim if 0 <= start < start + count < all.size {
+    every inside in start..end {
+      every outside in end..all.size {
+        if are_tied(@catalogs, all[inside], all[outside]) {
+          end == start + count
+            and every at in start..end { are_tied(@catalogs, all[at], all[outside]) }
+        }
+      }
+    }
+  }
+
+  if 0 <= start < start + count < all.size {
+    next = all[start + count]
+    kept = (all[start..start + count].find_last_where(entry => not are_tied(@catalogs, entry, next))
+        else -1)
+      + 1
+    @has_in_order(0, @size)
+    @has_in_order(start, start + count + 1)
+    ties.last_ones_tie(@catalogs, all[start..start + count + 1], kept)
+    prove end == start + if kept == 0 { count } else { kept }
+    prove every inside in start..end {
+      every outside in end..all.size {
+        if are_tied(@catalogs, all[inside], all[outside]) {
+          are_tied(@catalogs, all[end - 1], all[end])
+            and are_tied(@catalogs, all[end], all[outside])
+        }
+      }
+    } by {
+      ties.tie_has_no_gap(@catalogs, all, inside, end - 1, outside)
+      ties.tie_has_no_gap(@catalogs, all, inside, end, outside)
+    }
+  }
+}
+
+// So it does if it's on both sides of the page's start.
+internal proof fn Grid.starts_between_films(self, end: Int, count: Int) {
+  require @is_sound()
+
+  spec all = @full_merge()
+  spec start = @start_of(end, count, true)
+  claim if 0 < end - count < end <= all.size {
+    every inside in start..end {
+      every outside in 0..start {
+        if are_tied(@catalogs, all[inside], all[outside]) {
+          start == end - count
+            and every at in start..end { are_tied(@catalogs, all[at], all[outside]) }
+        }
+      }
+    }
+  }
+
+  if 0 < end - count < end <= all.size {
+    previous = all[end - count - 1]
+    tied =
+      all[end - count..end].find_where(entry => not are_tied(@catalogs, entry, previous)) else count
+    @has_in_order(0, @size)
+    @has_in_order(end - count - 1, end)
+    ties.first_ones_tie(@catalogs, all[end - count - 1..end], tied)
+    prove start == end - count + if tied == count { 0 } else { tied }
+    prove every inside in start..end {
+      every outside in 0..start {
+        if are_tied(@catalogs, all[inside], all[outside]) {
+          are_tied(@catalogs, all[start - 1], all[start])
+            and are_tied(@catalogs, all[start - 1], all[outside])
+        }
+      }
+    } by {
+      ties.tie_has_no_gap(@catalogs, all, outside, start - 1, inside)
+      ties.tie_has_no_gap(@catalogs, all, outside, start, inside)
+    }
+  }
+}

@@ -11,7 +11,7 @@ pub spec fn are_in_order<C: Catalog>(catalogs: [C], entries: [Entry]) -> Bool {
 }
 
 // If the titles from `from` on tie with the last, and the one before them doesn't, no others do.
-proof fn last_ones_tie<C: Catalog>(catalogs: [C], entries: [Entry], from: Int) {
+pub proof fn last_ones_tie<C: Catalog>(catalogs: [C], entries: [Entry], from: Int) {
   require are_in_order(catalogs, entries), 0 <= from < entries.size
 
   spec count = entries.size - 1
@@ -31,7 +31,7 @@ proof fn last_ones_tie<C: Catalog>(catalogs: [C], entries: [Entry], from: Int) {
 }
 
 // If `count` titles after the first tie with it, and the one after them doesn't, no others do.
-proof fn first_ones_tie<C: Catalog>(catalogs: [C], entries: [Entry], count: Int) {
+pub proof fn first_ones_tie<C: Catalog>(catalogs: [C], entries: [Entry], count: Int) {
   require are_in_order(catalogs, entries), 0 <= count < entries.size
 
   spec page = entries[1..]
