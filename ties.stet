@@ -7,17 +7,15 @@
 part proofs/ties
 
 import ./catalog { Catalog, Entry }
-import ./order { are_sorted, are_tied, has_title, keys_in, left_off, precedes }
+import ./order { are_sorted, are_tied, has_title, left_off, precedes }
 import ./proofs/full_merge { first_ones_count }
 
 // Returns how many of a page's first titles to keep. `entries` has the page and the title after it.
 pub fn kept_from_start<C: Catalog>(catalogs: [C], entries: [Entry]) -> Size fails C.Failure {
-  claim if succeeds { result < entries.size and (result > 0 or entries.size == 1) }
+  spec size = entries.size - 1
+  claim if succeeds { min(size, 1) <= result <= size }
   claim if succeeds and are_in_order(catalogs, entries) {
-    result
-      == entries.size
-        - 1
-        - left_off(catalogs, entries[..entries.size - 1], entries[entries.size - 1])
+    result == size - left_off(catalogs, entries[..size], entries[size])
   }
 
   count = entries.size - 1
@@ -29,9 +27,10 @@ pub fn kept_from_start<C: Catalog>(catalogs: [C], entries: [Entry]) -> Size fail
 
 // Returns how many of a page's last titles to keep. `entries` has the title before it and the page.
 pub fn kept_from_end<C: Catalog>(catalogs: [C], entries: [Entry]) -> Size fails C.Failure {
-  claim if succeeds { result < entries.size and (result > 0 or entries.size == 1) }
+  spec size = entries.size - 1
+  claim if succeeds { min(size, 1) <= result <= size }
   claim if succeeds and are_in_order(catalogs, entries) {
-    result == entries.size - 1 - left_off(catalogs, entries[1..], entries[0])
+    result == size - left_off(catalogs, entries[1..], entries[0])
   }
 
   count = entries.size - 1

@@ -196,11 +196,9 @@ internal proof fn Grid.ends_between_films(self, start: Int, count: Int) {
 
   if 0 <= start < start + count < all.size {
     next = all[start + count]
-    kept = (all[start..start + count].find_last_where(entry => not are_tied(@catalogs, entry, next))
-        else -1)
-      + 1
+    last = all[start..start + count].find_last_where(entry => not are_tied(@catalogs, entry, next))
+    kept = (last else -1) + 1
     @has_in_order(0, @size)
-    @has_in_order(start, start + count + 1)
     ties.last_ones_tie(@catalogs, all[start..start + count + 1], kept)
     prove end == start + if kept == 0 { count } else { kept }
     prove every inside in start..end {
@@ -212,7 +210,6 @@ internal proof fn Grid.ends_between_films(self, start: Int, count: Int) {
       }
     } by {
       ties.tie_has_no_gap(@catalogs, all, inside, end - 1, outside)
-      ties.tie_has_no_gap(@catalogs, all, inside, end, outside)
     }
   }
 }
@@ -239,7 +236,6 @@ internal proof fn Grid.starts_between_films(self, end: Int, count: Int) {
     tied =
       all[end - count..end].find_where(entry => not are_tied(@catalogs, entry, previous)) else count
     @has_in_order(0, @size)
-    @has_in_order(end - count - 1, end)
     ties.first_ones_tie(@catalogs, all[end - count - 1..end], tied)
     prove start == end - count + if tied == count { 0 } else { tied }
     prove every inside in start..end {
@@ -251,7 +247,6 @@ internal proof fn Grid.starts_between_films(self, end: Int, count: Int) {
       }
     } by {
       ties.tie_has_no_gap(@catalogs, all, outside, start - 1, inside)
-      ties.tie_has_no_gap(@catalogs, all, outside, start, inside)
     }
   }
 }
