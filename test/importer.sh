@@ -26,6 +26,8 @@ fn main() {
   page = grid.page(1, 3) else return
   if grid.page_after(page, 3) is not none or grid.page_before(page, 3) is none { return }
   Console.print("{page.entries.map(entry => entry.catalog)}")
+  short = grid.page(1, 2, keeps_ties_together: true) else return
+  Console.print("{short.entries.map(entry => entry.catalog)}")
   start = grid.refresh([(0, Ratings { stars: [0.5, 1.0, 1.5] })], screen: page) else return
   Console.print("{start}")
 }
@@ -37,4 +39,5 @@ if grep -i warning check.txt; then exit 1; fi
 
 stet release
 [ "$(out/main)" = "[1, 0, 1]
+[1]
 3" ]
