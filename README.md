@@ -29,7 +29,7 @@ Positions count from 0, among the catalogs that are on. An `Entry` names a title
 |-|-|
 | `Grid.new(catalogs)` | Makes a grid with every catalog on, or those that `switches:` picks. Its `size` is the number of titles shown. |
 | `page(start, count)` | Returns a page with its `start` and `entries`, or none if it would be empty. |
-| `page_after(page, count)`, `page_before(page, count)` | Return the neighboring page. They go on from the same title even if catalogs have been switched since. |
+| `page_after(page, count)`, `page_before(page, count)` | Return the neighboring page. They go on from the same title even if catalogs have been switched since. Like `page`, they can [keep ties together](#keeping-a-films-titles-together). |
 | `counts_before(position)` | Returns how many titles each catalog has before a position. |
 | `position_of(entry)` | Returns a title's position, or none if it isn't shown. |
 | `position_of_key(key)` | Returns how many titles come before a key, as for a jump to a letter. |
@@ -38,6 +38,31 @@ Positions count from 0, among the catalogs that are on. An `Entry` names a title
 | `switch(catalog, is_on)`, `set_switches(switches)` | Switch catalogs. If the focused title disappears, the focus goes to the nearest following one, or else to the last. |
 | `refresh(replaced, added, screen)` | Gives catalogs new contents and adds others, and returns the position to redraw the screen from. |
 | `is_out_of_date(page)` | Says whether the grid has been refreshed since it made a page. |
+
+## Keeping a film's titles together
+A film that several catalogs carry shows once for each. So that a page doesn't break off partway through those titles, pass `keeps_ties_together: true` to `page`, `page_after` or `page_before`. It's off unless a call asks for it.
+
+```stet
+import tv/mergedlists { Grid }
+
+fn main() {
+  grid = Grid<List<Text>>.new([["Alien", "Heat", "Up"], ["Brazil", "Heat", "Jaws"]])
+
+  // Prints Alien and Brazil. There's only room for one Heat, so both are left off.
+  page = grid.page(0, 3, keeps_ties_together: true) else return
+  for entry in page.entries { Console.print(grid.catalogs[entry.catalog][entry.index]) }
+
+  // Prints Heat, Heat and Jaws.
+  next = grid.page_after(page, 3, keeps_ties_together: true) else return
+  for entry in next.entries { Console.print(grid.catalogs[entry.catalog][entry.index]) }
+}
+```
+
+- **The same film** is any titles that are shown and whose keys tie, in one catalog or several.
+- **Only one edge moves.** `page` and `page_after` leave a film off their end if it goes on past there. `page_before` leaves one off its start, and its `start` is then that of the first title that it kept. A jump to partway through a film still begins there.
+- **A page may be shorter** than `count`, and is never longer. So a short page doesn't mean that the grid has ended. Page on until you get none.
+- **A film that fills the page and goes on is still split.** That page has all `count` titles, since leaving them off would leave nothing to show or to page on from.
+- Otherwise it's a page like any other. You can page on from it either way, with the option or without, or hand it to `refresh`.
 
 ## Catalogs
 A sorted List or slice is a catalog. To sort by something other than the whole item, or to leave the titles in a file, give your own type the trait `Catalog`, with `title_count` and `key_at`, as the demo does. If `key_at` can fail, the grid's calls pass that failure on. If it's cheap and can't fail, also write `is_in_memory = true` there, and the grid will be as quick to jump as with Lists.
@@ -80,6 +105,7 @@ A jump narrows a range in every catalog at once. For k catalogs of n titles, it 
 
 - If the catalogs are in memory, `Grid.new` finds up to 1,023 landmarks, and a search starts from the two nearest. Each takes 4 bytes for each catalog, and 16 more. For the load below that's 210 KB, and 10 to 20 ms. A jump may then merge a few dozen titles beside its page, to save a second search.
 - The focus and each page remember up to 80 merged titles on each side, so going back over those reads nothing.
+- Keeping ties together takes no extra search. It merges one title beyond the page, and reads the keys at that edge until one doesn't tie, even if those titles are remembered. In bench/ties.stet, that adds about 7% to turning a page of 40.
 - A page near the focus needs no search. So to jump and move the focus, move the focus first.
 - A refresh makes one search for the focus, and at most one more for the screen. If the catalogs are in memory it also finds the landmarks again, so it takes about as long as `Grid.new`, as bench/refresh.stet shows. It drops the replaced contents, and copies no catalog.
 
@@ -105,14 +131,15 @@ A program that jumps around 64 computed catalogs, with 2^56 titles in all, peaks
 These hold for sorted catalogs of any number and size, after any series of calls. The *full merge* is every title of the catalogs that are on, sorted by key, then by catalog, and then by index.
 
 - **Pages.** Every page is the same slice of the full merge, and there's no page only if `start` is negative or that slice is empty. `counts_before` counts the titles of the full merge.
-- **Paging.** `page_after` starts with the first shown title that follows the old page, and `page_before` ends with the last one that precedes it, whatever has been switched since. Paging down from the top, or up from the end, shows each title exactly once.
+- **Paging.** `page_after` starts with the first shown title that follows the old page, and `page_before` ends with the last one that precedes it, whatever has been switched since. Paging down from the top, or up from the end, shows each title exactly once, with ties kept together or not.
+- **Ties.** A page that keeps ties together is never longer than `count`. It leaves off just the titles that tie with the one beyond the edge that moves, or none if that's all of them. So none of its films has a shown title beyond that edge, unless that film is in all `count` slots.
 - **Positions.** `position_of` and `focus` give a title's place in the full merge, and `position_of_key` counts the titles with lesser keys.
 - **The focus.** It goes where `focus_at` or `focus_on` says. After a switch it stays on its title if that's still shown, and otherwise goes to the nearest following one, or else to the last. With `keeps_focus: false` it goes to the first.
 - **Refreshes.** A refresh leaves just the contents and switches that it was asked for. If those are sorted, all that's said here holds of them, so pages and positions are those of a new grid. The focus, the remembered title and the position to redraw from are as Refreshing says, with `keeps_place` or without.
 - **Old pages.** A page from before a refresh is out of date, and neither `page_after`, `page_before` nor `refresh` ever returns when it's given one. A page that the grid has made since its last refresh is never out of date.
 - **Failed reads.** If a read fails in `switch`, `set_switches`, `refresh`, `focus_at` or `focus_on`, the grid is left exactly as it was.
 - **What's kept.** A grid has at most 1,023 landmarks, the focus remembers at most 177 merged titles, and a page at most 160 besides its own.
-- **Jumps.** With k catalogs, `page`, `counts_before` and `focus_at` start their merge at most 4k + 32 titles from those that they want, not counting any that the focus remembers. `focus_at` wants at most 17. That the search for the starting place is short is only tested.
+- **Jumps.** With k catalogs, `page`, `counts_before` and `focus_at` start their merge at most 4k + 32 titles from those that they want, not counting any that the focus remembers. `focus_at` wants at most 17, and a `page` that keeps ties together at most `count` and one more. That the search for the starting place is short is only tested.
 - `find_unsorted` returns none exactly when a catalog is sorted, and otherwise the first title that's out of order. `Titles.of` has the titles that it's given, `push` keeps the earlier titles, and `at` reads back what was pushed.
 
 The claims are in mergedlists.stet, order.stet defines the order and the same title, and proved.stet has the laws about several calls. The lemmas are in proofs/.
@@ -125,6 +152,7 @@ The claims are in mergedlists.stet, order.stet defines the order and the same ti
 
 ### What's only tested
 - How many keys are read, and so that a jump's search is short. Each kind of jump has a limit, in memory and not, on grids of up to 2^56 titles and catalogs on both sides of 2^32. So does each call in a session on very uneven catalogs, with any of them off.
+- How many more keys are read to keep ties together, and so that it takes no extra search. Also that it reads no catalog that's been switched off, and passes on a failed read.
 - How many keys a refresh reads, which catalogs it leaves unread, and that later jumps read no more than on a new grid. Also that it drops the replaced contents, and refuses a catalog that's named twice.
 - `Titles.sorted`, that a grid of unsorted catalogs still names titles that are shown, and that its pages are right once a refresh has mended them.
 
