@@ -59,6 +59,10 @@ pub spec fn are_tied<C: Catalog>(catalogs: [C], entry: Entry, other: Entry) -> B
 // How many of a page's titles are left off to keep ties together: those that tie with the title
 // just `beyond` its edge, unless that's all of them.
 pub spec fn left_off<C: Catalog>(catalogs: [C], page: [Entry], beyond: Entry) -> Int {
+  opaque
+
+  claim result == 0 or 0 < result < page.size
+
   tied = page.count(entry => are_tied(catalogs, entry, beyond))
   if tied == page.size { 0 } else { tied }
 }

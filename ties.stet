@@ -8,7 +8,6 @@ part proofs/ties
 
 import ./catalog { Catalog, Entry }
 import ./order { are_sorted, are_tied, has_title, left_off, precedes }
-import ./proofs/full_merge { first_ones_count }
 
 // Returns how many of a page's first titles to keep. `entries` has the page and the title after it.
 pub fn kept_from_start<C: Catalog>(catalogs: [C], entries: [Entry]) -> Size fails C.Failure {

@@ -20,14 +20,13 @@ pub proof fn last_ones_tie<C: Catalog>(catalogs: [C], entries: [Entry], from: In
   require every i in from..count { are_tied(catalogs, entries[i], next) }
   require from == 0 or not are_tied(catalogs, entries[from - 1], next)
 
-  claim entries[..count].count(entry => are_tied(catalogs, entry, next)) == count - from
+  claim left_off(catalogs, entries[..count], next) == if from == 0 { 0 } else { count - from }
 
   prove every i, entry in entries[..from] { not are_tied(catalogs, entry, next) } by {
     tie_has_no_gap(catalogs, entries, i, from - 1, count)
   }
 
-  first_ones_count(entries[..from], entry => are_tied(catalogs, entry, next), 0)
-  first_ones_count(entries[from..count], entry => are_tied(catalogs, entry, next), count - from)
+  ties_are_left_off(catalogs, entries[..count], next, from, count)
 }
 
 // If `count` titles after the first tie with it, and the one after them doesn't, no others do.
@@ -39,13 +38,32 @@ pub proof fn first_ones_tie<C: Catalog>(catalogs: [C], entries: [Entry], count: 
   require every i in 0..count { are_tied(catalogs, page[i], entries[0]) }
   require count == page.size or not are_tied(catalogs, page[count], entries[0])
 
-  claim page.count(entry => are_tied(catalogs, entry, entries[0])) == count
+  claim left_off(catalogs, page, entries[0]) == if count == page.size { 0 } else { count }
 
   prove every i in count..page.size { not are_tied(catalogs, page[i], entries[0]) } by {
     tie_has_no_gap(catalogs, entries, 0, count + 1, i + 1)
   }
 
-  first_ones_count(page, entry => are_tied(catalogs, entry, entries[0]), count)
+  ties_are_left_off(catalogs, page, entries[0], 0, count)
+}
+
+proof fn ties_are_left_off<C: Catalog>(
+  catalogs: [C],
+  page: [Entry],
+  beyond: Entry,
+  from: Int,
+  to: Int,
+) {
+  require 0 <= from <= to <= page.size
+  require every i, entry in page { are_tied(catalogs, entry, beyond) == (from <= i < to) }
+  decreases page.size
+  claim page.count(entry => are_tied(catalogs, entry, beyond)) == to - from
+  claim left_off(catalogs, page, beyond) == if to - from == page.size { 0 } else { to - from }
+
+  if page.size > 0 {
+    last = page.size - 1
+    ties_are_left_off(catalogs, page[..last], beyond, min(from, last), min(to, last))
+  }
 }
 
 // A title between two that tie is the same film.
