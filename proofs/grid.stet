@@ -200,7 +200,6 @@ internal proof fn Grid.ends_between_films(self, start: Int, count: Int) {
     kept = (last else -1) + 1
     @has_in_order(0, @size)
     ties.last_ones_tie(@catalogs, all[start..start + count + 1], kept)
-    prove end == start + if kept == 0 { count } else { kept }
     prove every inside in start..end {
       every outside in end..all.size {
         if are_tied(@catalogs, all[inside], all[outside]) {
@@ -237,7 +236,6 @@ internal proof fn Grid.starts_between_films(self, end: Int, count: Int) {
       all[end - count..end].find_where(entry => not are_tied(@catalogs, entry, previous)) else count
     @has_in_order(0, @size)
     ties.first_ones_tie(@catalogs, all[end - count - 1..end], tied)
-    prove start == end - count + if tied == count { 0 } else { tied }
     prove every inside in start..end {
       every outside in 0..start {
         if are_tied(@catalogs, all[inside], all[outside]) {

@@ -22,10 +22,6 @@ pub proof fn last_ones_tie<C: Catalog>(catalogs: [C], entries: [Entry], from: In
 
   claim left_off(catalogs, entries[..count], next) == if from == 0 { 0 } else { count - from }
 
-  prove every i, entry in entries[..from] { not are_tied(catalogs, entry, next) } by {
-    tie_has_no_gap(catalogs, entries, i, from - 1, count)
-  }
-
   ties_are_left_off(catalogs, entries[..count], next, from, count)
 }
 
@@ -39,10 +35,6 @@ pub proof fn first_ones_tie<C: Catalog>(catalogs: [C], entries: [Entry], count: 
   require count == page.size or not are_tied(catalogs, page[count], entries[0])
 
   claim left_off(catalogs, page, entries[0]) == if count == page.size { 0 } else { count }
-
-  prove every i in count..page.size { not are_tied(catalogs, page[i], entries[0]) } by {
-    tie_has_no_gap(catalogs, entries, 0, count + 1, i + 1)
-  }
 
   ties_are_left_off(catalogs, page, entries[0], 0, count)
 }
