@@ -128,27 +128,28 @@ Nearly all of that memory is the titles themselves. bench/main.stet times single
 A program that jumps around 64 computed catalogs, with 2^56 titles in all, peaks at under 1 MB.
 
 ## What's proved
-These hold for sorted catalogs of any number and size, after any series of calls. The *full merge* is every title of the catalogs that are on, sorted by key, then by catalog, and then by index.
+These hold for any number and size of catalogs, after any series of calls, as long as every catalog that the grid has had is sorted. That includes those that are off. The *full merge* is every title of the catalogs that are on, sorted by key, then by catalog, and then by index.
 
-- **Pages.** Every page is the same slice of the full merge, and there's no page only if `start` is negative or that slice is empty. `counts_before` counts the titles of the full merge.
+- **Pages.** A page has just the titles that the full merge has at those positions. There's no page only if `start` is negative or the page would be empty.
 - **Paging.** `page_after` starts with the first shown title that follows the old page, and `page_before` ends with the last one that precedes it, whatever has been switched since. Paging down from the top, or up from the end, shows each title exactly once, with ties kept together or not.
-- **Ties.** A page that keeps ties together is never longer than `count`. It leaves off just the titles that tie with the one beyond the edge that moves, or none if that's all of them. So none of its films has a shown title beyond that edge, unless that film is in all `count` slots.
-- **Positions.** `position_of` and `focus` give a title's place in the full merge, and `position_of_key` counts the titles with lesser keys.
+- **Ties.** A page that keeps ties together is never longer than `count`. If a film goes on past the edge that moves, the page leaves off that film's titles and no others. The one exception is a film that fills all `count` slots, which is split.
+- **Positions.** `position_of` and `focus` give a title's place in the full merge. `position_of_key` counts the shown titles with lesser keys, and `counts_before` counts each catalog's shown titles before a position.
 - **The focus.** It goes where `focus_at` or `focus_on` says. After a switch it stays on its title if that's still shown, and otherwise goes to the nearest following one, or else to the last. With `keeps_focus: false` it goes to the first.
-- **Refreshes.** A refresh leaves just the contents and switches that it was asked for. If those are sorted, all that's said here holds of them, so pages and positions are those of a new grid. The focus, the remembered title and the position to redraw from are as Refreshing says, with `keeps_place` or without.
-- **Old pages.** A page from before a refresh is out of date, and neither `page_after`, `page_before` nor `refresh` ever returns when it's given one. A page that the grid has made since its last refresh is never out of date.
-- **Failed reads.** If a read fails in `switch`, `set_switches`, `refresh`, `focus_at` or `focus_on`, the grid is left exactly as it was.
+- **Refreshes.** A refresh makes just the changes that it's asked for, and pages and positions are then those of a new grid. The focus, the remembered title and the position to redraw from are as [Refreshing](#refreshing) says.
+- **Old pages.** A page from before a refresh is out of date, and `page_after`, `page_before` and `refresh` never accept it. A page that the grid has made since its last refresh is never out of date.
+- **Failed reads.** If `switch`, `set_switches`, `refresh`, `focus_at` or `focus_on` fails, the grid is left exactly as it was.
 - **What's kept.** A grid has at most 1,023 landmarks, the focus remembers at most 177 merged titles, and a page at most 160 besides its own.
-- **Jumps.** With k catalogs, `page`, `counts_before` and `focus_at` start their merge at most 4k + 32 titles from those that they want, not counting any that the focus remembers. `focus_at` wants at most 17, and a `page` that keeps ties together at most `count` and one more. That the search for the starting place is short is only tested.
-- `find_unsorted` returns none exactly when a catalog is sorted, and otherwise the first title that's out of order. `Titles.of` has the titles that it's given, `push` keeps the earlier titles, and `at` reads back what was pushed.
+- **Jumps.** A jump finds a starting place, and merges from there. With k catalogs, that place is at most 4k + 32 titles from the page, not counting any that the focus remembers. The same goes for `counts_before` and `focus_at`. That the place is found without merging the pages before it is only tested.
+- **Checking a catalog.** `find_unsorted` returns none exactly when a catalog is sorted, and otherwise the index of the first title that's out of order.
+- **`Titles`.** `at` reads back just what was given to `Titles.of` or `push`, in the same order.
 
-The claims are in mergedlists.stet, order.stet defines the order and the same title, and proved.stet has the laws about several calls. The lemmas are in proofs/.
+The claims are in mergedlists.stet and titles.stet, order.stet defines the order and the same title, and proved.stet has the laws about several calls. The lemmas are in proofs/.
 
 ### Where the proofs stop
-- They're about calls that return. That no call panics or runs forever is only tested. Indexes, sums, the number of switches and the ranges that a search is given are checked at run time, where the compiler hasn't shown them to be safe.
-- They're made for `List<Text>`, `List<F64>`, slices of Ints, `Titles`, the demo's catalogs, and a catalog that isn't in memory and may fail at any read. Other types run the same code. If your program has a catalog type of its own, its release proves the claims that it needs again for that type.
-- The claims about order only cover a catalog that says what its keys are, by `spec fn keys`. Lists, slices and `Titles` do. It's optional for your own type, is never run, and the demo shows how to write it.
-- A page has to come from the same grid. A copy that's been refreshed separately is another grid. Only the numbers of refreshes and of catalogs are checked, and the size of each catalog that both the page and the grid show.
+- They're about calls that return. That no call panics or runs forever is only tested. An index or a sum that the compiler hasn't shown to be safe is checked at run time.
+- They're made for `List<Text>`, `List<F64>`, slices of Ints, `Titles`, and a sample catalog that isn't in memory and may fail at any read. Other types run the same code, but releasing your program doesn't prove these rules for a type of your own. It only proves again the claims that your program relies on.
+- If claims of your own rely on the order, your catalog type has to say what its keys are, by `spec fn keys`. That's otherwise optional, and is never run. The demo shows how to write it.
+- A page has to come from the same grid, and a copy that's been refreshed separately is another grid. Another grid's page isn't always refused, and may lead to wrong titles.
 
 ### What's only tested
 - How many keys are read, and so that a jump's search is short. Each kind of jump has a limit, in memory and not, on grids of up to 2^56 titles and catalogs on both sides of 2^32. So does each call in a session on very uneven catalogs, with any of them off.
