@@ -28,3 +28,21 @@ These aren't counted as bugs, but could hurt a user.
 4. **Should a catalog with tuple keys be able to give `spec fn keys`?** README.md suggests adding the year to a key. With `key_at` returning `(Str, Int)`, and keys written as in the demo, `@films.map(film => (film.name[..], film.year))`, a program that refreshes can't be released: 5 of the package's claims aren't proved. Without that optional line, they're proved.
 5. **Is it enough to tell tied titles in one catalog apart by their order?** With the focus on the second Heat of `[Heat, Heat, Up]`, a refresh that removes the first one moves the focus to Up, though its own title is still there.
 6. **Should another grid's page always be refused?** A grid of `[C, D]` and `[A, B]` accepts the page A, B from a grid of `[A, B]` and `[C, D]`. The page after it is at 2, and has A and B again.
+
+## 2027-01-07, again, at 7b27d4b
+No new bug. The code is the same as in the review above, so its bug and its questions still stand.
+
+### What was tried
+- 6,600 random sessions of 100 steps in which a read could fail anywhere, against a model that counts ranks. The catalogs were uneven, with runs of up to 2^45 titles or ties. Each of the 55,000 failed reads failed its call, and left the focus, the switches and the pages as they were. A catalog that was off and not in memory was only read to place a title of its own.
+- 20,000 sessions on reversed, shuffled and NaN-filled catalogs. None panicked, and the page at the focus was right once a refresh had mended them.
+- 15 catalog types, each built, tested and released in a program of its own, all with the same answers. They had keys such as F32s, i128s, arrays, boxed, frozen and folded text, and one couldn't be copied. README.md's three examples also release, and print what they say.
+- The tests that can run as JavaScript and Wasm, and 330 of the sessions with failed reads. Both targets agree with the native build.
+- `Titles` filled to its last byte, at 2^32 − 1, and `Titles.sorted` on 3,000 lists of odd text.
+- Memory. It didn't grow over 3 million page turns and 150,000 refreshes, and refreshing catalogs of 100 MB copied none.
+- Paging through 960,000 titles and back with ties kept together, in pages of 1 to 960,000, which took at most 1.2 s. Also 50 tasks reading one slow grid at once, and several threads reading another.
+
+### For the owner to decide
+These aren't counted as bugs, but could hurt a user.
+1. **Should a switch refuse a catalog whose size has changed?** Take three files that hold `A C E G`, `B D F H` and `Z`, with a `title_count` that asks for the file's size each time. Call `focus_at(7)`, cut the first file down to `A`, and call `switch(2, false)`. Now `size` is 5, but the focus is at 7. `page(0, 5)` succeeds, and names indexes 1 and 2 of the first file, which no longer exist, in place of F and H. README.md says that titles mustn't change behind the grid's back, but a file can be cut short by accident, and nothing warns. Switching that catalog off mends the grid.
+2. **Should switching off an unreadable catalog always work?** README.md says that it "can still be switched off", but that can fail if another is unreadable too, as when both are on one drive. Take `[Alien, Heat]`, `[Brazil, Jaws]` and `[Fargo, Up]` in a new grid, and unplug the first two. `switch(0, false)` fails. `set_switches([false, false, true])` works, though README.md doesn't say to switch them off together.
+3. **Should a redraw show a new choice of the screen's first film?** Take `[Alien, Up]` and `[Brazil, Heat, Jaws]`, with the focus on Alien, and page down to Heat and Jaws with ties kept together. A refresh adds Heat to catalog 0, and says to redraw from 3. That page is still Heat and Jaws, so it begins partway through a film, and the viewer doesn't see the new choice. Both tickets' rules are followed.
