@@ -11,6 +11,7 @@
 5. A jump doesn't merge the pages before it. It reads a few titles of each catalog, and its memory grows only with the number of catalogs and the size of the page.
 6. After any refreshes and switches, every page and position is what a new grid with the same contents and switches gives.
 7. A page that's asked to keep ties together doesn't break off partway through a film, unless that film fills it. It's never longer than was asked for.
+8. A catalog that's off never spoils the pages or positions of those that are on, unless a focus or a page is kept from while an unsorted one was on.
 
 ## Other rules
 - A key with a NaN has no place in the order, so its catalog counts as unsorted. 0.0 and -0.0 tie.
@@ -28,7 +29,7 @@
 - A refresh replaces the contents of any catalogs and adds any after the last, all at once. Existing catalogs keep their numbers and switches. Naming one twice, or one that doesn't exist, is a panic.
 - Across a refresh, the same title has the same catalog, an equal key, and as many titles with that key before it there. If fewer are left it's gone, and its place is just after them.
 - A refresh may mend a catalog that wasn't sorted. If a title being followed had a NaN in its key, the focus or the screen goes to the first title shown.
-- A refresh follows the remembered title as it does the focus. If it removes either and leaves nothing shown, the grid is as if it had never had a focus.
+- A refresh follows the remembered title as it does the focus. If it removes either and leaves nothing shown, the grid is as if it had never had a focus. A title that a search of unsorted new contents misses counts as removed.
 - A refresh that's handed the page on screen says where to redraw from. If the focus was on that page it keeps its slot, or the redraw is from 0 if too few titles precede it. Otherwise it's from the page's first title, or the nearest following one shown, or else the last. There's no position if nothing is shown, or if no page was handed over.
 - A remembered title isn't a focus, so it keeps no slot. If nothing was shown before a refresh, the redraw goes by the page's first title.
 - Every successful refresh puts all earlier pages out of date, even one that names no catalog. Paging on from such a page, or handing it to a refresh, is a panic. So it is for another grid's page, if the catalogs' number or sizes give it away. The check gives a caller no build warning.

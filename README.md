@@ -69,7 +69,8 @@ A sorted List or slice is a catalog. To sort by something other than the whole i
 
 For text, `Titles` is a catalog that's smaller and faster than a `List<Text>`. It takes 4 bytes for each title beyond its text, and holds up to 4 GiB of text. Make one with `Titles.of(list)`, or with `Titles.new()` and `push`, and call `sorted()` if the titles aren't in order yet. `size()` and `at(index)` read it.
 
-- A grid doesn't check that its catalogs are sorted, since that would read them all, and it gives wrong pages if they aren't. `find_unsorted(catalog)` checks one. A catalog with a NaN in any key isn't sorted, even after `sort`. Text compares by its bytes, so use a folded key to ignore case.
+- A grid doesn't check that its catalogs are sorted, since that would read them all, and it gives wrong pages if one that's on isn't. `find_unsorted(catalog)` checks one. A catalog with a NaN in any key isn't sorted, even after `sort`. Text compares by its bytes, so use a folded key to ignore case.
+- An unsorted catalog that's off doesn't spoil the others' pages or positions. But a focus or a page from while it was on may be followed wrongly, and pages near such a focus may be wrong too. So switch it off with `set_switches(switches, keeps_focus: false)`, and ask for the next page by its position. That puts the grid right.
 - A catalog's titles mustn't change behind the grid's back. Give it new contents with `refresh`, and keep the old ones readable until that returns.
 - Use a page only with the grid that made it. Another grid's page counts as out of date if the number of refreshes, the number of catalogs or a size gives it away, and otherwise may lead to wrong titles.
 - A catalog that can no longer be read can still be switched off. The grid then reads it only to place one of its titles (the focus, or a page's edge) in a catalog that comes on. To avoid that, pass `keeps_focus: false` to `set_switches`, and ask for the page by its position.
@@ -103,7 +104,7 @@ fn main() {
 ## Speed
 A jump narrows a range in every catalog at once. For k catalogs of n titles, it reads O(k log n) keys, and needs a few numbers and one key for each catalog.
 
-- If the catalogs are in memory, `Grid.new` finds up to 1,023 landmarks, and a search starts from the two nearest. Each takes 4 bytes for each catalog, and 16 more. For the load below that's 210 KB, and 10 to 20 ms. A jump may then merge a few dozen titles beside its page, to save a second search.
+- If the catalogs are in memory, `Grid.new` finds up to 1,023 landmarks, and a search starts from the two nearest. Each takes 4 bytes for each catalog, and 16 more. For the load below that's 210 KB, and 10 to 20 ms. A jump may then merge a few dozen titles beside its page, to save a second search. An unsorted catalog, even one that's off, may leave the grid with no landmarks, and so with slower jumps.
 - The focus and each page remember up to 80 merged titles on each side, so going back over those reads nothing.
 - Keeping ties together takes no extra search. It merges one title beyond the page, and reads the keys at that edge until one doesn't tie, even if those titles are remembered. In bench/ties.stet, that adds about 7% to turning a page of 40.
 - A page near the focus needs no search. So to jump and move the focus, move the focus first.
@@ -155,6 +156,7 @@ The claims are in mergedlists.stet and titles.stet, order.stet defines the order
 - How many keys are read, and so that a jump's search is short. Each kind of jump has a limit, in memory and not, on grids of up to 2^56 titles and catalogs on both sides of 2^32. So does each call in a session on very uneven catalogs, with any of them off.
 - How many more keys are read to keep ties together, and so that it takes no extra search. Also that it reads no catalog that's been switched off, and passes on a failed read.
 - How many keys a refresh reads, which catalogs it leaves unread, and that later jumps read no more than on a new grid. Also that it drops the replaced contents, and refuses a catalog that's named twice.
+- That pages and positions are right while an unsorted catalog is off, and that sorted catalogs never lose their landmarks.
 - `Titles.sorted`, that a grid of unsorted catalogs still names titles that are shown, and that its pages are right once a refresh has mended them.
 
 Pages, paging, positions and the focus are also compared with a plain full merge, on generated catalogs that are full of ties and in long sessions. Sessions of refreshes are compared with a plain model. A test limits the spare room in the list of remembered titles. Otherwise memory in bytes, which includes a call's working space, was only measured by hand.

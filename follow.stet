@@ -38,8 +38,9 @@ fn place_in<C: Catalog>(after: C, before: C, index: Size) -> Place fails C.Failu
 
   size = after.title_count()
   first = count_lesser(after, size, key)
-  found = min(ties + 1, size - first)
-    .partition_point(i => { not C.is_key_less(key, after.key_at(first + i)) })
+
+  // If the new contents aren't sorted, a key that isn't greater may still be less, or have a NaN.
+  found = min(ties + 1, size - first).partition_point(i => after.key_at(first + i) == key)
 
   prove every i in 0..keys.size {
     if is_known {

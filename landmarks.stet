@@ -3,7 +3,7 @@
 
 part proofs/landmarks
 
-import ./catalog { Catalog, Entry }
+import ./catalog { Catalog, Entry, has_nan }
 import ./merge
 import ./order { are_sorted, is_below }
 import ./proofs/cuts {
@@ -11,7 +11,7 @@ import ./proofs/cuts {
 }
 import ./proofs/full_merge { passes_through, takes_next }
 import ./proofs/ranks { Ranks, lower_ranks_are_below, ranks_of }
-import ./selection { Ranges }
+import ./selection { Ranges, is_before }
 import ./tournament { Bracket }
 
 // The order is halved at most this often, which gives 1,023 landmarks.
@@ -39,7 +39,8 @@ pub spec fn Landmarks.are_true(self, ranks: Ranks) -> Bool {
 // How many numbers and titles they take up.
 pub spec fn Landmarks.size(self) -> Int { @titles.size + @counts.size }
 
-// There are none if the catalogs aren't in memory, or one is too long for a u32 to count.
+// There are none if the catalogs aren't in memory, or one is too long for a u32 to count, or an
+// unsorted one has misled the search for them.
 pub fn Landmarks.new<C: Catalog>(catalogs: [C], bracket: Bracket) -> Landmarks fails C.Failure {
   claim if succeeds and are_sorted(catalogs) { result.are_true(ranks_of(catalogs)) }
   claim if succeeds { result.size() <= 1023 * (catalogs.size + 1) }
@@ -55,7 +56,36 @@ pub fn Landmarks.new<C: Catalog>(catalogs: [C], bracket: Bracket) -> Landmarks f
   landmarks.counts.reserve_exact(((1 << halvings) - 1) * sizes.size)
   landmarks.add_between(catalogs, bracket, sizes, Ranges.whole(sizes), halvings)
   proof scaling_keeps_order(landmarks.titles.size, 1024, sizes.size)
-  landmarks
+  if landmarks.are_in_place(catalogs, sizes) { landmarks } else { Landmarks {} }
+}
+
+// Whether each landmark is just before its title in every catalog that's sorted. That's all that a
+// search of those catalogs needs, whatever the others hold.
+fn Landmarks.are_in_place<C: Catalog>(self, catalogs: [C], sizes: [Size]) -> Bool fails C.Failure {
+  var previous: (C.Key, Size)? = none, checked = List<Int>.filled(sizes.size, -1)
+  for landmark, title in @titles {
+    key = catalogs[title.catalog].key_at(title.index)
+    if has_nan(key) { return false }
+    counts = @counts.chunk(landmark, sizes.size)
+    for catalog, count in counts { catalogs[catalog].prefetch_text(count) }
+    for catalog, count in counts {
+      if catalog == title.catalog or count == checked[catalog] { continue }
+      if count > 0 and not is_before(catalogs, catalog, count - 1, key, title.catalog) {
+        return false
+      }
+
+      // A merge chose the title as the least of those after the cut, which only a NaN can upset.
+      if count < sizes[catalog] and has_nan(catalogs[catalog].key_at(count)) { return false }
+      checked[catalog] = count
+    }
+
+    // A count that was checked for an earlier title only stands if the titles are in order.
+    place = (key, title.catalog)
+    if previous is some(earlier) and place < earlier { return false }
+    previous = place
+  }
+
+  true
 }
 
 fn Landmarks.add_between<C: Catalog>(

@@ -34,6 +34,16 @@ test "the ranges hold the cut that's wanted, and are narrow" (seed: u32) {
   }
 }
 
+test "sorted catalogs keep all their landmarks, however they overlap or tie" (seed: u32) {
+  var rng = random.new(seed)
+  catalogs = [0, 3, 197, 400, 1000].map(size => {
+    (first, span) = (rng.below(3) * 20, [1, 30, 100_000][rng.below(3)])
+    List.filled_by(size, _ => first + rng.below(span)).sorted()
+  })
+
+  expect Landmarks.new(catalogs, merge.bracket_for(catalogs)).titles.size == 15
+}
+
 test "short catalogs have no landmarks, and long ones never more than 1,023" {
   (size, count) =
     each((0, 0), (31, 0), (32, 1), (4095, 127), (4096, 255), (16_384, 1023), (99_999, 1023))

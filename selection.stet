@@ -334,7 +334,8 @@ fn test_middles<C: Catalog>(catalogs: [C], edit searches: [Search], key: C.Key, 
   }
 }
 
-inline fn is_before<C: Catalog>(
+// Whether a title comes before a key, as if that were in catalog `tied`.
+pub inline fn is_before<C: Catalog>(
   catalogs: [C],
   catalog: Size,
   index: Size,
