@@ -1,0 +1,95 @@
+// Catalogs in files that change size or become unreadable behind the grid's back.
+
+import mergedlists { Catalog, Entry, Focus, Grid }
+
+data Unreadable {}
+
+port Drive {
+  size_of(file: Size) -> Size
+  title_at(file: Size, index: Size) -> u8?
+}
+
+// Each letter is a title.
+shared type FakeDrive { files: List<Text> = ["ACEG", "BDFH", "Z"] }
+
+FakeDrive is Drive {
+  fn size_of(self, file: Size) -> Size { @files[file].size }
+  fn title_at(self, file: Size, index: Size) -> u8? { @files[file].get(index) }
+}
+
+with Drive = FakeDrive {}
+
+data File { number: Size }
+
+File is Catalog {
+  fn title_count(self) -> Size { Drive.size_of(@number) }
+  fn key_at(self, index: Size) -> u8 fails Unreadable {
+    Drive.title_at(@number, index) else fail Unreadable {}
+  }
+}
+
+fn new_file(titles: Str) -> File {
+  Drive.files.push(titles)
+  File { number: Drive.files.size - 1 }
+}
+
+fn grid_with_focus_at(position: Size) -> Grid<File> {
+  var grid = Grid.new(List.filled_by(3, number => File { number }))
+  expect grid.focus_at(position)
+  grid
+}
+
+fn focus(catalog: Size, index: Size, position: Size) -> Focus {
+  Focus { entry: Entry { catalog, index }, position }
+}
+
+fn titles_from(grid: Grid<File>, start: Size) -> Text {
+  entries = grid.page(start, 99)?.entries else []
+  entries.map(entry => grid.catalogs[entry.catalog].key_at(entry.index)).utf8_lossy()
+}
+
+// The focus is on H, catalog 0 has been cut down to A, and then catalog 2 has gone off.
+fn grid_cut_short() -> Grid<File> {
+  var grid = grid_with_focus_at(7)
+  Drive.files[0] = "A"
+  grid.switch(2, false)
+  grid
+}
+
+test "a catalog that's cut short keeps its size when another is switched" {
+  grid = grid_cut_short()
+  expect grid.size == 8 and grid.focus() == focus(1, 3, position: 7)
+  expect grid.position_of(Entry { catalog: 0, index: 2 }) fails Unreadable {}
+}
+
+test "switching it off mends the grid, and it comes back with its new size" {
+  var grid = grid_cut_short()
+  grid.switch(0, false)
+  expect titles_from(grid, 0) == "BDFH" and grid.focus() == focus(1, 3, position: 3)
+  grid.switch(0, true)
+  expect titles_from(grid, 0) == "ABDFH" and grid.focus() == focus(1, 3, position: 4)
+}
+
+test "so does a refresh that replaces it" {
+  var grid = grid_cut_short()
+  _ = grid.refresh([(0, File { number: 0 })])
+  expect titles_from(grid, 0) == "ABDFH" and grid.focus() == focus(1, 3, position: 4)
+}
+
+test "a refresh of another catalog leaves it its size, even if that was 0" {
+  had: Text = each("", "ACEG")
+  Drive.files[0] = had
+  var grid = grid_with_focus_at(0)
+  Drive.files[0] = "ACEGI"
+  _ = grid.refresh([(2, new_file("YZ"))])
+  expect titles_from(grid, 0) == if had.is_empty() { "BDFHYZ" } else { "ABCDEFGHYZ" }
+}
+
+test "a catalog can be cut short while nothing is shown, and lose the remembered title" {
+  (before, after) = each((7, focus(1, 3, position: 4)), (4, focus(1, 2, position: 3)))
+  var grid = grid_with_focus_at(before)
+  grid.set_switches([false, false, false])
+  Drive.files[0] = "A"
+  grid.set_switches([true, true, false])
+  expect grid.focus() == after and titles_from(grid, 0) == "ABDFH"
+}
