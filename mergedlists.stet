@@ -56,6 +56,8 @@ pub type Grid<C: Catalog> {
 }
   claim @switches.size == @catalogs.size and @sizes.size == @catalogs.size and @size == @sizes.sum()
   claim @size == 0 or (@focused is some(mark) and mark.cursor.sizes == @sizes)
+  // The focus is never past the end, whatever the catalogs hold or do.
+  claim if @size > 0 and @focused is some(mark) { mark.cursor.position < @size }
   // What it keeps doesn't grow with the number of titles, or with use.
   claim @landmarks.size() <= 1023 * (@catalogs.size + 1)
   claim if @focused is some(mark) { mark.cursor.remembered() <= 177 }
@@ -475,6 +477,7 @@ pub fn Grid.position_of_key(self, key: C.Key) -> Size fails C.Failure {
 pub fn Grid.focus(self) -> Focus? {
   claim never panics
   claim (result is none) == (@size == 0)
+  claim if result is some(focus) { focus.position < @size }
   claim if @is_sound() and result is some(focus) {
     @full_merge().get(focus.position) == focus.entry
   }

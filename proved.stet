@@ -255,6 +255,7 @@ fn refresh_and_turn<C: Catalog>(
 // It may refuse any read, at any time.
 pub port Storage {
   can_read(index: Size) -> Bool
+  any_number() -> Size
 }
 
 pub data Unreadable {}
@@ -269,6 +270,18 @@ pub Stored is Catalog {
   fn key_at(self, index: Size) -> Int fails Unreadable {
     if not Storage.can_read(index) { fail Unreadable {} }
     @titles[index]
+  }
+}
+
+// A catalog that may give another size or key each time that it's asked.
+pub data Damaged {}
+
+pub Damaged is Catalog {
+  fn title_count(self) -> Size { Storage.any_number() }
+
+  fn key_at(self, index: Size) -> Int fails Unreadable {
+    if not Storage.can_read(index) { fail Unreadable {} }
+    Storage.any_number()
   }
 }
 
@@ -308,6 +321,10 @@ fn browse<C: Catalog + Copy>(take catalogs: List<C>, position: Size, entry: Entr
 }
 
 pub fn browse_stored(take catalogs: List<Stored>, position: Size, entry: Entry, key: Int) {
+  browse(catalogs, position, entry, key)
+}
+
+pub fn browse_damaged(take catalogs: List<Damaged>, position: Size, entry: Entry, key: Int) {
   browse(catalogs, position, entry, key)
 }
 

@@ -1,6 +1,8 @@
 // Catalogs in files that change size or become unreadable behind the grid's back.
 
 import mergedlists { Catalog, Entry, Focus, Grid }
+import random { Rng }
+import ../plain { Identity, identities, merge_of_switched_on, nearest }
 
 data Unreadable {}
 
@@ -92,4 +94,65 @@ test "a catalog can be cut short while nothing is shown, and lose the remembered
   Drive.files[0] = "A"
   grid.set_switches([true, true, false])
   expect grid.focus() == after and titles_from(grid, 0) == "ABDFH"
+}
+
+fn random_titles(edit rng: Rng) -> Text {
+  List.filled_by(rng.below(12), _ => u8(65 + rng.below(8))).sorted().utf8_lossy()
+}
+
+fn keys_in(file: Size) -> List<Int> { Drive.files[file].bytes.map(letter => Int(letter)) }
+
+test "however files shrink and grow, the grid is a plain merge of the sizes that it was given" (
+  seed: u32,
+) {
+  var rng = random.new(seed)
+  whole = List.filled_by(3, _ => random_titles(edit rng))
+  Drive.files = whole
+  var grid = Grid.new(List.filled_by(3, number => File { number }), [false, false, false])
+
+  // What each catalog had when it last came on or was replaced, and the title that's followed.
+  var given = List.filled(3, List<Int>()), focused: Identity? = none
+  for _ in 0..40 {
+    (file, other) = (rng.below(3), rng.below(3))
+    if rng.chance(0.4) { Drive.files[file] = whole[file].first_bytes(rng.below(16)) }
+
+    before = copy grid
+    is_intact = [0, 1, 2].all(c => Drive.files[c].size >= given[c].size)
+    match rng.below(5) {
+      0 => {
+        position = rng.below(grid.size + 1)
+        if grid.focus_at(position) { focused = identities(given, grid.switches)[position] }
+      }
+      1 => {
+        _ = grid.refresh([(other, File { number: other })], keeps_place: false)
+        given[other] = keys_in(other)
+        focused = none
+      }
+      2 => _ = grid.refresh([])
+      else => {
+        odds = [0.0, 0.5, 1.0][rng.below(3)]
+        grid.set_switches(List.filled_by(3, _ => rng.chance(odds)))
+      }
+    } catch _ {
+      expect not is_intact
+    }
+
+    for c, is_on in grid.switches {
+      if is_on and not before.switches[c] { given[c] = keys_in(c) }
+    }
+
+    (all, shown) = (merge_of_switched_on(given, grid.switches), identities(given, grid.switches))
+    position = nearest(shown, focused else (0, 0, 0))
+    if position is some(at) { focused = shown[at] }
+    expect grid.size == all.size
+    expect grid.focus() == position.map(at => Focus { entry: all[at], position: at })
+
+    start = rng.below(all.size + 1)
+    page = grid.page(start, 4) catch _ {
+      expect [0, 1, 2].any(c => grid.switches[c] and Drive.files[c].size < given[c].size)
+      continue
+    }
+
+    expect (page?.entries else []) == all[start..].first_items(4)
+  }
 }
