@@ -12,6 +12,7 @@
 6. After any refreshes and switches, every page and position is what a new grid with the same contents and switches gives.
 7. A page that's asked to keep ties together doesn't break off partway through a film, unless that film fills it. It's never longer than was asked for.
 8. A catalog that's off never spoils the pages or positions of those that are on, unless a focus or a page is kept from while an unsorted one was on.
+9. The focus is never past the end of the grid.
 
 ## Other rules
 - A key with a NaN has no place in the order, so its catalog counts as unsorted. 0.0 and -0.0 tie.
@@ -23,6 +24,7 @@
 - A page that's been shortened is like any other, and the titles that were left off aren't on it for paging or for a refresh. The option moves no focus, and takes no extra search.
 - A grid that has never had a focus gives it to the first title that's shown.
 - While no title is shown there's no focus, and the grid remembers the title that had it last. When titles come back, the focus goes to that one, or to the nearest following one, or else to the last.
+- If the remembered title's catalog comes back too short to have it, its place is after what's left there. The switch reads it, and so fails, only if another catalog is on that wasn't shown with it, or has another size now.
 - Once the focus has moved off a hidden title, it doesn't go back when that title returns.
 - With catalogs in memory, a jump may use a fixed number of landmarks, and merge a few dozen titles beside its page. With k catalogs that aren't in memory, it may merge up to 4k titles from the focus to the page, in place of a search. There's no index of every title.
 - Only catalogs that say `is_in_memory`, as Lists, slices and `Titles` do, are read ahead of the focus, or read for landmarks. Those are read even while they're off.

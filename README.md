@@ -72,6 +72,8 @@ For text, `Titles` is a catalog that's smaller and faster than a `List<Text>`. I
 - A grid doesn't check that its catalogs are sorted, since that would read them all, and it gives wrong pages if one that's on isn't. `find_unsorted(catalog)` checks one. A catalog with a NaN in any key isn't sorted, even after `sort`. Text compares by its bytes, so use a folded key to ignore case.
 - An unsorted catalog that's off doesn't spoil the others' pages or positions. But a focus or a page from while it was on may be followed wrongly, and pages near such a focus may be wrong too. So switch it off with `set_switches(switches, keeps_focus: false)`, and ask for the next page by its position. That puts the grid right.
 - A catalog's titles mustn't change behind the grid's back. Give it new contents with `refresh`, and keep the old ones readable until that returns.
+- If a file is cut short anyway, the grid can't tell what changed. A catalog that's on keeps the size that the grid has for it, until it's switched off or a refresh replaces it. So its lost titles are still counted, and a page may still name them. They're like any others that can't be read, and `key_at` should fail for them. To recover, switch that catalog off, or `refresh` it with what's left, passing `keeps_place: false` if the focus or the screen may be on a lost title.
+- A catalog that comes back on is asked for its size again. If that has changed, pages from when it had the old size are out of date. One that says `is_in_memory` needs a refresh for any change, since the grid reads it even while it's off.
 - Use a page only with the grid that made it. Another grid's page counts as out of date if the number of refreshes, the number of catalogs or a size gives it away, and otherwise may lead to wrong titles.
 - A catalog that can no longer be read can still be switched off. The grid then reads it only to place one of its titles (the focus, or a page's edge) in a catalog that comes on. To avoid that, pass `keeps_focus: false` to `set_switches`, and ask for the page by its position.
 
@@ -129,13 +131,13 @@ Nearly all of that memory is the titles themselves. bench/main.stet times single
 A program that jumps around 64 computed catalogs, with 2^56 titles in all, peaks at under 1 MB.
 
 ## What's proved
-These hold for any number and size of catalogs, after any series of calls, as long as every catalog that the grid has had is sorted. That includes those that are off. The *full merge* is every title of the catalogs that are on, sorted by key, then by catalog, and then by index.
+These hold for any number and size of catalogs, after any series of calls, as long as every catalog that the grid has had is sorted and only changes by a refresh. That includes those that are off. The *full merge* is every title of the catalogs that are on, sorted by key, then by catalog, and then by index.
 
 - **Pages.** A page has just the titles that the full merge has at those positions. There's no page only if `start` is negative or the page would be empty.
 - **Paging.** `page_after` starts with the first shown title that follows the old page, and `page_before` ends with the last one that precedes it, whatever has been switched since. Paging down from the top, or up from the end, shows each title exactly once, with ties kept together or not.
 - **Ties.** A page that keeps ties together is never longer than `count`. If a film goes on past the edge that moves, the page leaves off that film's titles and no others. The one exception is a film that fills all `count` slots, which is split.
 - **Positions.** `position_of` and `focus` give a title's place in the full merge. `position_of_key` counts the shown titles with lesser keys, and `counts_before` counts each catalog's shown titles before a position.
-- **The focus.** It goes where `focus_at` or `focus_on` says. After a switch it stays on its title if that's still shown, and otherwise goes to the nearest following one, or else to the last. With `keeps_focus: false` it goes to the first.
+- **The focus.** It goes where `focus_at` or `focus_on` says. After a switch it stays on its title if that's still shown, and otherwise goes to the nearest following one, or else to the last. With `keeps_focus: false` it goes to the first. Its position is always less than the grid's `size`, and that much holds even if catalogs are unsorted or change behind the grid's back.
 - **Refreshes.** A refresh makes just the changes that it's asked for, and pages and positions are then those of a new grid. The focus, the remembered title and the position to redraw from are as [Refreshing](#refreshing) says.
 - **Old pages.** A page from before a refresh is out of date, and `page_after`, `page_before` and `refresh` never accept it. A page that the grid has made since its last refresh is never out of date.
 - **Failed reads.** If `switch`, `set_switches`, `refresh`, `focus_at` or `focus_on` fails, the grid is left exactly as it was.
@@ -148,7 +150,7 @@ The claims are in mergedlists.stet and titles.stet, order.stet defines the order
 
 ### Where the proofs stop
 - They're about calls that return. That no call panics or runs forever is only tested. An index or a sum that the compiler hasn't shown to be safe is checked at run time.
-- They're made for `List<Text>`, `List<F64>`, slices of Ints, `Titles`, and a sample catalog that isn't in memory and may fail at any read. Other types run the same code, but releasing your program doesn't prove these rules for a type of your own. It only proves again the claims that your program relies on.
+- They're made for `List<Text>`, `List<F64>`, slices of Ints, `Titles`, and a sample catalog that isn't in memory and may fail at any read. That the focus is never past the end is also proved for one that may give any size or key at any time. Other types run the same code, but releasing your program doesn't prove these rules for a type of your own. It only proves again the claims that your program relies on.
 - If claims of your own rely on the order, your catalog type has to say what its keys are, by `spec fn keys`. That's otherwise optional, and is never run. The demo shows how to write it.
 - A page has to come from the same grid, and a copy that's been refreshed separately is another grid. Another grid's page isn't always refused, and may lead to wrong titles.
 
@@ -157,6 +159,7 @@ The claims are in mergedlists.stet and titles.stet, order.stet defines the order
 - How many more keys are read to keep ties together, and so that it takes no extra search. Also that it reads no catalog that's been switched off, and passes on a failed read.
 - How many keys a refresh reads, which catalogs it leaves unread, and that later jumps read no more than on a new grid. Also that it drops the replaced contents, and refuses a catalog that's named twice.
 - That pages and positions are right while an unsorted catalog is off, and that sorted catalogs never lose their landmarks.
+- That a catalog keeps its size while it's on, and that pages and the focus go by that size as its file is cut short or grows.
 - `Titles.sorted`, that a grid of unsorted catalogs still names titles that are shown, and that its pages are right once a refresh has mended them.
 
 Pages, paging, positions and the focus are also compared with a plain full merge, on generated catalogs that are full of ties and in long sessions. Sessions of refreshes are compared with a plain model. A test limits the spare room in the list of remembered titles. Otherwise memory in bytes, which includes a call's working space, was only measured by hand.

@@ -3,12 +3,14 @@
 import ./catalog { Catalog, Entry }
 import ./cursor { Cursor, are_switched }
 import ./order { are_sorted, has_title }
+import ./proofs/cuts { sums_in_order }
 import ./proofs/full_merge { count_below, title_at, title_follows_its_cut, title_is_at_its_count }
 import ./proofs/ranks { Ranks, ranks_of }
 import ./tournament { Bracket }
 
 // The cursor is just before the title.
 pub type Bookmark { pub readonly entry: Entry, pub readonly cursor: Cursor }
+  claim @cursor.cut.get(@entry.catalog) == @entry.index
 
 // Whether a full merge of these catalogs has its title at its cursor.
 pub spec fn Bookmark.is_true(self, ranks: Ranks) -> Bool {
@@ -28,7 +30,11 @@ pub fn Bookmark.new(take cursor: Cursor) -> Bookmark {
 }
 
 // `cursor` is just before the title.
-pub fn Bookmark.of(entry: Entry, take cursor: Cursor) -> Bookmark { Bookmark { entry, cursor } }
+pub fn Bookmark.of(entry: Entry, take cursor: Cursor) -> Bookmark {
+  proved require cursor.cut.get(entry.catalog) == entry.index
+
+  Bookmark { entry, cursor }
+}
 
 // Moves to a title that the cursor has merged.
 pub fn Bookmark.move_to(edit self, position: Size) {
@@ -98,10 +104,12 @@ pub fn Bookmark.after_switch<C: Catalog>(
   spec place = count_below(ranks, sizes, ranks.of(@entry.catalog, @entry.index))
   claim if succeeds { (result is none) == (sizes.sum() == 0) }
   claim if succeeds and result is some(mark) {
-    mark.cursor.sizes == sizes and mark.cursor.remembered() <= max(@cursor.remembered(), 161)
+    mark.cursor.sizes == sizes
+      and mark.cursor.position < sizes.sum()
+      and mark.cursor.remembered() <= max(@cursor.remembered(), 161)
   }
 
-  claim if succeeds and @entry.catalog < sizes.size and sizes[@entry.catalog] > 0 {
+  claim if succeeds and @entry.catalog < sizes.size and @entry.index < sizes[@entry.catalog] {
     result is some(mark) and mark.entry == @entry
   }
 
@@ -110,7 +118,8 @@ pub fn Bookmark.after_switch<C: Catalog>(
   }
 
   cursor = @cursor.after_switch(catalogs, sizes, @cursor.position, @entry)
-  if sizes[@entry.catalog] > 0 {
+  if @entry.index < sizes[@entry.catalog] {
+    proof sums_in_order(cursor.cut, sizes)
     proof if is_known { title_is_at_its_count(ranks, sizes, @entry) }
 
     Bookmark.of(@entry, cursor)

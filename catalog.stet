@@ -20,7 +20,8 @@ pub trait Catalog {
   title_count(self) -> Size
     claim if @keys() is some(keys) { result == keys.size }
 
-  // The index is always less than title_count().
+  // The index is always less than a title_count() that it has given. If that title has been lost
+  // since, as when a file is cut short, this should fail.
   key_at(self, index: Size) -> Self.Key fails Self.Failure
     claim if succeeds and @keys() is some(keys) and index < keys.size {
       identical(result, keys[index])

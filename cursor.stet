@@ -5,7 +5,7 @@ part proofs/cursor
 
 import ./catalog { Catalog, Entry }
 import ./merge
-import ./proofs/cuts { is_cut, is_cut_below, splits_at, zeros }
+import ./proofs/cuts { is_between, is_cut, is_cut_below, splits_at, zeros }
 import ./proofs/full_merge {
   can_merge, count_below, counts_are_a_cut, counts_at, counts_the_lower, next_is_merged,
   passes_through, rank_gives_position, takes_next, title_at,
@@ -163,6 +163,7 @@ pub fn Cursor.move_to(edit self, position: Size) {
 
 // Returns the cut at another position among the merged titles.
 pub fn Cursor.cut_at(self, position: Size) -> List<Size> {
+  claim if position == @position { result == @cut }
   claim every ranks: Ranks {
     if @is_true(ranks) { result == counts_at(ranks, @sizes, position) }
   }
@@ -184,6 +185,7 @@ fn shift(
   start: ProofOnly<Int>,
 ) {
   claim to <= order.size
+  claim if from == to { cut == old cut }
   claim every ranks: Ranks {
     if is_at(ranks, sizes, start, order, from, old cut) {
       cut == counts_at(ranks, sizes, start + to)
@@ -211,6 +213,7 @@ fn shift(
 
 // Returns the next title, which has to be merged.
 pub fn Cursor.entry(self) -> Entry {
+  claim @cut.get(result.catalog) == result.index
   claim every ranks: Ranks {
     if @is_true(ranks) {
       @position < @sizes.sum() and result == title_at(ranks, @sizes, @position)
@@ -250,7 +253,8 @@ pub fn Cursor.entries(self, count: Size) -> List<Entry> {
 
 // Returns a cursor at the same place as `position`, among catalogs that have other sizes now.
 // `neighbor` is the title on either side of that place, even if its catalog is now off. Only the
-// catalogs that have come on are searched, so usually nothing is read.
+// catalogs that have come on, or come back with another size, are searched. So usually nothing is
+// read.
 pub fn Cursor.after_switch<C: Catalog>(
   self,
   catalogs: [C],
@@ -271,6 +275,14 @@ pub fn Cursor.after_switch<C: Catalog>(
     result.sizes == sizes and result.remembered() <= @remembered()
   }
 
+  claim if succeeds {
+    result.position == result.cut.sum() and is_between(zeros(sizes.size), result.cut, sizes)
+  }
+
+  claim if succeeds and position == @position {
+    result.cut.get(neighbor.catalog) == min(@cut[neighbor.catalog], sizes[neighbor.catalog])
+  }
+
   claim if succeeds and (is_before or is_after) { result.is_true(ranks) }
   claim if succeeds and is_before { result.position == count_below(ranks, sizes, rank) }
   claim if succeeds and is_after { result.position == count_below(ranks, sizes, rank + 1) }
@@ -279,38 +291,45 @@ pub fn Cursor.after_switch<C: Catalog>(
   proof if is_after { rank_gives_position(ranks, @sizes, position - 1) }
   spec bound = rank + Int(is_after)
   spec old_cut = counts_at(ranks, @sizes, position)
-  var cut = without_hidden(@cut_at(position), sizes)
-  to_search = List<Size>.filled_by(sizes.size, i => if @sizes[i] == 0 { sizes[i] } else { 0 })
-  if to_search.any(size => size > 0) {
-    found = selection.cut_before(catalogs, Ranges.whole(to_search), neighbor)
-    add_counts(edit cut, found)
+  own = neighbor.catalog
+  ranges = carried_over(@cut_at(position), @sizes, sizes, own)
+  if ranges.low != ranges.high {
+    spec searched = ranges
+    cut = selection.cut_before(catalogs, ranges, neighbor)
     proof if is_before or is_after {
-      new_catalogs_join(ranks, @sizes, sizes, old_cut, to_search, found, cut, neighbor, bound)
+      new_catalogs_join(ranks, @sizes, sizes, old_cut, searched, cut, neighbor, bound)
       counts_the_lower(ranks, sizes, cut, bound)
     }
 
     return Cursor.new(sizes, cut)
   }
 
-  proof if is_before or is_after { counts_the_lower(ranks, sizes, cut, bound) }
-
-  @filtered(sizes, position, cut)
-}
-
-fn without_hidden(take cut: List<Size>, sizes: [Size]) -> List<Size> {
-  claim if cut.size == sizes.size { result == masked(cut, sizes) }
-
-  for catalog, size in sizes {
-    if size == 0 { cut[catalog] = 0 }
+  proof if is_before or is_after {
+    prove ranges.low == masked(old_cut, sizes)
+    counts_the_lower(ranks, sizes, ranges.low, bound)
   }
 
-  cut
+  // With another size, the neighbor's catalog may have lost or gained some of the merged titles.
+  if sizes[own] != 0 and sizes[own] != @sizes[own] { return Cursor.new(sizes, ranges.low) }
+  @filtered(sizes, position, ranges.low)
 }
 
-fn add_counts(edit cut: [Size], counts: [Size]) {
-  claim every catalog, count in cut { count == (old cut)[catalog] + (counts.get(catalog) else 0) }
+// Returns ranges that hold a cut, now that the sizes have changed. A catalog's count is still known
+// if its size is the same, or if it's the `own` catalog of a title that's next to the cut.
+fn carried_over(cut: [Size], old_sizes: [Size], sizes: [Size], own: Size) -> Ranges {
+  claim result.low.size == sizes.size
+  claim every c in 0..sizes.size { is_carried_over(cut, old_sizes, sizes, own, result, c) }
 
-  for catalog, count in counts { cut[catalog] += count }
+  var ranges = Ranges.whole(sizes)
+  for catalog, size in sizes {
+    invariant ranges.low.size == sizes.size
+    invariant every c in 0..catalog { is_carried_over(cut, old_sizes, sizes, own, ranges, c) }
+    invariant every c in catalog..sizes.size { ranges.low[c] == 0 and ranges.high[c] == sizes[c] }
+
+    if catalog == own or size == old_sizes[catalog] { ranges.pin(catalog, min(cut[catalog], size)) }
+  }
+
+  ranges
 }
 
 // If no catalog has come on, the merged titles that are still shown are still neighbors. `cut` is

@@ -22,12 +22,15 @@ import ./tournament { Bracket }
 data Place { index: Size, is_gone: Bool }
 
 // Finds the title that has an equal key, and as many with that key before it. Ties may be many, so
-// they're counted by binary search.
-fn place_in<C: Catalog>(after: C, before: C, index: Size) -> Place fails C.Failure {
+// they're counted by binary search. `size` is how many titles the new contents have.
+fn place_in<C: Catalog>(after: C, size: Size, before: C, index: Size) -> Place fails C.Failure {
   spec keys = after.keys() else []
   spec old_keys = before.keys() else []
-  spec is_known =
-    after.keys() is not none and is_sorted(keys) and is_sorted(old_keys) and index < old_keys.size
+  spec is_known = after.keys() is not none
+    and size == keys.size
+    and is_sorted(keys)
+    and is_sorted(old_keys)
+    and index < old_keys.size
   claim if succeeds and is_known { result.is_true(keys, old_keys, index) }
 
   key = before.key_at(index)
@@ -36,7 +39,6 @@ fn place_in<C: Catalog>(after: C, before: C, index: Size) -> Place fails C.Failu
     ties_follow_the_lesser(old_keys, index - ties, old_keys[index], index)
   }
 
-  size = after.title_count()
   first = count_lesser(after, size, key)
 
   // If the new contents aren't sorted, a key that isn't greater may still be less, or have a NaN.
@@ -77,9 +79,10 @@ fn count_lesser<C: Catalog>(titles: C, count: Size, key: C.Key) -> Size fails C.
   count.partition_point(index => C.is_key_less(titles.key_at(index), key))
 }
 
-fn place_of<C: Catalog>(catalogs: [C], replaced: [C?], title: Entry) -> Place fails C.Failure {
+fn place_of<C: Catalog>(catalogs: [C], replaced: [C?], title: Entry, size: Size) -> Place
+    fails C.Failure {
   spec keys = keys_in(catalogs, title.catalog)
-  spec is_known = can_follow(catalogs, replaced, title)
+  spec is_known = can_follow(catalogs, replaced, title) and size == keys.size
   claim if succeeds and is_known {
     result.is_true(keys, keys_before(catalogs, replaced, title.catalog), title.index)
   }
@@ -90,7 +93,7 @@ fn place_of<C: Catalog>(catalogs: [C], replaced: [C?], title: Entry) -> Place fa
     return place
   }
 
-  place_in(catalogs[title.catalog], before, title.index)
+  place_in(catalogs[title.catalog], size, before, title.index)
 }
 
 // Returns the cut just before a title, or where it would be if it were there and shown.
@@ -116,9 +119,7 @@ pub fn cut_before<C: Catalog>(
 
   var ranges = Ranges.whole(sizes)
   if sizes[title.catalog] > 0 {
-    own = place_of(catalogs, replaced, title).index
-    ranges.low[title.catalog] = own
-    ranges.high[title.catalog] = own
+    ranges.pin(title.catalog, place_of(catalogs, replaced, title, sizes[title.catalog]).index)
   }
 
   before = replaced[title.catalog] else catalogs[title.catalog]
@@ -168,7 +169,7 @@ pub fn mark<C: Catalog>(
     return bookmark.nearest(catalogs, bracket, Cursor.new(sizes, cut))
   }
 
-  place = place_of(catalogs, replaced, title)
+  place = place_of(catalogs, replaced, title, catalogs[title.catalog].title_count())
   if place.is_gone { return none }
   bookmark.alone(catalogs, Entry { catalog: title.catalog, index: place.index })
 }

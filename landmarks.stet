@@ -188,6 +188,11 @@ pub fn Landmarks.around_position(self, sizes: [Size], position: Size) -> Ranges 
 // Returns ranges that hold the cut just before a title.
 pub fn Landmarks.around_title(self, sizes: [Size], entry: Entry) -> Ranges {
   spec is_shown = entry.catalog < sizes.size and entry.index < sizes[entry.catalog]
+  claim result.high.size == sizes.size and every c, count in result.high { count <= sizes[c] }
+  claim if is_shown {
+    result.low[entry.catalog] <= entry.index <= result.high[entry.catalog]
+  }
+
   claim every ranks: Ranks {
     if @are_true(ranks) and is_exact(ranks, sizes) and is_shown {
       surround(ranks, sizes, result.low, result.high, entry)

@@ -17,7 +17,7 @@ import ./order {
   are_sorted, are_tied, has_title, is_below, is_nearest, is_same_or_gone, keys_in, left_off,
   precedes,
 }
-import ./proofs/cuts { is_between, is_cut, surround_key }
+import ./proofs/cuts { is_between, is_cut, sums_in_order, surround_key }
 import ./proofs/full_merge {
   count_below, counts_are_of_titles, counts_at, counts_the_earlier, first_ones_count,
   rank_gives_position, ranks_rise, title_at, title_follows_its_cut, title_is_at_its_count,
@@ -285,7 +285,7 @@ pub fn Grid.page(self, start: Int, count: Size, keeps_ties_together: Bool = fals
 }
 
 // Whether a page could have come from these catalogs, as far as their number and sizes show. A
-// switch only changes a size to 0 or from it.
+// switch only changes a size to 0 or from it, so a catalog with any other size has other contents.
 fn Grid.could_have_made(self, page: Page) -> Bool {
   // A page of its own is never refused.
   claim if @is_sound() and page.is_from(@catalogs) { result }
@@ -297,7 +297,8 @@ fn Grid.could_have_made(self, page: Page) -> Bool {
 }
 
 // Whether the grid has been refreshed since it made a page, and so would refuse it. It's also true
-// of another grid's page, if the catalogs' number or sizes give that away.
+// if one of the page's catalogs is back on with another size, or of another grid's page, if the
+// catalogs' number or sizes give that away.
 pub fn Grid.is_out_of_date(self, page: Page) -> Bool {
   claim if @is_newer_than(page) { result }
   claim if @is_sound() and @has_made(page) { not result }
@@ -442,14 +443,17 @@ pub fn Grid.position_of(self, entry: Entry) -> Size? fails C.Failure {
 fn Grid.cut_before(self, entry: Entry) -> List<Size> fails C.Failure {
   proved require entry.catalog < @sizes.size and entry.index < @sizes[entry.catalog]
   spec ranks = ranks_of(@catalogs)
+  claim if succeeds {
+    result.get(entry.catalog) == entry.index and result.sum() < @size
+  }
+
   claim if succeeds and @is_sound() {
-    is_cut(ranks, @sizes, result)
-      and result.sum() < @size
-      and title_at(ranks, @sizes, result.sum()) == entry
+    is_cut(ranks, @sizes, result) and title_at(ranks, @sizes, result.sum()) == entry
   }
 
   ranges = @landmarks.around_title(@sizes, entry)
   cut = selection.cut_before(@catalogs, ranges, entry)
+  proof sums_in_order(cut, @sizes)
   proof if @is_sound() { title_follows_its_cut(ranks, @sizes, cut, entry) }
 
   cut
@@ -589,7 +593,7 @@ pub fn Grid.set_switches(edit self, take switches: List<Bool>, keeps_focus: Bool
     @has_focus_from(none)
   }
 
-  sizes = shown_sizes(@catalogs, switches)
+  sizes = shown_sizes(@catalogs, switches, @sizes, are_kept: @switches)
   prove if @is_sound() { are_switched(ranks_of(@catalogs), sizes) }
   proof if @is_sound() and @focused is some(mark) {
     rank_gives_position(ranks_of(@catalogs), mark.cursor.sizes, mark.cursor.position)
@@ -608,16 +612,29 @@ pub fn Grid.set_switches(edit self, take switches: List<Bool>, keeps_focus: Bool
   @switches = switches
 }
 
-// A catalog that's off isn't asked for its size, since it may be unable to give it.
-fn shown_sizes<C: Catalog>(catalogs: [C], switches: [Bool]) -> List<Size> {
+// A catalog that's off isn't asked for its size, since it may be unable to give it. Nor is one that
+// stays on with the same contents, as `are_kept` says, since the focus and the pages rely on its
+// old size.
+fn shown_sizes<C: Catalog>(
+  catalogs: [C],
+  switches: [Bool],
+  old_sizes: [Size],
+  are_kept: [Bool],
+) -> List<Size> {
+  spec are_unchanged = every c, is_kept in are_kept {
+    if is_kept { old_sizes.get(c) == keys_in(catalogs, c).size }
+  }
+
   claim result.size == catalogs.size
-  claim if are_sorted(catalogs) and switches.size == catalogs.size {
+  claim if are_sorted(catalogs) and switches.size == catalogs.size and are_unchanged {
     are_shown_sizes(catalogs, switches, result)
   }
 
   var sizes = List<Size>()
   for i, titles in catalogs {
-    sizes.push(if switches[i] { titles.title_count() } else { 0 })
+    sizes.push(
+      if not switches[i] { 0 } else if are_kept[i] { old_sizes[i] } else { titles.title_count() }
+    )
   }
 
   sizes
@@ -717,7 +734,9 @@ pub fn Grid.refresh(
     @catalogs.push(titles)
   }
 
-  sizes = shown_sizes(@catalogs, switches)
+  are_kept =
+    List.filled_by(switches.size, c => c < others.size and @switches[c] and others[c] is none)
+  sizes = shown_sizes(@catalogs, switches, @sizes, are_kept)
   spec is_known = before.is_sound() and are_sorted(@catalogs)
   prove if is_known { are_switched(ranks_of(@catalogs), sizes) }
   proof if is_known and @focused is some(last) {

@@ -24,6 +24,12 @@ pub fn Ranges.whole(sizes: [Size]) -> Ranges {
   Ranges { low: List.filled(sizes.size, 0), high: sizes }
 }
 
+// Narrows a catalog's range to one count, so that it isn't searched.
+pub fn Ranges.pin(edit self, catalog: Size, count: Size) {
+  @low[catalog] = count
+  @high[catalog] = count
+}
+
 fn Ranges.width(self, catalog: Size) -> Size { @high[catalog] - @low[catalog] }
 
 // Returns the catalog that has the widest range.
@@ -233,8 +239,7 @@ pub fn cut_before<C: Catalog>(catalogs: [C], take ranges: Ranges, entry: Entry) 
   claim if succeeds and is_a_title { splits_at(ranks, low, high, result, 1, rank) }
 
   own = entry.index.clamp(ranges.low[entry.catalog], ranges.high[entry.catalog])
-  ranges.low[entry.catalog] = own
-  ranges.high[entry.catalog] = own
+  ranges.pin(entry.catalog, own)
   key = catalogs[entry.catalog].key_at(entry.index)
   cut = cut_before_key(catalogs, ranges, key, entry.catalog)
   prove every c in 0..cut.size {

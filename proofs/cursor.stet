@@ -64,13 +64,29 @@ spec fn is_fewer(sizes: [Int], fewer: [Int]) -> Bool {
   fewer.size == sizes.size and every c in 0..sizes.size { fewer[c] == 0 or fewer[c] == sizes[c] }
 }
 
+// Whether catalog c's range is its old count if that's still known, and otherwise all of it.
+spec fn is_carried_over(
+  cut: [Int],
+  old_sizes: [Int],
+  sizes: [Int],
+  own: Int,
+  ranges: Ranges,
+  c: Int,
+) -> Bool {
+  if not (0 <= c < min(sizes.size, ranges.low.size)) { return false }
+  if c == own or old_sizes.get(c) == sizes[c] {
+    c < cut.size and ranges.low[c] == min(cut[c], sizes[c]) and ranges.high[c] == ranges.low[c]
+  } else {
+    ranges.low[c] == 0 and ranges.high[c] == sizes[c]
+  }
+}
+
 proof fn new_catalogs_join(
   ranks: Ranks,
   old_sizes: [Int],
   sizes: [Int],
   old_cut: [Int],
-  to_search: [Int],
-  found: [Int],
+  ranges: Ranges,
   cut: [Int],
   neighbor: Entry,
   bound: Int,
@@ -80,11 +96,11 @@ proof fn new_catalogs_join(
   require are_switched(ranks, old_sizes), are_switched(ranks, sizes), rank <= bound <= rank + 1
   require neighbor.catalog < old_sizes.size and neighbor.index < old_sizes[neighbor.catalog]
   require is_cut_below(ranks, old_sizes, old_cut, bound)
-  require splits_at(ranks, zeros(sizes.size), to_search, found, 1, rank)
-  require cut.size == sizes.size and every c in 0..sizes.size {
-    to_search.get(c) == (if is_on(old_sizes, c) { 0 } else { sizes[c] })
-      and cut[c] == (masked(old_cut, sizes).get(c) else 0) + (found.get(c) else 0)
+  require every c in 0..sizes.size {
+    is_carried_over(old_cut, old_sizes, sizes, neighbor.catalog, ranges, c)
   }
+
+  require splits_at(ranks, ranges.low, ranges.high, cut, 1, rank)
 
   claim is_cut_below(ranks, sizes, cut, bound)
 }

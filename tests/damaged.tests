@@ -87,6 +87,26 @@ test "a refresh of another catalog leaves it its size, even if that was 0" {
   expect titles_from(grid, 0) == if had.is_empty() { "BDFHYZ" } else { "ABCDEFGHYZ" }
 }
 
+test "a catalog is only asked for its size as it comes on or is replaced, and then just once" {
+  var grid = grid_with_focus_at(7)
+  grid.switch(2, false)
+  _ = grid.refresh([(1, new_file("BH"))], screen: grid.page(0, 2))
+  grid.switch(2, true)
+  expect Drive.size_of.calls.map(call => call.args.file) == [0, 1, 2, 3, 2]
+}
+
+test "a page is out of date once one of its catalogs is back on with another size" {
+  var grid = grid_with_focus_at(0)
+  page = try grid.page(0, 4)
+  Drive.files[0] = "A"
+  grid.switch(2, false)
+  expect not grid.is_out_of_date(page)
+  grid.switch(0, false)
+  expect grid.page_after(page, 4)?.start == 2
+  grid.switch(0, true)
+  expect grid.is_out_of_date(page)
+}
+
 test "a catalog can be cut short while nothing is shown, and lose the remembered title" {
   (before, after) = each((7, focus(1, 3, position: 4)), (4, focus(1, 2, position: 3)))
   var grid = grid_with_focus_at(before)
@@ -96,11 +116,26 @@ test "a catalog can be cut short while nothing is shown, and lose the remembered
   expect grid.focus() == after and titles_from(grid, 0) == "ABDFH"
 }
 
+test "a lost title can't be placed in a catalog that wasn't shown with it" {
+  var grid = grid_with_focus_at(4)
+  grid.switch(1, false)
+  grid.set_switches([false, false, false])
+  Drive.files[0] = ""
+  grid.switch(0, true)
+  expect grid.switch(1, true) fails Unreadable {}
+  grid.set_switches([true, true, false], keeps_focus: false)
+  expect grid.focus() == focus(1, 0, position: 0)
+}
+
 fn random_titles(edit rng: Rng) -> Text {
   List.filled_by(rng.below(12), _ => u8(65 + rng.below(8))).sorted().utf8_lossy()
 }
 
 fn keys_in(file: Size) -> List<Int> { Drive.files[file].bytes.map(letter => Int(letter)) }
+
+fn shows_a_lost_title(grid: Grid<File>) -> Bool {
+  [0, 1, 2].any(catalog => grid.shows(Entry { catalog, index: Drive.files[catalog].size }))
+}
 
 test "however files shrink and grow, the grid is a plain merge of the sizes that it was given" (
   seed: u32,
@@ -117,7 +152,6 @@ test "however files shrink and grow, the grid is a plain merge of the sizes that
     if rng.chance(0.4) { Drive.files[file] = whole[file].first_bytes(rng.below(16)) }
 
     before = copy grid
-    is_intact = [0, 1, 2].all(c => Drive.files[c].size >= given[c].size)
     match rng.below(5) {
       0 => {
         position = rng.below(grid.size + 1)
@@ -134,7 +168,8 @@ test "however files shrink and grow, the grid is a plain merge of the sizes that
         grid.set_switches(List.filled_by(3, _ => rng.chance(odds)))
       }
     } catch _ {
-      expect not is_intact
+      left = identities(List.filled_by(3, keys_in), [true, true, true])
+      expect shows_a_lost_title(grid) or (focused is some(title) and not left.has(title))
     }
 
     for c, is_on in grid.switches {
@@ -149,7 +184,7 @@ test "however files shrink and grow, the grid is a plain merge of the sizes that
 
     start = rng.below(all.size + 1)
     page = grid.page(start, 4) catch _ {
-      expect [0, 1, 2].any(c => grid.switches[c] and Drive.files[c].size < given[c].size)
+      expect shows_a_lost_title(grid)
       continue
     }
 
