@@ -285,6 +285,17 @@ pub Damaged is Catalog {
   }
 }
 
+pub data Film { name: Text, year: Int }
+
+// A catalog whose keys have several parts.
+pub data Shelf { films: List<Film> }
+
+pub Shelf is Catalog {
+  spec fn keys(self) -> [(Str, Int)]? { @films.map(film => (film.name[..], film.year)) }
+  fn title_count(self) -> Size { @films.size }
+  fn key_at(self, index: Size) -> (Str, Int) { (@films[index].name[..], @films[index].year) }
+}
+
 // The claims about a grid ask that it `is_sound`. For Lists, it's enough that they're sorted.
 pub fn grid_of_lists(take catalogs: List<List<Text>>) -> Grid<List<Text>> {
   claim if every titles in catalogs { titles.is_sorted() } { result.is_sound() }
@@ -325,6 +336,10 @@ pub fn browse_stored(take catalogs: List<Stored>, position: Size, entry: Entry, 
 }
 
 pub fn browse_damaged(take catalogs: List<Damaged>, position: Size, entry: Entry, key: Int) {
+  browse(catalogs, position, entry, key)
+}
+
+pub fn browse_shelves(take catalogs: List<Shelf>, position: Size, entry: Entry, key: (Str, Int)) {
   browse(catalogs, position, entry, key)
 }
 
