@@ -97,11 +97,48 @@ fn main() {
 }
 ```
 
-- **The same title** has the same catalog, an equal key, and as many titles with that key before it in its catalog. So a grid can't tell apart titles that tie in one catalog, except by their order. The second Heat stays the second Heat, even if it's now another film. If only one is left, it's the second that counts as gone, whichever was removed, and its place is just after the first. To tell them apart, put something more in the key, such as the year.
+- **The same title** has the same catalog, an equal key, and as many titles with that key before it in its catalog. So a grid can't tell apart titles that tie in one catalog, except by their order. The second Heat stays the second Heat, even if it's now another film. If only one is left, it's the second that counts as gone, whichever was removed, and its place is just after the first. To tell them apart, put something more in the key, [such as the year](#keys-with-a-year).
 - **The focus** stays on its title. If that's gone, it goes to the nearest following title that's shown, or else to the last. The title that's remembered while nothing is shown is followed too. If a refresh removes the focused or remembered title and leaves nothing shown, the grid forgets it.
 - **The screen** is optional, and may be a page from before a switch. If the focus was on it, the result keeps the focus in the same slot, or is 0 if too few titles precede it. Otherwise it's the position of the page's first title, or of the nearest following one, or else of the last. It's none if nothing is shown, or there's no screen.
 - **Earlier pages** are out of date after every refresh that succeeds, and their entries may name other titles or none. `page_after`, `page_before` and `refresh` panic if they're given one.
 - **If a read fails,** the refresh fails, the new contents are dropped, and the grid and its pages are as they were. A catalog that's off and not in memory is read only if it holds a title that's being followed. If the old contents can't be read any more, pass `keeps_place: false`. Then they aren't read, and the focus and the screen go to the first title.
+
+### Keys with a year
+A key can be a tuple. If the catalog also states its keys for the proofs, make the tuple in an ordinary function, and call that from both `keys` and `key_at`. Don't write the tuple in `keys` itself. The prover then can't tell that its parts fit their types, and the program runs but may not be released.
+
+```stet
+import tv/mergedlists { Catalog, Grid }
+
+data Film { name: Text, year: Int }
+
+fn Film.key(self) -> (Str, Int) { (@name, @year) }
+
+data Shelf { films: List<Film> }
+
+Shelf is Catalog {
+  spec fn keys(self) -> [(Str, Int)]? { @films.map(film => film.key()) }
+  fn title_count(self) -> Size { @films.size }
+  fn key_at(self, index: Size) -> (Str, Int) { @films[index].key() }
+}
+
+fn main() {
+  films: List<Film> = [
+    Film { name: "Heat", year: 1986 },
+    Film { name: "Heat", year: 1995 },
+    Film { name: "Up", year: 2009 },
+  ]
+
+  var grid = Grid.new([Shelf { films }])
+  _ = grid.focus_at(1)
+
+  // Heat 1986 goes, and the focus stays on Heat 1995.
+  rest = Shelf { films: films[1..] }
+  start = grid.refresh([(0, rest)], screen: grid.page(0, 3)) else return
+  focus = grid.focus() else return
+  film = grid.catalogs[0].films[focus.entry.index]
+  Console.print("{film.name} {film.year} is at {focus.position}. Redraw from {start}.")
+}
+```
 
 ## Speed
 A jump narrows a range in every catalog at once. For k catalogs of n titles, it reads O(k log n) keys, and needs a few numbers and one key for each catalog.
@@ -150,8 +187,8 @@ The claims are in mergedlists.stet and titles.stet, order.stet defines the order
 
 ### Where the proofs stop
 - They're about calls that return. That no call panics or runs forever is only tested. An index or a sum that the compiler hasn't shown to be safe is checked at run time.
-- They're made for `List<Text>`, `List<F64>`, slices of Ints, `Titles`, and a sample catalog that isn't in memory and may fail at any read. That the focus is never past the end is also proved for one that may give any size or key at any time. Other types run the same code, but releasing your program doesn't prove these rules for a type of your own. It only proves again the claims that your program relies on.
-- If claims of your own rely on the order, your catalog type has to say what its keys are, by `spec fn keys`. That's otherwise optional, and is never run. The demo shows how to write it.
+- They're made for `List<Text>`, `List<F64>`, slices of Ints, `Titles`, a sample catalog whose keys are a name and a year, and one that isn't in memory and may fail at any read. That the focus is never past the end is also proved for one that may give any size or key at any time. Other types run the same code, but releasing your program doesn't prove these rules for a type of your own. It only proves again the claims that your program relies on.
+- If claims of your own rely on the order, your catalog type has to say what its keys are, by `spec fn keys`. That's otherwise optional, and is never run. The demo shows how to write it, and a tuple needs [a function of its own](#keys-with-a-year).
 - A page has to come from the same grid, and a copy that's been refreshed separately is another grid. Another grid's page isn't always refused, and may lead to wrong titles.
 
 ### What's only tested

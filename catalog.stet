@@ -14,7 +14,8 @@ pub trait Catalog {
   const is_in_memory: Bool = false
 
   // Every key, for claims to use. It's never run. A grid's answers are only proved for catalogs
-  // that give this, and the two members below then have to agree with it.
+  // that give this, and the two members below then have to agree with it. If a key is a tuple, make
+  // it in an ordinary function that this and key_at both call, as README.md shows.
   spec keys(self) -> [Self.Key]? { none }
 
   title_count(self) -> Size

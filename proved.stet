@@ -287,13 +287,15 @@ pub Damaged is Catalog {
 
 pub data Film { name: Text, year: Int }
 
+fn Film.key(self) -> (Str, Int) { (@name, @year) }
+
 // A catalog whose keys have several parts.
 pub data Shelf { films: List<Film> }
 
 pub Shelf is Catalog {
-  spec fn keys(self) -> [(Str, Int)]? { @films.map(film => (film.name[..], film.year)) }
+  spec fn keys(self) -> [(Str, Int)]? { @films.map(film => film.key()) }
   fn title_count(self) -> Size { @films.size }
-  fn key_at(self, index: Size) -> (Str, Int) { (@films[index].name[..], @films[index].year) }
+  fn key_at(self, index: Size) -> (Str, Int) { @films[index].key() }
 }
 
 // The claims about a grid ask that it `is_sound`. For Lists, it's enough that they're sorted.

@@ -8,7 +8,8 @@ data Channel { name: Text, films: List<Text> }
 
 // A List is a catalog already. This one is sorted without its "The", so it has keys of its own.
 Channel is Catalog {
-  // This line is optional. It lets the package's proofs cover these catalogs.
+  // This line is optional. It lets the package's proofs cover these catalogs. README.md shows how
+  // to write it if a key is a tuple.
   spec fn keys(self) -> [Str]? { @films.map(film => film.trim_prefix("The ")) }
   fn title_count(self) -> Size { @films.size }
   fn key_at(self, index: Size) -> Str { @films[index].trim_prefix("The ") }
