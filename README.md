@@ -72,10 +72,11 @@ For text, `Titles` is a catalog that's smaller and faster than a `List<Text>`. I
 - A grid doesn't check that its catalogs are sorted, since that would read them all, and it gives wrong pages if one that's on isn't. `find_unsorted(catalog)` checks one. A catalog with a NaN in any key isn't sorted, even after `sort`. Text compares by its bytes, so use a folded key to ignore case.
 - An unsorted catalog that's off doesn't spoil the others' pages or positions. But a focus or a page from while it was on may be followed wrongly, and pages near such a focus may be wrong too. So switch it off with `set_switches(switches, keeps_focus: false)`, and ask for the next page by its position. That puts the grid right.
 - A catalog's titles mustn't change behind the grid's back. Give it new contents with `refresh`, and keep the old ones readable until that returns.
-- If a file is cut short anyway, the grid can't tell what changed. A catalog that's on keeps the size that the grid has for it, until it's switched off or a refresh replaces it. So its lost titles are still counted, and a page may still name them. They're like any others that can't be read, and `key_at` should fail for them. To recover, switch that catalog off, or `refresh` it with what's left, passing `keeps_place: false` if the focus or the screen may be on a lost title.
+- If a file is cut short anyway, the grid can't tell what changed. A catalog that's on keeps the size that the grid has for it, until it's switched off or a refresh replaces it. So its lost titles are still counted, and a page may still name them. They're like any others that can't be read, and `key_at` should fail for them. To recover, switch that catalog off along with any other that's unreadable, or `refresh` them with what's left, passing `keeps_place: false` if the focus or the screen may be on a lost title.
 - A catalog that comes back on is asked for its size again. If that has changed, pages from when it had the old size are out of date. One that says `is_in_memory` needs a refresh for any change, since the grid reads it even while it's off.
 - Use a page only with the grid that made it. Another grid's page counts as out of date if the number of refreshes, the number of catalogs or a size gives it away, and otherwise may lead to wrong titles.
-- A catalog that can no longer be read can still be switched off. The grid then reads it only to place one of its titles (the focus, or a page's edge) in a catalog that comes on. To avoid that, pass `keeps_focus: false` to `set_switches`, and ask for the page by its position.
+- If catalogs can no longer be read, switch them all off in one call of `set_switches`, with none coming on. That always succeeds. Switching off only some of them may fail, and then changes nothing.
+- Once such a catalog is off, a switch or a page turn reads it only to place one of its titles (the focus, or a page's edge) in a catalog that comes on. To avoid that, pass `keeps_focus: false` to `set_switches`, and ask for the page by its position.
 
 ## Refreshing
 `refresh` takes new sorted contents for any catalogs, each with its number, and any catalogs to add after the last, each with its switch. It all happens at once, and existing catalogs keep their numbers and switches. It panics if a catalog is named twice, or doesn't exist yet.
@@ -197,6 +198,7 @@ The claims are in mergedlists.stet and titles.stet, order.stet defines the order
 - How many keys a refresh reads, which catalogs it leaves unread, and that later jumps read no more than on a new grid. Also that it drops the replaced contents, and refuses a catalog that's named twice.
 - That pages and positions are right while an unsorted catalog is off, and that sorted catalogs never lose their landmarks.
 - That a catalog keeps its size while it's on, and that pages and the focus go by that size as its file is cut short or grows.
+- That switching off all the unreadable catalogs at once succeeds.
 - `Titles.sorted`, that a grid of unsorted catalogs still names titles that are shown, and that its pages are right once a refresh has mended them.
 
 Pages, paging, positions and the focus are also compared with a plain full merge, on generated catalogs that are full of ties and in long sessions. Sessions of refreshes are compared with a plain model. A test limits the spare room in the list of remembered titles. Otherwise memory in bytes, which includes a call's working space, was only measured by hand.

@@ -572,7 +572,8 @@ pub fn Grid.switch(edit self, catalog: Size, is_on: Bool) fails C.Failure {
   @set_switches(switches)
 }
 
-// Like switch, for all the catalogs at once, so that the focus moves at most once.
+// Like switch, for all the catalogs at once, so that the focus moves at most once. It can't fail if
+// every unreadable catalog goes off, and none comes on.
 //
 // Finding the focus's place in a catalog that comes on may read the focused title, even if its own
 // catalog is off. If that's gone for good, pass `keeps_focus: false` to start at the first title.

@@ -2,7 +2,7 @@
 
 import mergedlists { Catalog, Entry, Focus, Grid }
 import random { Rng }
-import ../plain { Identity, identities, merge_of_switched_on, nearest }
+import ../plain { Identity, identities, merge_of_switched_on, nearest, switches_from }
 
 data Unreadable {}
 
@@ -12,11 +12,17 @@ port Drive {
 }
 
 // Each letter is a title.
-shared type FakeDrive { files: List<Text> = ["ACEG", "BDFH", "Z"] }
+shared type FakeDrive { files: List<Text> = ["ACEG", "BDFH", "Z"], unplugged: List<Size> = [] }
 
 FakeDrive is Drive {
-  fn size_of(self, file: Size) -> Size { @files[file].size }
-  fn title_at(self, file: Size, index: Size) -> u8? { @files[file].get(index) }
+  fn size_of(self, file: Size) -> Size {
+    if @unplugged.has(file) { panic("an unplugged file is asked for its size") }
+    @files[file].size
+  }
+
+  fn title_at(self, file: Size, index: Size) -> u8? {
+    if @unplugged.has(file) { none } else { @files[file].get(index) }
+  }
 }
 
 with Drive = FakeDrive {}
@@ -190,4 +196,42 @@ test "however files shrink and grow, the grid is a plain merge of the sizes that
 
     expect (page?.entries else []) == all[start..].first_items(4)
   }
+}
+
+test "two unreadable catalogs may have to be switched off together" {
+  // These are Alien and Heat, Brazil and Jaws, and Fargo and Up.
+  Drive.files = ["AH", "BJ", "FU"]
+  var on_alien = grid_with_focus_at(0), on_jaws = grid_with_focus_at(4)
+  Drive.unplugged = [0, 1]
+  expect on_alien.switch(0, false) fails Unreadable {}
+  expect on_alien.switches == [true, true, true] and on_alien.size == 6
+  expect on_alien.focus() == focus(0, 0, position: 0)
+
+  on_alien.set_switches([false, false, true])
+  expect on_alien.focus() == focus(2, 0, position: 0)
+  on_jaws.set_switches([false, false, true])
+  expect on_jaws.focus() == focus(2, 1, position: 1)
+}
+
+test "switching off all the unreadable catalogs, with none coming on, always succeeds" (seed: u32) {
+  var rng = random.new(seed)
+  Drive.files = List.filled_by(5, _ => random_titles(edit rng))
+  given = List.filled_by(5, keys_in)
+  var grid = Grid.new(List.filled_by(5, number => File { number }))
+  for _ in 0..rng.below(4) {
+    grid.set_switches(switches_from(u8(rng.below(32)), 5))
+    for _ in 0..rng.below(3) { _ = grid.focus_at(rng.below(grid.size + 1)) }
+  }
+
+  focused = grid.focus().map(had => identities(given, grid.switches)[had.position])
+  var switches = grid.switches.map(is_on => is_on and rng.chance(0.9))
+  for file in 0..5 {
+    if rng.chance(0.5) { continue }
+    Drive.unplugged.push(file)
+    switches[file] = false
+  }
+
+  grid.set_switches(switches)
+  expect grid.focus()?.position == nearest(identities(given, switches), focused else (0, 0, 0))
+  expect (grid.page(0, 99)?.entries else []) == merge_of_switched_on(given, switches)
 }
