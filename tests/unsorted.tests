@@ -108,3 +108,35 @@ test "nor does it spoil a page or a position, however it came to be off" {
     expect grid.position_of_key(entry.index) == 2 * entry.index
   }
 }
+
+test "a remembered title with a NaN is forgotten when a refresh mends its catalog" {
+  (index, position) = each((2, 0), (1, 1))
+  var grid = Grid<List<F64>>.new([[1.0, 2.0, nan]])
+  expect grid.focus_on(Entry { catalog: 0, index })
+  grid.switch(0, false)
+  _ = grid.refresh([(0, [1.0, 2.0, 3.0, 4.0])])
+  grid.switch(0, true)
+  expect grid.focus()?.position == position
+}
+
+type Pair = (Int, F64)
+
+fn pairs(numbers: [u8]) -> List<Pair> { numbers.map(n => (Int(n % 3), F64(n % 4))).sorted() }
+
+test "a refresh never follows a key with a NaN, whether or not anything is shown" (
+  before: List<u8>,
+  after: List<u8>,
+  other: List<u8>,
+  place: u8,
+) {
+  var unsorted = pairs(before)
+  index = Int(place) % (unsorted.size + 1)
+  unsorted.insert(index, (each(0..3), nan))
+  var grid = Grid.new([pairs(other), unsorted])
+  expect grid.focus_on(Entry { catalog: 1, index })
+  is_shown = each(true, false)
+  grid.set_switches([is_shown, is_shown])
+  _ = grid.refresh([(1, pairs(after))])
+  grid.set_switches([true, true])
+  expect grid.size == 0 or grid.focus()?.position == 0
+}
