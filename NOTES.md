@@ -1,7 +1,7 @@
 # Notes
 
 ## Open questions
-- What should a page that keeps ties together do when one film fills it and goes on past its edge? It can't be longer, and leaving the film off would leave it empty, so that paging would never reach those titles or any beyond them. Rule 2 wins for now: that page is full, and does break off partway through the film.
+- If an unsorted catalog is switched off and the focus is kept, must a page that's asked for by its position be right? For now it needn't be, since a page near the focus is merged from the focus's place, which may be wrong. Ruling that out would cost reads whenever any catalog goes off.
 
 ## Rules that must always hold
 1. Every page is the same slice of a full merge of the catalogs that are on, and titles that tie come in catalog order.

@@ -144,7 +144,7 @@ fn main() {
 ## Speed
 A jump narrows a range in every catalog at once. For k catalogs of n titles, it reads O(k log n) keys, and needs a few numbers and one key for each catalog.
 
-- If the catalogs are in memory, `Grid.new` finds up to 1,023 landmarks, and a search starts from the two nearest. Each takes 4 bytes for each catalog, and 16 more. For the load below that's 210 KB, and 10 to 20 ms. A jump may then merge a few dozen titles beside its page, to save a second search. An unsorted catalog, even one that's off, may leave the grid with no landmarks, and so with slower jumps.
+- If the catalogs are in memory, `Grid.new` finds up to 1,023 landmarks, and a search starts from the two nearest. Each takes 4 bytes for each catalog, and 16 more. For the load below that's 210 KB, and 10 to 25 ms. A jump may then merge a few dozen titles beside its page, to save a second search. An unsorted catalog, even one that's off, may leave the grid with no landmarks, and so with slower jumps.
 - The focus and each page remember up to 80 merged titles on each side, so going back over those reads nothing.
 - Keeping ties together takes no extra search. It merges one title beyond the page, and reads the keys at that edge until one doesn't tie, even if those titles are remembered. In bench/ties.stet, that adds about 7% to turning a page of 40.
 - A page near the focus needs no search. So to jump and move the focus, move the focus first.
