@@ -3,7 +3,6 @@
 import ./catalog { Catalog, Entry }
 import ./cursor { Cursor, are_switched }
 import ./order { are_sorted, has_title }
-import ./proofs/cuts { sums_in_order }
 import ./proofs/full_merge { count_below, title_at, title_follows_its_cut, title_is_at_its_count }
 import ./proofs/ranks { Ranks, ranks_of }
 import ./tournament { Bracket }
@@ -119,7 +118,6 @@ pub fn Bookmark.after_switch<C: Catalog>(
 
   cursor = @cursor.after_switch(catalogs, sizes, @cursor.position, @entry)
   if @entry.index < sizes[@entry.catalog] {
-    proof sums_in_order(cursor.cut, sizes)
     proof if is_known { title_is_at_its_count(ranks, sizes, @entry) }
 
     Bookmark.of(@entry, cursor)

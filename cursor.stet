@@ -322,10 +322,6 @@ fn carried_over(cut: [Size], old_sizes: [Size], sizes: [Size], own: Size) -> Ran
 
   var ranges = Ranges.whole(sizes)
   for catalog, size in sizes {
-    invariant ranges.low.size == sizes.size
-    invariant every c in 0..catalog { is_carried_over(cut, old_sizes, sizes, own, ranges, c) }
-    invariant every c in catalog..sizes.size { ranges.low[c] == 0 and ranges.high[c] == sizes[c] }
-
     if catalog == own or size == old_sizes[catalog] { ranges.pin(catalog, min(cut[catalog], size)) }
   }
 

@@ -17,7 +17,7 @@ import ./order {
   are_sorted, are_tied, has_title, is_below, is_nearest, is_same_or_gone, keys_in, left_off,
   precedes,
 }
-import ./proofs/cuts { is_between, is_cut, sums_in_order, surround_key }
+import ./proofs/cuts { is_between, is_cut, surround_key }
 import ./proofs/full_merge {
   count_below, counts_are_of_titles, counts_at, counts_the_earlier, first_ones_count,
   rank_gives_position, ranks_rise, title_at, title_follows_its_cut, title_is_at_its_count,
@@ -453,7 +453,6 @@ fn Grid.cut_before(self, entry: Entry) -> List<Size> fails C.Failure {
 
   ranges = @landmarks.around_title(@sizes, entry)
   cut = selection.cut_before(@catalogs, ranges, entry)
-  proof sums_in_order(cut, @sizes)
   proof if @is_sound() { title_follows_its_cut(ranks, @sizes, cut, entry) }
 
   cut
