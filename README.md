@@ -105,7 +105,7 @@ fn main() {
 - **If a read fails,** the refresh fails, the new contents are dropped, and the grid and its pages are as they were. A catalog that's off and not in memory is read only if it holds a title that's being followed. If the old contents can't be read any more, pass `keeps_place: false`. Then they aren't read, and the focus and the screen go to the first title.
 
 ### Keys with a year
-A key can be a tuple. If the catalog also states its keys for the proofs, make the tuple in an ordinary function, and call that from both `keys` and `key_at`. Don't write the tuple in `keys` itself. The prover then can't tell that its parts fit their types, and the program runs but may not be released.
+A key can be a tuple. If the catalog also states its keys for the proofs, make the tuple in an ordinary function, and call that from both `keys` and `key_at`. Don't write the tuple in `keys` itself. The prover then can't tell that its parts fit their types, and the program runs but may not be released. The same goes for a number that the function works out, such as `-@year`, so keep each number of the key in a field.
 
 ```stet
 import tv/mergedlists { Catalog, Grid }
