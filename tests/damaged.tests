@@ -2,6 +2,7 @@
 
 import mergedlists { Catalog, Entry, Focus, Grid }
 import random { Rng }
+import ./helpers { focus }
 import ../plain { Identity, identities, merge_of_switched_on, nearest, switches_from }
 
 data Unreadable {}
@@ -45,10 +46,6 @@ fn grid_with_focus_at(position: Size) -> Grid<File> {
   var grid = Grid.new(List.filled_by(3, number => File { number }))
   expect grid.focus_at(position)
   grid
-}
-
-fn focus(catalog: Size, index: Size, position: Size) -> Focus {
-  Focus { entry: Entry { catalog, index }, position }
 }
 
 fn titles_from(grid: Grid<File>, start: Size) -> Text {

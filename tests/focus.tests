@@ -1,16 +1,11 @@
 import mergedlists { Entry, Focus, Grid }
+import ./helpers { films, focus }
 import ../plain { Letter, full_merge, sorted_catalogs, switches_from }
 
-fn films() -> Grid<List<Text>> {
-  Grid<List<Text>>.new([["Alien", "Heat", "Up"], ["Brazil", "Heat", "Jaws"], ["Heat"]])
-}
-
-fn focus(catalog: Size, index: Size, position: Size) -> Focus {
-  Focus { entry: Entry { catalog, index }, position }
-}
+fn with_three_heats() -> Grid<List<Text>> { Grid.new(films() + [["Heat"]]) }
 
 test "the focus stays on its title as other catalogs come and go" {
-  var grid = films()
+  var grid = with_three_heats()
   expect grid.focus_at(5)
   grid.switch(0, false)
   expect grid.focus() == focus(1, 2, position: 3)
@@ -19,21 +14,21 @@ test "the focus stays on its title as other catalogs come and go" {
 }
 
 test "a hidden title passes the focus to the following one, and not to an earlier tie" {
-  var grid = films()
+  var grid = with_three_heats()
   expect grid.focus_on(Entry { catalog: 1, index: 1 })
   grid.switch(1, false)
   expect grid.focus() == focus(2, 0, position: 2)
 }
 
 test "with no following title, the focus goes to the last" {
-  var grid = films()
+  var grid = with_three_heats()
   expect grid.focus_at(6)
   grid.switch(0, false)
   expect grid.focus() == focus(1, 2, position: 3)
 }
 
 test "an empty grid has no focus, but remembers where it was" {
-  var grid = films()
+  var grid = with_three_heats()
   expect grid.focus_on(Entry { catalog: 2, index: 0 })
   grid.set_switches([false, false, false])
   expect grid.focus() is none

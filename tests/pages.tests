@@ -1,9 +1,10 @@
 import mergedlists { Entry, Grid }
 import random
+import ./helpers { films }
 import ../plain { Letter, count_by_catalog, merge_of_switched_on, sorted_catalogs, switches_from }
 
 test "a page draws on every catalog, and ties go to the earlier one" {
-  grid = Grid<List<Text>>.new([["Alien", "Heat", "Up"], ["Brazil", "Heat", "Jaws"]])
+  grid = Grid.new(films())
   page = try grid.page(2, 3)
   expect page.entries.map(e => grid.catalogs[e.catalog][e.index]) == ["Heat", "Heat", "Jaws"]
   expect page.entries.map(e => e.catalog) == [0, 1, 1]

@@ -1,6 +1,5 @@
 import mergedlists { Entry, Grid, Page }
-import sim
-import tasks
+import ./helpers { panics }
 import ../plain { Letter, first_page, full_merge, last_page, sorted_catalogs, switches_from }
 
 type PageSize = Int where 1 <= it <= 9
@@ -112,26 +111,16 @@ test "paging between switches takes the shown titles next to the old page" (
   }
 }
 
-fn refuses(grid: Grid<List<Int>>, page: Page, is_forward: Bool) -> Bool {
+fn expect_no_turn_from(grid: Grid<List<Int>>, page: Page) {
   keeps_ties_together = each(false, true)
-  sim.allow_panics(1)
-  tasks.isolated(() => {
-    _ = if is_forward {
-      grid.page_after(page, 3, keeps_ties_together)
-    } else {
-      grid.page_before(page, 3, keeps_ties_together)
-    }
-
-    false
-  }) catch _ {
-    true
-  }
+  expect panics(() => { _ = grid.page_after(page, 3, keeps_ties_together) })
+  expect panics(() => { _ = grid.page_before(page, 3, keeps_ties_together) })
 }
 
 test "a page from before a catalog gained a title is refused" {
   page = try Grid<List<Int>>.new([[1, 3, 5, 7], [2, 4, 6, 8]]).page(2, 2)
   refreshed = Grid<List<Int>>.new([[-1, 0, 1, 3, 5, 7], [2, 4, 6, 8]])
-  expect refuses(refreshed, page, each(true, false))
+  expect_no_turn_from(refreshed, page)
 }
 
 type Refresh = add_title(Letter) | drop_title | add_catalog | drop_catalog
@@ -141,7 +130,6 @@ test "so is a page from before any catalog grew, shrank, came or went" (
   refresh: Refresh,
   pick: u8,
   place: u8,
-  is_forward: Bool,
 ) {
   // None is ever empty, since that would look like a catalog that's off.
   var catalogs = sorted_catalogs((letters + [[]]).map(titles => titles + [2, 3]))
@@ -155,5 +143,5 @@ test "so is a page from before any catalog grew, shrank, came or went" (
     :drop_catalog => _ = catalogs.remove(catalog)
   }
 
-  expect refuses(Grid.new(catalogs), page, is_forward)
+  expect_no_turn_from(Grid.new(catalogs), page)
 }

@@ -1,8 +1,9 @@
 import mergedlists { Entry, Grid }
+import ./helpers { films }
 import ../plain { Letter, full_merge, merge_of_switched_on, sorted_catalogs, switches_from }
 
 test "a title's position counts only the catalogs that are on" {
-  var grid = Grid<List<Text>>.new([["Alien", "Heat", "Up"], ["Brazil", "Heat", "Jaws"]])
+  var grid = Grid.new(films())
   second_heat = Entry { catalog: 1, index: 1 }
   expect grid.position_of(second_heat) == 3 and grid.position_of_key("H") == 2
   grid.switch(0, false)

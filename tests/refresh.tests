@@ -1,16 +1,8 @@
 // What a refresh does to the catalogs, and to the pages from before it.
 
 import mergedlists { Catalog, Entry, Grid, Page, Titles }
-import sim
-import tasks
+import ./helpers { focused_on_jaws, panics }
 import ../plain { Letter, merge_of_switched_on, sorted_catalogs, switches_from }
-
-// The focus is on Jaws, at position 4.
-fn films() -> Grid<List<Text>> {
-  var grid = Grid<List<Text>>.new([["Alien", "Heat", "Up"], ["Brazil", "Heat", "Jaws"]])
-  _ = grid.focus_at(4)
-  grid
-}
 
 fn entries_of<C: Catalog>(grid: Grid<C>) -> List<Entry> fails C.Failure {
   grid.page(0, grid.size)?.entries else []
@@ -59,20 +51,10 @@ test "so can packed titles" {
   expect catalog_order(grid) == [0, 2, 1, 0]
 }
 
-fn panics(call: fn()) -> Bool {
-  sim.allow_panics(1)
-  tasks.isolated(() => {
-    call()
-    false
-  }) catch _ {
-    true
-  }
-}
-
 test "naming a catalog twice, or one that doesn't exist yet, is refused" {
   second: Size = each(0, 1, 2, 3)
   is_refused = panics(() => {
-    var grid = films()
+    var grid = focused_on_jaws()
     _ = grid.refresh([(0, ["Babe"]), (second, ["Kes"])], [(["Rocky"], true)])
   })
 
@@ -84,7 +66,7 @@ fn turn(grid: Grid<List<Text>>, page: Page, is_forward: Bool, count: Size) {
 }
 
 test "every refresh puts earlier pages out of date, and paging on from them is refused" {
-  var grid = films()
+  var grid = focused_on_jaws()
   page = try grid.page(2, 2)
   grid.switch(0, each(true, false))
   expect not grid.is_out_of_date(page)
@@ -101,7 +83,7 @@ test "every refresh puts earlier pages out of date, and paging on from them is r
 test "so is handing one to a refresh, even one that doesn't keep the place" {
   (is_current, keeps_place) = (each(true, false), each(true, false))
   is_refused = panics(() => {
-    var grid = films()
+    var grid = focused_on_jaws()
     screen = grid.page(2, 2)
     if not is_current { _ = grid.refresh([]) }
     _ = grid.refresh([], [], screen, keeps_place)

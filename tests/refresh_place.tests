@@ -1,26 +1,16 @@
 // Where a refresh leaves the focus and the screen.
 
-import mergedlists { Entry, Focus, Grid, Page }
-
-// The focus is on Jaws, at position 4.
-fn films() -> Grid<List<Text>> {
-  var grid = Grid<List<Text>>.new([["Alien", "Heat", "Up"], ["Brazil", "Heat", "Jaws"]])
-  _ = grid.focus_at(4)
-  grid
-}
-
-fn focus(catalog: Size, index: Size, position: Size) -> Focus {
-  Focus { entry: Entry { catalog, index }, position }
-}
+import mergedlists { Entry, Grid }
+import ./helpers { focus, focused_on_jaws, listed }
 
 test "a removed title passes the focus to the following one, which may be new" {
-  var grid = films()
+  var grid = focused_on_jaws()
   _ = grid.refresh([(1, ["Brazil", "Heat", "Rocky"])])
   expect grid.focus() == focus(1, 2, position: 4)
 }
 
 test "with no following title, the focus goes to the last" {
-  var grid = films()
+  var grid = focused_on_jaws()
   _ = grid.refresh([(0, ["Alien"]), (1, ["Brazil", "Heat"])])
   expect grid.focus() == focus(1, 1, position: 2)
 }
@@ -42,7 +32,7 @@ test "0.0 and -0.0 are the same key" {
 }
 
 test "the remembered title is followed while nothing is shown" {
-  var grid = films()
+  var grid = focused_on_jaws()
   grid.set_switches([false, false])
   _ = grid.refresh([(1, ["Jaws", "Rocky"])])
   expect grid.focus() is none
@@ -51,7 +41,7 @@ test "the remembered title is followed while nothing is shown" {
 }
 
 test "it's forgotten if it's removed, and nothing is shown" {
-  var grid = films()
+  var grid = focused_on_jaws()
   grid.set_switches([false, false])
   _ = grid.refresh([(1, ["Rocky"])])
   grid.set_switches([true, true])
@@ -59,59 +49,52 @@ test "it's forgotten if it's removed, and nothing is shown" {
 }
 
 test "but it gives its place to a title that the same refresh shows" {
-  var grid = films()
+  var grid = focused_on_jaws()
   grid.set_switches([false, false])
   _ = grid.refresh([(1, ["Rocky"])], [(["Babe", "Kes", "Tron"], true)])
   expect grid.focus() == focus(2, 1, position: 1)
 }
 
 test "the focused title is forgotten if every title goes" {
-  var grid = films()
+  var grid = focused_on_jaws()
   _ = grid.refresh([(0, []), (1, [])])
   _ = grid.refresh([(1, ["Brazil", "Heat", "Jaws"])])
   expect grid.focus() == focus(1, 0, position: 0)
 }
 
 test "the focus keeps its slot on the screen" {
-  var grid = films()
+  var grid = focused_on_jaws()
   titles: List<Text> = ["Babe", "Brazil", "Fargo", "Heat", "Jaws"]
   expect grid.refresh([(1, titles)], screen: grid.page(3, 3)) == 5
   expect grid.focus() == focus(1, 4, position: 6)
-  expect names(grid, grid.page_before(try grid.page(5, 3), 3)) == ["1 Brazil", "1 Fargo", "0 Heat"]
-}
-
-fn names(grid: Grid<List<Text>>, page: Page?) -> List<Text> {
-  (page?.entries else []).map(
-    entry => "{entry.catalog} {grid.catalogs[entry.catalog][entry.index]}"
-  )
+  expect listed(grid, grid.page_before(try grid.page(5, 3), 3)) == "2: Brazil1 Fargo1 Heat0"
 }
 
 test "the redraw is from 0 if too few titles precede the focus" {
-  var grid = films()
+  var grid = focused_on_jaws()
   expect grid.focus_on(Entry { catalog: 1, index: 1 })
   expect grid.refresh([(0, [])], screen: grid.page(0, 4)) == 0
   expect grid.focus() == focus(1, 1, position: 1)
 }
 
 test "a screen without the focus follows its first title" {
-  var grid = films()
+  var grid = focused_on_jaws()
   expect grid.focus_at(0)
   screen = grid.page(4, 2)
   expect grid.refresh([(1, ["Brazil", "Heat"])], [(["Heat", "Kes"], true)], screen) == 5
   expect grid.focus() == focus(0, 0, position: 0)
-  expect names(grid, grid.page(0, 9))
-    == ["0 Alien", "1 Brazil", "0 Heat", "1 Heat", "2 Heat", "2 Kes", "0 Up"]
+  expect listed(grid, grid.page(0, 9)) == "0: Alien0 Brazil1 Heat0 Heat1 Heat2 Kes2 Up0"
 }
 
 test "on a screen from before a switch, the slot is the one that the viewer sees" {
-  var grid = films()
+  var grid = focused_on_jaws()
   screen = try grid.page(2, 3)
   grid.switch(0, false)
   expect grid.refresh([(1, ["Babe", "Brazil", "Heat", "Jaws"])], screen: screen) == 1
 }
 
 test "a remembered title isn't a focus, so it keeps no slot" {
-  var grid = films()
+  var grid = focused_on_jaws()
   screen = grid.page(1, 4)
   grid.set_switches([false, false])
   expect grid.refresh([], [(["Babe", "Casino", "Dune", "Fargo", "Gigi", "Kes"], true)], screen) == 1
@@ -119,7 +102,7 @@ test "a remembered title isn't a focus, so it keeps no slot" {
 }
 
 test "there's no redraw if nothing is shown" {
-  var grid = films()
+  var grid = focused_on_jaws()
   screen = grid.page(3, 3)
   expect grid.refresh([(0, []), (1, [])], [], screen, keeps_place: each(true, false)) is none
 }

@@ -1,6 +1,7 @@
 // What a refresh reads, and what happens when a read fails.
 
-import mergedlists { Catalog, Entry, Focus, Grid }
+import mergedlists { Catalog, Entry, Grid }
+import ./helpers { films, focus }
 
 // Each set of contents has a name of its own, whichever catalog it's given to.
 port Storage {
@@ -45,19 +46,14 @@ Stored is Catalog {
 fn stored(name: Str, take titles: List<Text>) -> Stored { Stored { name, titles } }
 
 // The focus is on Jaws, at position 4.
-fn films() -> Grid<Stored> {
-  var grid =
-    Grid.new([stored("0", ["Alien", "Heat", "Up"]), stored("1", ["Brazil", "Heat", "Jaws"])])
+fn stored_films() -> Grid<Stored> {
+  var grid = Grid.new(List.filled_by(2, catalog => stored("{catalog}", films()[catalog])))
   _ = grid.focus_at(4)
   grid
 }
 
-fn focus(catalog: Size, index: Size, position: Size) -> Focus {
-  Focus { entry: Entry { catalog, index }, position }
-}
-
 test "a failed refresh changes nothing, and unreadable contents can still be replaced" {
-  var grid = films()
+  var grid = stored_films()
   page = try grid.page(0, 2)
   Storage.unplugged = ["new 1"]
   expect grid.refresh([(1, stored("new 1", ["Babe", "Jaws", "Kes"]))]) fails Unreadable {}
@@ -72,7 +68,7 @@ test "a failed refresh changes nothing, and unreadable contents can still be rep
 }
 
 test "a catalog that's off is only touched if it holds a title that's being followed" {
-  var grid = films()
+  var grid = stored_films()
   screen = try grid.page(each(0, 1), each(2, 5))
   grid.switch(0, false)
   Storage.touched = Set()
@@ -87,7 +83,7 @@ test "a catalog that's off is only touched if it holds a title that's being foll
 }
 
 test "a remembered title isn't read while its catalog is unchanged and nothing is shown" {
-  var grid = films()
+  var grid = stored_films()
   grid.set_switches([false, false])
   before = Storage.reads
   _ = grid.refresh([(0, stored("new 0", ["Kes"]))])

@@ -1,9 +1,10 @@
 // Pages that keep a film's titles together.
 
-import mergedlists { Entry, Focus, Grid, Page, Titles }
+import mergedlists { Entry, Focus, Grid, Titles }
+import ./helpers { listed }
 
 // The order is Alien, Brazil, Fargo, Heat, Heat, Heat, Jaws, Kes, Rocky, Up, Up.
-fn films() -> Grid<List<Text>> {
+fn grid_with_ties() -> Grid<List<Text>> {
   Grid<List<Text>>.new([
     ["Alien", "Heat", "Jaws", "Up"],
     ["Brazil", "Heat", "Rocky", "Up"],
@@ -11,15 +12,8 @@ fn films() -> Grid<List<Text>> {
   ])
 }
 
-// Gives a page's position, and each of its titles with the number of its catalog.
-fn listed(grid: Grid<List<Text>>, page: Page?) -> Text {
-  found = page else return "none"
-  titles = found.entries.map(entry => "{grid.catalogs[entry.catalog][entry.index]}{entry.catalog}")
-  "{found.start}: {titles.join(" ")}"
-}
-
 test "a film that doesn't fit at a page's end begins the next page" {
-  grid = films()
+  grid = grid_with_ties()
   first = try grid.page(0, 4, keeps_ties_together: true)
   expect listed(grid, first) == "0: Alien0 Brazil1 Fargo2"
   second = try grid.page_after(first, 4, keeps_ties_together: true)
@@ -30,7 +24,7 @@ test "a film that doesn't fit at a page's end begins the next page" {
 }
 
 test "ties are only kept together if the call asks for it" {
-  grid = films()
+  grid = grid_with_ties()
   expect listed(grid, grid.page(0, 4)) == "0: Alien0 Brazil1 Fargo2 Heat0"
   short = try grid.page(0, 4, keeps_ties_together: true)
   expect listed(grid, grid.page_after(short, 2)) == "3: Heat0 Heat1"
@@ -39,7 +33,7 @@ test "ties are only kept together if the call asks for it" {
 }
 
 test "a page keeps a film only if all the rest of its titles fit" {
-  grid = films()
+  grid = grid_with_ties()
   expect listed(grid, grid.page(0, 5, keeps_ties_together: true)) == "0: Alien0 Brazil1 Fargo2"
   expect listed(grid, grid.page(0, 6, keeps_ties_together: true))
     == "0: Alien0 Brazil1 Fargo2 Heat0 Heat1 Heat2"
@@ -48,7 +42,7 @@ test "a page keeps a film only if all the rest of its titles fit" {
 }
 
 test "a film that doesn't fit at a page's start ends the page before" {
-  grid = films()
+  grid = grid_with_ties()
   last = try grid.page(9, 2, keeps_ties_together: true)
   expect listed(grid, last) == "9: Up0 Up1"
   third = try grid.page_before(last, 5, keeps_ties_together: true)
@@ -61,19 +55,19 @@ test "a film that doesn't fit at a page's start ends the page before" {
 }
 
 test "a page before one that begins partway through a film still ends there" {
-  grid = films()
+  grid = grid_with_ties()
   page = try grid.page(5, 2)
   expect listed(grid, grid.page_before(page, 3, keeps_ties_together: true))
     == "2: Fargo2 Heat0 Heat1"
 }
 
 test "a jump to partway through a film begins there" {
-  grid = films()
+  grid = grid_with_ties()
   expect listed(grid, grid.page(4, 4, keeps_ties_together: true)) == "4: Heat1 Heat2 Jaws0 Kes2"
 }
 
 test "only the titles that are shown count as a film's" {
-  var grid = films()
+  var grid = grid_with_ties()
   page = try grid.page(0, 4, keeps_ties_together: true)
   grid.switch(0, false)
   expect listed(grid, grid.page_after(page, 3, keeps_ties_together: true)) == "2: Heat1 Heat2 Kes2"
@@ -89,7 +83,7 @@ test "titles that tie in one catalog are one film" {
 }
 
 test "a refresh doesn't count a title that was left off as on the screen" {
-  var grid = films()
+  var grid = grid_with_ties()
   heat = Entry { catalog: 0, index: 1 }
   expect grid.focus_on(heat)
   screen = try grid.page(0, 4, keeps_ties_together: true)
@@ -99,13 +93,13 @@ test "a refresh doesn't count a title that was left off as on the screen" {
 }
 
 test "a refresh follows the first title that a page kept" {
-  var grid = films()
+  var grid = grid_with_ties()
   screen = grid.page_before(try grid.page(9, 2), 5, keeps_ties_together: true)
   expect grid.refresh([(2, ["Babe", "Fargo", "Heat", "Kes"])], screen: screen) == 7
 }
 
 test "a film that's longer than the page fills it, so that paging down skips nothing" {
-  grid = films()
+  grid = grid_with_ties()
   first = try grid.page(2, 2, keeps_ties_together: true)
   expect listed(grid, first) == "2: Fargo2"
   second = try grid.page_after(first, 2, keeps_ties_together: true)
@@ -115,14 +109,14 @@ test "a film that's longer than the page fills it, so that paging down skips not
 }
 
 test "so it does when paging up" {
-  grid = films()
+  grid = grid_with_ties()
   page = try grid.page_before(try grid.page(6, 2), 2, keeps_ties_together: true)
   expect listed(grid, page) == "4: Heat1 Heat2"
   expect listed(grid, grid.page_before(page, 2, keeps_ties_together: true)) == "2: Fargo2 Heat0"
 }
 
 test "a page of no titles is none, and the largest count goes to the grid's end" {
-  grid = films()
+  grid = grid_with_ties()
   page = try grid.page(3, 1)
   expect grid.page(each(-1, 11), 4, keeps_ties_together: true) is none
   expect grid.page(4, 0, keeps_ties_together: true) is none
@@ -134,7 +128,7 @@ test "a page of no titles is none, and the largest count goes to the grid's end"
 }
 
 test "packed titles tie, and so do 0.0 and -0.0" {
-  packed = Grid.new(films().catalogs.map(titles => Titles.of(titles)))
+  packed = Grid.new(grid_with_ties().catalogs.map(titles => Titles.of(titles)))
   expect packed.page(0, 5, keeps_ties_together: true)?.entries.size == 3
   floats = Grid<List<F64>>.new([[-1.0, 0.0], [-0.0, 1.0]])
   expect floats.page(0, 2, keeps_ties_together: true)?.entries.size == 1
