@@ -1,64 +1,25 @@
 // How often catalogs are read, in memory or not, and what happens when a read fails.
 
 import mergedlists { Catalog, Entry, Focus, Grid, Page }
-
-port Storage {
-  can_read(catalog: Size) -> Bool
-}
-
-type FakeStorage { reads: Int = 0, unplugged: Size? = none, fails_at_read: Int? = none }
-
-FakeStorage is Storage {
-  fn can_read(edit self, catalog: Size) -> Bool {
-    @reads += 1
-    @unplugged != catalog and @fails_at_read != @reads
-  }
+import ./storage {
+  FakeStorage, Series, Storage, Stored, Unreadable, fail_each_read, resident, stored,
 }
 
 with Storage = FakeStorage {}
-
-data Unreadable {}
-
-// Its keys are worked out, so it can be of any size.
-data Series { number: Size, size: Size, first: Int, gap: Int }
-
-Series is Catalog {
-  fn title_count(self) -> Size { @size }
-  fn key_at(self, index: Size) -> Int fails Unreadable {
-    if index >= @size { panic("a read past the catalog's end") }
-    if not Storage.can_read(@number) { fail Unreadable {} }
-    @first + index * @gap
-  }
-}
 
 type Layout = interleaved | all_tied | one_after_another | last_catalog_first
 
 fn catalogs_of(layout: Layout, count: Size, size: Size) -> List<Series> {
   List.filled_by(count, number => match layout {
-    :interleaved => Series { number, size, first: number, gap: count }
-    :all_tied => Series { number, size, first: 0, gap: 0 }
-    :one_after_another => Series { number, size, first: number * size, gap: 1 }
-    :last_catalog_first => Series { number, size, first: -number * size, gap: 1 }
+    :interleaved => Series { size, first: number, gap: count }
+    :all_tied => Series { size, gap: 0 }
+    :one_after_another => Series { size, first: number * size }
+    :last_catalog_first => Series { size, first: -number * size }
   })
 }
 
-fn grid_of(layout: Layout, count: Size, size: Size) -> Grid<Series> {
-  Grid.new(catalogs_of(layout, count, size))
-}
-
-// A Series that says it's in memory, and so gets landmarks and longer merges.
-data Resident { series: Series }
-
-Resident is Catalog {
-  is_in_memory = true
-  fn title_count(self) -> Size { @series.size }
-  fn key_at(self, index: Size) -> Int {
-    @series.key_at(index) catch _ { panic("it's in memory") }
-  }
-}
-
-fn resident_grid(take catalogs: List<Series>) -> Grid<Resident> {
-  Grid.new(catalogs.map(series => Resident { series }))
+fn grid_of(layout: Layout, count: Size, size: Size) -> Grid<Stored<Series>> {
+  Grid.new(stored(catalogs_of(layout, count, size)))
 }
 
 // What a full merge of such a grid has at a position.
@@ -121,15 +82,15 @@ test "every kind of jump reads a few titles of each catalog per halving" {
 test "so it does in memory, with landmarks or without, up to the largest grid" {
   layout = each(Layout.all)
   levels = each(12, 31, 32, 53)
-  var grid = resident_grid(catalogs_of(layout, 8, 1 << levels))
+  var grid = Grid.new(resident(catalogs_of(layout, 8, 1 << levels)))
   expect_short_jumps(edit grid, layout, levels)
 }
 
 test "a catalog in memory can have about 2^32 titles, beside a short one" {
   size = (1 << 32) + each(-1, 0, 1, 1 << 32)
-  long = Series { number: 0, size, first: 0, gap: 1 }
-  short = Series { number: 1, size: 2, first: size - 1, gap: 1 }
-  var grid = resident_grid([long, short])
+  long = Series { size }
+  short = Series { size: 2, first: size - 1 }
+  var grid = Grid.new(resident([long, short]))
   last = Entry { catalog: 0, index: size - 1 }
   expect grid.page(size - 1, 2)?.entries == [last, Entry { catalog: 1, index: 0 }]
   expect grid.position_of_key(size) == size + 1 and grid.focus_on(last)
@@ -139,7 +100,7 @@ test "a catalog in memory can have about 2^32 titles, beside a short one" {
 }
 
 test "finding the landmarks takes a short search for each, however long the catalogs are" {
-  grid = resident_grid(catalogs_of(each(Layout.all), 8, 1 << 31))
+  grid = Grid.new(resident(catalogs_of(each(Layout.all), 8, 1 << 31)))
   expect grid.size == 8 << 31 and Storage.reads <= 1023 * 6 * 8 * 31
 }
 
@@ -152,7 +113,7 @@ test "a neighboring page reads only its own titles, and one more of each other c
 }
 
 test "keeping ties together takes no extra search, among 48 catalogs that have the same keys" {
-  grid = Grid.new(List.filled_by(48, number => Series { number, size: 1 << 40, first: 0, gap: 1 }))
+  grid = Grid.new(stored(List.filled(48, Series { size: 1 << 40 })))
   middle = 48 << 39
   (page, extra) =
     with_extra_reads(keeps_ties_together => grid.page(middle, 100, keeps_ties_together))
@@ -179,7 +140,7 @@ fn with_extra_reads(get: fn(Bool) -> Page? fails Unreadable) -> (Page, Int) {
 type Way = at_position | after | before
 
 fn page_beside(
-  grid: Grid<Series>,
+  grid: Grid<Stored<Series>>,
   page: Page,
   way: Way,
   count: Size,
@@ -237,7 +198,7 @@ test "a catalog that can't be read any more can be switched off, even with the f
   var grid = grid_of(:interleaved, 3, 100)
   expect grid.focus_at(31)
   page = try grid.page(31, 4)
-  Storage.unplugged = 1
+  Storage.unreadable = ["1"]
   expect grid.page(200, 4) fails Unreadable {}
 
   grid.switch(1, false)
@@ -248,7 +209,7 @@ test "a catalog that can't be read any more can be switched off, even with the f
 
 test "a grid can start with a catalog that can't be read, if that's off" {
   catalogs = copy grid_of(:interleaved, 3, 100).catalogs
-  Storage.unplugged = 0
+  Storage.unreadable = ["0"]
   expect Grid.new(catalogs) fails Unreadable {}
   grid = Grid.new(catalogs, switches: [false, true, true])
   expect grid.focus() == Focus { entry: Entry { catalog: 1, index: 0 }, position: 0 }
@@ -258,7 +219,7 @@ test "when the only catalog that was on is unplugged, another can come on from i
   var grid = grid_of(:interleaved, 2, 100)
   grid.switch(1, false)
   expect grid.focus_at(50)
-  Storage.unplugged = 0
+  Storage.unreadable = ["0"]
   grid.switch(0, false)
   expect grid.switch(1, true) fails Unreadable {}
 
@@ -274,8 +235,7 @@ test "whichever read fails, the call fails and the grid is as it was" {
   grid.switch(2, false)
   before = copy grid
 
-  for nth in 1..1000 {
-    Storage.fails_at_read = Storage.reads + nth
+  fail_each_read(() => {
     match change {
       :focus_at => _ = grid.focus_at(150)
       :focus_on => _ = grid.focus_on(Entry { catalog: 1, index: 70 })
@@ -284,43 +244,35 @@ test "whichever read fails, the call fails and the grid is as it was" {
       expect grid.focus() == before.focus()
       expect grid.switches == before.switches and grid.size == before.size
       expect grid.page(0, 300)?.entries == before.page(0, 300)?.entries
-      continue
+      return false
     }
 
-    // It succeeded, so it mustn't have got as far as the read that fails.
-    expect nth > 1 and (try Storage.fails_at_read) > Storage.reads
-    expect grid.focus() != before.focus()
-    return
-  }
+    true
+  })
 
-  panic("the call never succeeded")
+  expect grid.focus() != before.focus()
 }
 
 // Each film is in all three catalogs.
-fn tied_grid() -> Grid<Series> {
-  Grid.new(List.filled_by(3, number => Series { number, size: 100, first: 0, gap: 1 }))
-}
+fn tied_grid() -> Grid<Stored<Series>> { Grid.new(stored(List.filled(3, Series { size: 100 }))) }
 
 test "whichever read fails, a page that keeps ties together fails" {
   way = each(Way.all)
   grid = tied_grid()
   start = try grid.page(149, 1)
-  for nth in 1..1000 {
-    Storage.fails_at_read = Storage.reads + nth
-    page = page_beside(grid, start, way, 7, true) catch _ { continue }
-    expect nth > 1 and (try Storage.fails_at_read) > Storage.reads
+  fail_each_read(() => {
+    page = page_beside(grid, start, way, 7, true) catch _ { return false }
     expect page?.entries.size == if way is :before { 5 } else { 6 }
-    return
-  }
-
-  panic("the call never succeeded")
+    true
+  })
 }
 
 test "keeping ties together doesn't read a catalog that has been switched off" {
   way = each(Way.all)
   var grid = tied_grid()
   page = try grid.page(147, 3)
-  Storage.unplugged = each(0, 2)
-  grid.switch(try Storage.unplugged, false)
+  catalog = each(0, 2)
+  Storage.unreadable = ["{catalog}"]
+  grid.switch(catalog, false)
   expect page_beside(grid, page, way, 5, true)?.entries.size == 4
 }
