@@ -3,14 +3,10 @@
 
 import mergedlists { Catalog, Entry, Focus, Grid, Titles }
 import random { Rng }
+import ./storage { FakeStorage, Storage, stored }
 import ../plain { count_by_catalog, first_page, full_merge, last_page }
 
-data Stored { titles: List<Int> }
-
-Stored is Catalog {
-  fn title_count(self) -> Size { @titles.size }
-  fn key_at(self, index: Size) -> Int { @titles[index] }
-}
+with Storage = FakeStorage {}
 
 const key_counts = [1, 7, 1000, 100_000]
 
@@ -30,7 +26,7 @@ fn expect_a_full_merge<C: Catalog>(
   edit rng: Rng,
   numbers: [List<Int>],
   edit grid: Grid<C>,
-  find: fn(Grid<C>, Int) -> Size,
+  find: fn(Grid<C>, Int) -> Size fails C.Failure,
 ) fails C.Failure {
   all = full_merge(numbers)
   var focused = all.first() else return
@@ -114,7 +110,7 @@ test "browsing lists gives what a full merge has" (seed: u32) {
 test "browsing catalogs that aren't in memory gives what a full merge has" (seed: u32) {
   var rng = random.new(seed)
   numbers = random_catalogs(edit rng)
-  var grid = Grid.new(numbers.map(titles => Stored { titles }))
+  var grid = Grid.new(stored(numbers))
   expect_a_full_merge(edit rng, numbers, edit grid, (shown, key) => shown.position_of_key(key))
 }
 

@@ -2,14 +2,10 @@
 
 import mergedlists { Catalog, Focus, Grid, Page }
 import random { Rng }
+import ./storage { FakeStorage, Storage, Stored }
 import ../plain { Identity, identities, identity_of, merge_of_switched_on, nearest }
 
-data Stored { titles: List<Int> }
-
-Stored is Catalog {
-  fn title_count(self) -> Size { @titles.size }
-  fn key_at(self, index: Size) -> Int { @titles[index] }
-}
+with Storage = FakeStorage {}
 
 // `focused` is the title that has the focus, or that's remembered.
 type Model { catalogs: List<List<Int>> = [], switches: List<Bool> = [], focused: Identity? = none }
@@ -133,5 +129,5 @@ test "refreshing lists gives what a plain model does" (seed: u32) {
 
 test "so does refreshing catalogs that aren't in memory" (seed: u32) {
   var rng = random.new(seed)
-  expect_the_model(edit rng, titles => Stored { titles })
+  expect_the_model(edit rng, contents => Stored { name: "titles", contents })
 }

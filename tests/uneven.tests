@@ -3,18 +3,9 @@
 
 import mergedlists { Catalog, Entry, Grid, Page }
 import random { Rng }
+import ./storage { FakeStorage, Storage, Stored, resident, stored }
 
-port Meter {
-  count_read()
-}
-
-type FakeMeter { reads: Int = 0 }
-
-FakeMeter is Meter {
-  fn count_read(edit self) { @reads += 1 }
-}
-
-with Meter = FakeMeter {}
+with Storage = FakeStorage {}
 
 // Its keys rise by `gap` after each `run` of ties, and by `leap` once, at `leap_at`.
 data Stairs { size: Size, first: Int, gap: Int, run: Int, leap_at: Int, leap: Int, is_sorted: Bool }
@@ -30,18 +21,7 @@ fn Stairs.key(self, index: Size) -> Int {
 
 Stairs is Catalog {
   fn title_count(self) -> Size { @size }
-  fn key_at(self, index: Size) -> Int {
-    Meter.count_read()
-    @key(index)
-  }
-}
-
-data Resident { stairs: Stairs }
-
-Resident is Catalog {
-  is_in_memory = true
-  fn title_count(self) -> Size { @stairs.size }
-  fn key_at(self, index: Size) -> Int { @stairs.key_at(index) }
+  fn key_at(self, index: Size) -> Int { @key(index) }
 }
 
 // Returns a number that's as likely to have few bits as many.
@@ -104,7 +84,7 @@ fn browse<C: Catalog>(edit rng: Rng, catalogs: [Stairs], edit grid: Grid<C>) fai
     entry = Entry { catalog, index: rng.below(catalogs[catalog].size + 1) }
     count = 1 + rng.below(40)
     keeps_ties_together = rng.chance(0.5)
-    before = Meter.reads
+    before = Storage.reads
     var found: Page? = none
     match rng.below(9) {
       0 => found = grid.page(position, count, keeps_ties_together)
@@ -123,7 +103,7 @@ fn browse<C: Catalog>(edit rng: Rng, catalogs: [Stairs], edit grid: Grid<C>) fai
 
     // Keeping ties together merges one more title, and may compare it with each of the page's.
     for_ties = if keeps_ties_together and found is not none { 2 + count } else { 0 }
-    expect Meter.reads - before <= max_reads + for_ties
+    expect Storage.reads - before <= max_reads + for_ties
     if grid.focus() is some(focus) { expect_at(grid, catalogs, focus.entry, focus.position) }
 
     page = found else continue
@@ -136,41 +116,41 @@ fn browse<C: Catalog>(edit rng: Rng, catalogs: [Stairs], edit grid: Grid<C>) fai
 test "uneven catalogs are browsed with few reads" (seed: u32, are_sorted: Bool) {
   var rng = random.new(seed)
   catalogs = random_catalogs(edit rng, are_sorted)
-  var grid = Grid.new(catalogs)
+  var grid = Grid.new(stored(catalogs))
   browse(edit rng, catalogs, edit grid)
 }
 
 test "so they are in memory" (seed: u32, are_sorted: Bool) {
   var rng = random.new(seed)
   catalogs = random_catalogs(edit rng, are_sorted)
-  var grid = Grid.new(catalogs.map(stairs => Resident { stairs }))
+  var grid = Grid.new(resident(catalogs))
   browse(edit rng, catalogs, edit grid)
 }
 
 test "a refresh of uneven catalogs reads no more than two jumps may" (seed: u32, are_sorted: Bool) {
   var rng = random.new(seed), catalogs = random_catalogs(edit rng, are_sorted)
-  var grid = Grid.new(catalogs)
+  var grid = Grid.new(stored(catalogs))
   _ = grid.focus_at(rng.below(grid.size + 1))
   screen = grid.page(rng.below(grid.size + 1), 40)
   grid.set_switches(catalogs.map(_ => rng.chance(0.7)))
 
   // It searches the old contents of the titles that it follows, and the new contents of all.
   longest = catalogs.map(stairs => u64(stairs.size).bit_width()).max() else 0
-  var replaced = List<(Size, Stairs)>(), added = List<(Stairs, Bool)>()
-  for catalog, stairs in random_catalogs(edit rng, are_sorted) {
+  var replaced = List<(Size, Stored<Stairs>)>(), added = List<(Stored<Stairs>, Bool)>()
+  for catalog, file in stored(random_catalogs(edit rng, are_sorted)) {
     if catalog < catalogs.size {
-      replaced.push((catalog, stairs))
-      catalogs[catalog] = stairs
+      replaced.push((catalog, file))
+      catalogs[catalog] = file.contents
     } else {
-      added.push((stairs, rng.chance(0.7)))
-      catalogs.push(stairs)
+      added.push((file, rng.chance(0.7)))
+      catalogs.push(file.contents)
     }
   }
 
-  before = Meter.reads
+  before = Storage.reads
   start = grid.refresh(replaced, added, screen)
   halvings = catalogs.sum(stairs => u64(stairs.size).bit_width())
-  expect Meter.reads - before <= 2 * (2 * halvings + longest + catalogs.size + 4)
+  expect Storage.reads - before <= 2 * (2 * halvings + longest + catalogs.size + 4)
   expect (start is none) == (screen is none or grid.size == 0) and (start else -1) < grid.size
   if grid.focus() is some(focus) { expect_at(grid, catalogs, focus.entry, focus.position) }
   browse(edit rng, catalogs, edit grid)
