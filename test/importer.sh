@@ -3,12 +3,7 @@
 # the package's claims again for that type, so they have to be true whatever it's sorted by.
 set -eu
 
-package=$PWD
-folder=$(mktemp -d)
-trap 'rm -rf "$folder"' EXIT
-stet new "$folder/ratings" tool empty
-cd "$folder/ratings"
-stet add "$package" tv/mergedlists
+. test/shared/new_program.sh
 
 cat > src/main.stet <<'END'
 import tv/mergedlists { Catalog, Grid, find_unsorted }

@@ -3,12 +3,7 @@
 # `stet test` can't build a grid of a type that has a cleanup.
 set -eu
 
-package=$PWD
-folder=$(mktemp -d)
-trap 'rm -rf "$folder"' EXIT
-stet new "$folder/files" tool empty
-cd "$folder/files"
-stet add "$package" tv/mergedlists
+. test/shared/new_program.sh
 
 cat > src/main.stet <<'END'
 import tv/mergedlists { Catalog, Grid }
