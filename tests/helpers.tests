@@ -4,6 +4,8 @@ import mergedlists { Entry, Focus, Grid, Page }
 import sim
 import tasks
 
+pub const nan = 0.0 / 0.0
+
 // Their order is Alien, Brazil, Heat, Heat, Jaws, Up.
 pub fn films() -> List<List<Text>> { [["Alien", "Heat", "Up"], ["Brazil", "Heat", "Jaws"]] }
 

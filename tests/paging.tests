@@ -117,17 +117,17 @@ fn expect_no_turn_from(grid: Grid<List<Int>>, page: Page) {
   expect panics(() => { _ = grid.page_before(page, 3, keeps_ties_together) })
 }
 
-test "a page from before a catalog gained a title is refused" {
+test "another grid's page is refused if a catalog has more titles here" {
   page = try Grid<List<Int>>.new([[1, 3, 5, 7], [2, 4, 6, 8]]).page(2, 2)
-  refreshed = Grid<List<Int>>.new([[-1, 0, 1, 3, 5, 7], [2, 4, 6, 8]])
-  expect_no_turn_from(refreshed, page)
+  other = Grid<List<Int>>.new([[-1, 0, 1, 3, 5, 7], [2, 4, 6, 8]])
+  expect_no_turn_from(other, page)
 }
 
-type Refresh = add_title(Letter) | drop_title | add_catalog | drop_catalog
+type Difference = extra_title(Letter) | missing_title | extra_catalog | missing_catalog
 
-test "so is a page from before any catalog grew, shrank, came or went" (
+test "so it is if the grids differ in any catalog's size, or in their number of catalogs" (
   letters: List<List<Letter>>,
-  refresh: Refresh,
+  difference: Difference,
   pick: u8,
   place: u8,
 ) {
@@ -136,11 +136,11 @@ test "so is a page from before any catalog grew, shrank, came or went" (
   grid = Grid.new(catalogs)
   page = try grid.page(Int(place) % grid.size, 2)
   catalog = Int(pick) % catalogs.size
-  match refresh {
-    :add_title(letter) => catalogs[catalog] = (catalogs[catalog] + [Int(letter)]).sorted()
-    :drop_title => _ = catalogs[catalog].remove(0)
-    :add_catalog => catalogs.insert(catalog, [3])
-    :drop_catalog => _ = catalogs.remove(catalog)
+  match difference {
+    :extra_title(letter) => catalogs[catalog] = (catalogs[catalog] + [Int(letter)]).sorted()
+    :missing_title => _ = catalogs[catalog].remove(0)
+    :extra_catalog => catalogs.insert(catalog, [3])
+    :missing_catalog => _ = catalogs.remove(catalog)
   }
 
   expect_no_turn_from(Grid.new(catalogs), page)

@@ -1,5 +1,9 @@
+// Finding unsorted catalogs, browsing them and mending them. unsorted_off.tests has the tests that
+// one that's off doesn't spoil the others.
+
 import mergedlists { Entry, Grid, Page, find_unsorted }
 import random
+import ./helpers { nan }
 
 test "find_unsorted points to the first title that's out of order" (titles: List<u8>) {
   if find_unsorted(titles) is some(index) {
@@ -8,8 +12,6 @@ test "find_unsorted points to the first title that's out of order" (titles: List
     expect titles.is_sorted()
   }
 }
-
-const nan = 0.0 / 0.0
 
 test "a NaN has no place in the order, so find_unsorted points to it" {
   expect find_unsorted<List<F64>>([3.0, nan, 1.0]) == 1
@@ -75,38 +77,6 @@ test "a refresh that mends an unsorted catalog gives a new grid's pages, whereve
   expect grid.page(0, 6)?.entries == fresh.page(0, 6)?.entries
   focus = try grid.focus()
   expect fresh.position_of(focus.entry) == focus.position
-}
-
-fn in_order(count: Size) -> List<Int> { List.filled_by(count, i => i) }
-
-test "an unsorted catalog that's off doesn't mislead a jump to a key" {
-  unsorted = List.filled_by(100, i => i * 37 % 100)
-  grid = Grid.new([in_order(100), in_order(100), unsorted], [true, true, false])
-  for key in 0..100 { expect grid.position_of_key(key) == 2 * key }
-}
-
-type WayOff = from_the_start | switched | added
-
-test "nor does it spoil a page or a position, however it came to be off" {
-  (sorted, unsorted) = (in_order(200), List.filled_by(600, i => i * 34 % 200))
-  var grid = Grid.new([sorted, sorted])
-  match each(WayOff.all) {
-    :from_the_start => grid = Grid.new([sorted, sorted, unsorted], [true, true, false])
-    :switched => {
-      grid = Grid.new([sorted, sorted, unsorted])
-      expect grid.focus_at(600)
-      grid.set_switches([true, true, false], keeps_focus: false)
-    }
-    :added => _ = grid.refresh([], [(unsorted, false)])
-  }
-
-  all = List.filled_by(400, position => Entry { catalog: position % 2, index: position / 2 })
-  expect grid.size == 400 and grid.focus()?.position == 0
-  for position, entry in all {
-    expect grid.page(position, 4)?.entries == all[position..].first_items(4)
-    expect grid.position_of(entry) == position
-    expect grid.position_of_key(entry.index) == 2 * entry.index
-  }
 }
 
 test "a remembered title with a NaN is forgotten when a refresh mends its catalog" {

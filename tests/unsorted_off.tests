@@ -1,11 +1,42 @@
-// Sessions in which the catalogs that are off may hold anything. Every page and position still has
-// to be that of a plain merge of those that are on.
+// The catalogs that are off may hold anything. Every page and position still has to be that of a
+// plain merge of those that are on.
 
-import mergedlists { Grid }
+import mergedlists { Entry, Grid }
 import random { Rng }
+import ./helpers { nan }
 import ../plain { count_by_catalog, merge_of_switched_on }
 
-const nan = 0.0 / 0.0
+fn in_order(count: Size) -> List<Int> { List.filled_by(count, i => i) }
+
+test "an unsorted catalog that's off doesn't mislead a jump to a key" {
+  unsorted = List.filled_by(100, i => i * 37 % 100)
+  grid = Grid.new([in_order(100), in_order(100), unsorted], [true, true, false])
+  for key in 0..100 { expect grid.position_of_key(key) == 2 * key }
+}
+
+type WayOff = from_the_start | switched | added
+
+test "nor does it spoil a page or a position, however it came to be off" {
+  (sorted, unsorted) = (in_order(200), List.filled_by(600, i => i * 34 % 200))
+  var grid = Grid.new([sorted, sorted])
+  match each(WayOff.all) {
+    :from_the_start => grid = Grid.new([sorted, sorted, unsorted], [true, true, false])
+    :switched => {
+      grid = Grid.new([sorted, sorted, unsorted])
+      expect grid.focus_at(600)
+      grid.set_switches([true, true, false], keeps_focus: false)
+    }
+    :added => _ = grid.refresh([], [(unsorted, false)])
+  }
+
+  all = List.filled_by(400, position => Entry { catalog: position % 2, index: position / 2 })
+  expect grid.size == 400 and grid.focus()?.position == 0
+  for position, entry in all {
+    expect grid.page(position, 4)?.entries == all[position..].first_items(4)
+    expect grid.position_of(entry) == position
+    expect grid.position_of_key(entry.index) == 2 * entry.index
+  }
+}
 
 // Each catalog covers its own part of the order, and the longer ones give a grid landmarks.
 fn random_titles(edit rng: Rng) -> List<Int> {
