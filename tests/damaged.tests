@@ -2,7 +2,7 @@
 
 import mergedlists { Catalog, Entry, Focus, Grid }
 import random { Rng }
-import ./helpers { focus }
+import ./helpers { focus, panics }
 import ./storage { FakeStorage, Storage, Stored, Unreadable, stored }
 import ../plain { Identity, identities, merge_of_switched_on, nearest, switches_from }
 
@@ -81,6 +81,20 @@ test "a page is out of date once one of its catalogs is back on with another siz
   expect grid.page_after(page, 4)?.start == 2
   grid.switch(0, true)
   expect grid.is_out_of_date(page)
+}
+
+test "paging on from such a page is refused, and a new page has what's left" {
+  // These are Alien and Heat, and Brazil and Jaws.
+  var grid = grid_with_focus_at(0, ["AH", "BJ"])
+  page = try grid.page(0, 2)
+  grid.switch(0, false)
+  Storage.cut_to["0"] = 1
+  grid.switch(0, true)
+  expect panics(() => {
+    _ = grid.page_after(page, 2) catch _ { none }
+  })
+
+  expect titles_from(grid, 0) == "ABJ" and grid.page(0, 9)?.entries.size == 3
 }
 
 test "a catalog can be cut short while nothing is shown, and lose the remembered title" {

@@ -1,5 +1,5 @@
 import mergedlists { Entry, Focus, Grid }
-import ./helpers { films, focus }
+import ./helpers { films, focus, panics }
 import ../plain { Letter, full_merge, sorted_catalogs, switches_from }
 
 fn with_three_heats() -> Grid<List<Text>> { Grid.new(films() + [["Heat"]]) }
@@ -41,6 +41,41 @@ test "a grid that starts with nothing on gives the focus to the first title that
   expect grid.focus() is none
   grid.switch(1, true)
   expect grid.focus() == focus(1, 0, position: 0)
+}
+
+test "the focus moves once for each call that switches, and doesn't go back" {
+  var grid = Grid<List<Text>>.new([["Alien", "Up"], ["Brazil"], ["Kes"]], [true, false, true])
+  expect grid.focus() == focus(0, 0, position: 0)
+  var at_once = copy grid
+  at_once.set_switches([false, true, true])
+  expect at_once.focus() == focus(1, 0, position: 0)
+
+  grid.switch(0, false)
+  grid.switch(1, true)
+  expect grid.focus() == focus(2, 0, position: 1)
+  grid.switch(0, true)
+  expect grid.focus() == focus(2, 0, position: 2)
+}
+
+test "a switch for a catalog that doesn't exist is refused" {
+  catalog = each(1, 2)
+  is_refused = panics(() => {
+    var grid = Grid.new(films())
+    grid.switch(catalog, false)
+  })
+
+  expect is_refused == (catalog == 2)
+}
+
+test "so is the wrong number of switches" {
+  switches = List.filled(each(1, 2, 3), true)
+  is_refused = panics(() => {
+    var grid = Grid.new(films())
+    grid.set_switches(switches)
+  })
+
+  expect is_refused == (switches.size != 2)
+  expect panics(() => { _ = Grid.new(films(), switches) }) == is_refused
 }
 
 type Step = focus_at(i8) | focus_on(u8) | switch(u8, Bool) | set_switches(u8)

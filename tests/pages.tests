@@ -1,6 +1,7 @@
-import mergedlists { Entry, Grid }
+import mergedlists { Catalog, Entry, Grid, Titles }
 import random
-import ./helpers { films }
+import ./helpers { films, panics }
+import ./storage { Series }
 import ../plain { Letter, count_by_catalog, merge_of_switched_on, sorted_catalogs, switches_from }
 
 test "a page draws on every catalog, and ties go to the earlier one" {
@@ -24,6 +25,26 @@ test "there's no page outside the grid, and a huge count stops at the end" {
   expect grid.page(0, 0) is none
   expect grid.page(1, 1 << 56)?.entries.size == 2
   expect Grid<List<Int>>.new([]).page(0, 5) is none
+}
+
+test "a grid shows at most 2^56 titles" {
+  extra = each(0, 1)
+  catalogs: List<Series> = [Series { size: 1 << 56 }, Series { size: extra }]
+  expect panics(() => { _ = Grid.new(catalogs) }) == (extra > 0)
+}
+
+fn expect_byte_order<C: Catalog>(grid: Grid<C>, find: fn(Text) -> Size) fails C.Failure {
+  entries = grid.page(0, 9)?.entries else []
+  expect entries.map(e => (e.catalog, e.index)) == [(0, 0), (1, 0), (0, 1), (1, 1)]
+  expect find("a") == 2 and find("Ö") == 4
+  expect grid.page(4, 9) is none and grid.counts_before(4) == [2, 2]
+}
+
+test "text is in the order of its bytes, in Lists and in packed titles" {
+  lists = Grid<List<Text>>.new([["Alien", "alien"], ["Zulu", "Éclair"]])
+  expect_byte_order(lists, key => lists.position_of_key(key))
+  packed = Grid.new(lists.catalogs.map(titles => Titles.of(titles)))
+  expect_byte_order(packed, key => packed.position_of_key(key))
 }
 
 test "every page is the same slice of a full merge" (

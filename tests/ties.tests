@@ -1,7 +1,7 @@
 // Pages that keep a film's titles together.
 
 import mergedlists { Entry, Focus, Grid, Titles }
-import ./helpers { listed }
+import ./helpers { focus, listed }
 
 // The order is Alien, Brazil, Fargo, Heat, Heat, Heat, Jaws, Kes, Rocky, Up, Up.
 fn grid_with_ties() -> Grid<List<Text>> {
@@ -96,6 +96,30 @@ test "a refresh follows the first title that a page kept" {
   var grid = grid_with_ties()
   screen = grid.page_before(try grid.page(9, 2), 5, keeps_ties_together: true)
   expect grid.refresh([(2, ["Babe", "Fargo", "Heat", "Kes"])], screen: screen) == 7
+}
+
+test "a redraw may leave the focus off the page" {
+  var grid = Grid<List<Text>>.new([["Alien", "Heat", "Up"], ["Brazil", "Jaws"]])
+  expect grid.focus_at(2)
+  screen = grid.page(0, 3, keeps_ties_together: true)
+  expect listed(grid, screen) == "0: Alien0 Brazil1 Heat0"
+  expect grid.refresh([(1, ["Brazil", "Heat", "Jaws"])], screen: screen) == 0
+  expect grid.focus() == focus(0, 1, position: 2)
+
+  page = try grid.page(0, 3, keeps_ties_together: true)
+  expect listed(grid, page) == "0: Alien0 Brazil1"
+  expect listed(grid, grid.page_after(page, 3, keeps_ties_together: true)) == "2: Heat0 Heat1 Jaws1"
+}
+
+test "a redraw may begin partway through a film" {
+  var grid = Grid<List<Text>>.new([["Alien", "Up"], ["Brazil", "Heat", "Jaws"]])
+  screen = grid.page(2, 2, keeps_ties_together: true)
+  expect listed(grid, screen) == "2: Heat1 Jaws1" and grid.focus() == focus(0, 0, position: 0)
+  expect grid.refresh([(0, ["Alien", "Heat", "Up"])], screen: screen) == 3
+
+  page = try grid.page(3, 2, keeps_ties_together: true)
+  expect listed(grid, page) == "3: Heat1 Jaws1"
+  expect listed(grid, grid.page_before(page, 2, keeps_ties_together: true)) == "1: Brazil1 Heat0"
 }
 
 test "a film that's longer than the page fills it, so that paging down skips nothing" {
