@@ -295,7 +295,7 @@ pub fn Cursor.after_switch<C: Catalog>(
   ranges = carried_over(@cut_at(position), @sizes, sizes, own)
   if ranges.low != ranges.high {
     spec searched = ranges
-    cut = selection.cut_before(catalogs, ranges, neighbor)
+    cut = selection.cut_before_title(catalogs, ranges, neighbor)
     proof if is_before or is_after {
       new_catalogs_join(ranks, @sizes, sizes, old_cut, searched, cut, neighbor, bound)
       counts_the_lower(ranks, sizes, cut, bound)

@@ -23,7 +23,8 @@ data Place { index: Size, is_gone: Bool }
 
 // Finds the title that has an equal key, and as many with that key before it. Ties may be many, so
 // they're counted by binary search. `size` is how many titles the new contents have.
-fn place_in<C: Catalog>(after: C, size: Size, before: C, index: Size) -> Place fails C.Failure {
+fn search_new_contents<C: Catalog>(after: C, size: Size, before: C, index: Size) -> Place
+    fails C.Failure {
   spec keys = after.keys() else []
   spec old_keys = before.keys() else []
   spec is_known = after.keys() is not none
@@ -79,7 +80,7 @@ fn count_lesser<C: Catalog>(titles: C, count: Size, key: C.Key) -> Size fails C.
   count.partition_point(index => C.is_key_less(titles.key_at(index), key))
 }
 
-fn place_of<C: Catalog>(catalogs: [C], replaced: [C?], title: Entry, size: Size) -> Place
+fn place_after_refresh<C: Catalog>(catalogs: [C], replaced: [C?], title: Entry, size: Size) -> Place
     fails C.Failure {
   spec keys = keys_in(catalogs, title.catalog)
   spec is_known = can_follow(catalogs, replaced, title) and size == keys.size
@@ -93,11 +94,11 @@ fn place_of<C: Catalog>(catalogs: [C], replaced: [C?], title: Entry, size: Size)
     return place
   }
 
-  place_in(catalogs[title.catalog], size, before, title.index)
+  search_new_contents(catalogs[title.catalog], size, before, title.index)
 }
 
 // Returns the cut just before a title, or where it would be if it were there and shown.
-pub fn cut_before<C: Catalog>(
+pub fn cut_before_old_title<C: Catalog>(
   catalogs: [C],
   replaced: [C?],
   sizes: [Size],
@@ -119,7 +120,10 @@ pub fn cut_before<C: Catalog>(
 
   var ranges = Ranges.whole(sizes)
   if sizes[title.catalog] > 0 {
-    ranges.pin(title.catalog, place_of(catalogs, replaced, title, sizes[title.catalog]).index)
+    ranges.pin(
+      title.catalog,
+      place_after_refresh(catalogs, replaced, title, sizes[title.catalog]).index,
+    )
   }
 
   before = replaced[title.catalog] else catalogs[title.catalog]
@@ -165,11 +169,11 @@ pub fn mark<C: Catalog>(
   }
 
   if sizes.sum() > 0 {
-    cut = cut_before(catalogs, replaced, sizes, title)
+    cut = cut_before_old_title(catalogs, replaced, sizes, title)
     return bookmark.nearest(catalogs, bracket, Cursor.new(sizes, cut))
   }
 
-  place = place_of(catalogs, replaced, title, catalogs[title.catalog].title_count())
+  place = place_after_refresh(catalogs, replaced, title, catalogs[title.catalog].title_count())
   if place.is_gone { return none }
   bookmark.alone(catalogs, Entry { catalog: title.catalog, index: place.index })
 }
@@ -185,5 +189,5 @@ pub fn screen<C: Catalog>(
   focus: Size,
 ) -> Size fails C.Failure {
   if had_focus is some(title) and entries.find(title) is some(slot) { return max(focus - slot, 0) }
-  min(cut_before(catalogs, replaced, sizes, entries[0]).sum(), sizes.sum() - 1)
+  min(cut_before_old_title(catalogs, replaced, sizes, entries[0]).sum(), sizes.sum() - 1)
 }

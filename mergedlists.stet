@@ -437,10 +437,10 @@ pub fn Grid.position_of(self, entry: Entry) -> Size? fails C.Failure {
   }
 
   if not @shows(entry) { return none }
-  @cut_before(entry).sum()
+  @cut_before_shown(entry).sum()
 }
 
-fn Grid.cut_before(self, entry: Entry) -> List<Size> fails C.Failure {
+fn Grid.cut_before_shown(self, entry: Entry) -> List<Size> fails C.Failure {
   proved require entry.catalog < @sizes.size and entry.index < @sizes[entry.catalog]
   spec ranks = ranks_of(@catalogs)
   claim if succeeds {
@@ -452,7 +452,7 @@ fn Grid.cut_before(self, entry: Entry) -> List<Size> fails C.Failure {
   }
 
   ranges = @landmarks.around_title(@sizes, entry)
-  cut = selection.cut_before(@catalogs, ranges, entry)
+  cut = selection.cut_before_title(@catalogs, ranges, entry)
   proof if @is_sound() { title_follows_its_cut(ranks, @sizes, cut, entry) }
 
   cut
@@ -540,7 +540,7 @@ pub fn Grid.focus_on(edit self, entry: Entry) -> Bool fails C.Failure {
 
   if not @shows(entry) { return false }
   proof @is_switched()
-  @focused = Bookmark.of(entry, Cursor.new(@sizes, @cut_before(entry)))
+  @focused = Bookmark.of(entry, Cursor.new(@sizes, @cut_before_shown(entry)))
   true
 }
 

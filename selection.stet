@@ -85,7 +85,7 @@ pub fn cut_near<C: Catalog>(
     catalog = ranges.widest()
     offset = i128(middle - first) * i128(ranges.width(catalog)) / i128(last - first)
     pivot = Entry { catalog, index: ranges.low[catalog] + Int(offset) }
-    cut = cut_before(catalogs, ranges, pivot)
+    cut = cut_before_title(catalogs, ranges, pivot)
     proof if are_ranges { prove pivot.index < ranges.high[catalog] }
 
     if cut.sum() <= to { ranges.low = cut } else { ranges.high = cut }
@@ -222,7 +222,7 @@ fn blocks_to_move(high: [Size], cut: [Size], stride: Size, position: Size) -> In
 }
 
 // Returns the cut just before a title, whose own catalog needn't take part.
-pub fn cut_before<C: Catalog>(catalogs: [C], take ranges: Ranges, entry: Entry) -> List<Size>
+pub fn cut_before_title<C: Catalog>(catalogs: [C], take ranges: Ranges, entry: Entry) -> List<Size>
     fails C.Failure {
   spec ranks = ranks_of(catalogs)
   spec low = (old ranges).low

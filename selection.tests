@@ -8,7 +8,7 @@ fn expect_every_cut(catalogs: [List<Int>]) {
   var expected = count_by_catalog([], catalogs.size)
   for position, entry in full_merge(catalogs) {
     expect cut_at(catalogs, bracket, Ranges.whole(sizes), position) == expected
-    expect cut_before(catalogs, Ranges.whole(sizes), entry) == expected
+    expect cut_before_title(catalogs, Ranges.whole(sizes), entry) == expected
     expected[entry.catalog] += 1
   }
 
@@ -90,7 +90,9 @@ test "a search between two cuts finds a full merge's cut" (seed: u32) {
   expected = count_by_catalog(all[..from], catalogs.size)
   expect cut_at(catalogs, bracket, ranges, from) == expected
   expect cut_near(catalogs, bracket, ranges, from, from) == expected
-  if from < high { expect cut_before(catalogs, ranges, all[from]) == expected }
+  if from < high {
+    expect cut_before_title(catalogs, ranges, all[from]) == expected
+  }
 
   near = cut_near(catalogs, bracket, ranges, from, to)
   expect from <= near.sum() <= to and near == count_by_catalog(all[..near.sum()], catalogs.size)
