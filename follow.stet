@@ -1,7 +1,7 @@
 // Follows a title from before a refresh into the new contents.
 //
-// `replaced` has each catalog's old contents, or none if they haven't changed. A `title` is an
-// entry of those, and its catalog needn't be on.
+// `old_contents` has what each catalog held before, or none if it wasn't replaced. A `title` is an
+// entry of what they held then, and its catalog needn't be on.
 
 part proofs/follow
 
@@ -80,15 +80,19 @@ fn count_lesser<C: Catalog>(titles: C, count: Size, key: C.Key) -> Size fails C.
   count.partition_point(index => C.is_key_less(titles.key_at(index), key))
 }
 
-fn place_after_refresh<C: Catalog>(catalogs: [C], replaced: [C?], title: Entry, size: Size) -> Place
-    fails C.Failure {
+fn place_after_refresh<C: Catalog>(
+  catalogs: [C],
+  old_contents: [C?],
+  title: Entry,
+  size: Size,
+) -> Place fails C.Failure {
   spec keys = keys_in(catalogs, title.catalog)
-  spec is_known = can_follow(catalogs, replaced, title) and size == keys.size
+  spec is_known = can_follow(catalogs, old_contents, title) and size == keys.size
   claim if succeeds and is_known {
-    result.is_true(keys, keys_before(catalogs, replaced, title.catalog), title.index)
+    result.is_true(keys, keys_before(catalogs, old_contents, title.catalog), title.index)
   }
 
-  before = replaced[title.catalog] else {
+  before = old_contents[title.catalog] else {
     place = Place { index: title.index, is_gone: false }
     proof if is_known { unchanged_keeps_its_place(keys, place) }
     return place
@@ -100,13 +104,13 @@ fn place_after_refresh<C: Catalog>(catalogs: [C], replaced: [C?], title: Entry, 
 // Returns the cut just before a title, or where it would be if it were there and shown.
 pub fn cut_before_old_title<C: Catalog>(
   catalogs: [C],
-  replaced: [C?],
+  old_contents: [C?],
   sizes: [Size],
   title: Entry,
 ) -> List<Size> fails C.Failure {
   spec ranks = ranks_of(catalogs)
-  spec old_keys = keys_before(catalogs, replaced, title.catalog)
-  spec is_known = can_follow(catalogs, replaced, title) and are_switched(ranks, sizes)
+  spec old_keys = keys_before(catalogs, old_contents, title.catalog)
+  spec is_known = can_follow(catalogs, old_contents, title) and are_switched(ranks, sizes)
   claim if succeeds and is_known and sizes.sum() > 0 {
     is_cut(ranks, sizes, result)
       and is_nearest(
@@ -122,11 +126,11 @@ pub fn cut_before_old_title<C: Catalog>(
   if sizes[title.catalog] > 0 {
     ranges.pin(
       title.catalog,
-      place_after_refresh(catalogs, replaced, title, sizes[title.catalog]).index,
+      place_after_refresh(catalogs, old_contents, title, sizes[title.catalog]).index,
     )
   }
 
-  before = replaced[title.catalog] else catalogs[title.catalog]
+  before = old_contents[title.catalog] else catalogs[title.catalog]
   key = before.key_at(title.index)
 
   // A search for a NaN wouldn't give a cut, and that would spoil the pages of sorted new contents.
@@ -149,14 +153,14 @@ pub fn cut_before_old_title<C: Catalog>(
 // unless that's gone.
 pub fn mark<C: Catalog>(
   catalogs: [C],
-  replaced: [C?],
+  old_contents: [C?],
   bracket: Bracket,
   sizes: [Size],
   title: Entry,
 ) -> Bookmark? fails C.Failure {
   spec ranks = ranks_of(catalogs)
-  spec old_keys = keys_before(catalogs, replaced, title.catalog)
-  spec is_known = can_follow(catalogs, replaced, title) and are_switched(ranks, sizes)
+  spec old_keys = keys_before(catalogs, old_contents, title.catalog)
+  spec is_known = can_follow(catalogs, old_contents, title) and are_switched(ranks, sizes)
   claim if succeeds and sizes.sum() > 0 { result is some(found) and found.cursor.sizes == sizes }
   claim if succeeds and result is some(found) { found.cursor.remembered() <= 161 }
   claim if succeeds and is_known and result is some(found) { found.is_true(ranks) }
@@ -169,11 +173,11 @@ pub fn mark<C: Catalog>(
   }
 
   if sizes.sum() > 0 {
-    cut = cut_before_old_title(catalogs, replaced, sizes, title)
+    cut = cut_before_old_title(catalogs, old_contents, sizes, title)
     return bookmark.nearest(catalogs, bracket, Cursor.new(sizes, cut))
   }
 
-  place = place_after_refresh(catalogs, replaced, title, catalogs[title.catalog].title_count())
+  place = place_after_refresh(catalogs, old_contents, title, catalogs[title.catalog].title_count())
   if place.is_gone { return none }
   bookmark.alone(catalogs, Entry { catalog: title.catalog, index: place.index })
 }
@@ -182,12 +186,12 @@ pub fn mark<C: Catalog>(
 // focus, and `focus` is the position that has it now.
 pub fn screen<C: Catalog>(
   catalogs: [C],
-  replaced: [C?],
+  old_contents: [C?],
   sizes: [Size],
   entries: [Entry],
   had_focus: Entry?,
   focus: Size,
 ) -> Size fails C.Failure {
   if had_focus is some(title) and entries.find(title) is some(slot) { return max(focus - slot, 0) }
-  min(cut_before_old_title(catalogs, replaced, sizes, entries[0]).sum(), sizes.sum() - 1)
+  min(cut_before_old_title(catalogs, old_contents, sizes, entries[0]).sum(), sizes.sum() - 1)
 }

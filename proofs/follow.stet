@@ -3,8 +3,8 @@
 part of follow
 
 // The keys that a catalog had before the refresh.
-pub spec fn keys_before<C: Catalog>(catalogs: [C], replaced: [C?], catalog: Int) -> [C.Key] {
-  if 0 <= catalog < replaced.size and replaced[catalog] is some(titles) {
+pub spec fn keys_before<C: Catalog>(catalogs: [C], old_contents: [C?], catalog: Int) -> [C.Key] {
+  if 0 <= catalog < old_contents.size and old_contents[catalog] is some(titles) {
     titles.keys() else []
   } else {
     keys_in(catalogs, catalog)
@@ -12,8 +12,8 @@ pub spec fn keys_before<C: Catalog>(catalogs: [C], replaced: [C?], catalog: Int)
 }
 
 // Whether the catalogs are sorted, and so were the contents that had this title.
-pub spec fn can_follow<C: Catalog>(catalogs: [C], replaced: [C?], title: Entry) -> Bool {
-  old_keys = keys_before(catalogs, replaced, title.catalog)
+pub spec fn can_follow<C: Catalog>(catalogs: [C], old_contents: [C?], title: Entry) -> Bool {
+  old_keys = keys_before(catalogs, old_contents, title.catalog)
   are_sorted(catalogs)
     and title.catalog < catalogs.size
     and title.index < old_keys.size
@@ -120,17 +120,20 @@ proof fn split_gives_the_nearest<C: Catalog>(
 pub proof fn old_title_is_known<C: Catalog>(
   before: [C],
   catalogs: [C],
-  replaced: [C?],
+  old_contents: [C?],
   title: Entry,
 ) {
   require are_sorted(before), are_sorted(catalogs), has_title(before, title.catalog, title.index)
-  require replaced.size == before.size <= catalogs.size
-  require if replaced[title.catalog] is some(titles) {
+  require old_contents.size == before.size <= catalogs.size
+  require if old_contents[title.catalog] is some(titles) {
     identical(titles, before[title.catalog])
   } else {
     identical(catalogs[title.catalog], before[title.catalog])
   }
 
-  claim can_follow(catalogs, replaced, title)
-  claim identical(keys_before(catalogs, replaced, title.catalog), keys_in(before, title.catalog))
+  claim can_follow(catalogs, old_contents, title)
+  claim identical(
+    keys_before(catalogs, old_contents, title.catalog),
+    keys_in(before, title.catalog),
+  )
 }
