@@ -5,7 +5,7 @@
 
 pub module
 
-part grid/terms, proofs/grid
+part grid/terms, grid/pages, grid/positions, proofs/grid
 
 import ./bookmark { Bookmark }
 import ./catalog { has_nan }
@@ -70,20 +70,6 @@ pub type Grid<C: Catalog> {
 
 pub data Focus { entry: Entry, position: Size }
 
-// A slice of the combined order, with at least one title. Use it only with the grid it came from.
-pub type Page {
-  // The position that the first entry had when the page was made.
-  pub readonly start: Size,
-  pub readonly entries: List<Entry>,
-  // It's just before the first entry.
-  cursor: Cursor,
-  // The edition that the grid had then.
-  edition: Int,
-}
-  claim @entries.size > 0
-  // What it keeps only grows with its own size.
-  claim @cursor.remembered() <= @entries.size + 160
-
 // Starts with the focus on the first title, and every catalog on unless `switches` says otherwise.
 // Each catalog has to be sorted, and those that are on can have up to 2^56 titles between them.
 // If they're in memory, it also finds some landmarks, by up to about a thousand short searches.
@@ -111,278 +97,6 @@ pub fn Grid.new(take catalogs: List<C>, take switches: List<Bool>? = none) -> Gr
 
   grid.set_switches(switches else List.filled(count, true))
   grid
-}
-
-// Returns how many titles each catalog has before a position, or none if that's not in 0..=size.
-pub fn Grid.counts_before(self, position: Int) -> List<Size>? fails C.Failure {
-  claim if succeeds { (result is not none) == (0 <= position <= @size) }
-  claim if succeeds and @is_sound() and result is some(counts) {
-    counts.size == @catalogs.size and every catalog, count in counts {
-      count == @full_merge()[..position].count(entry => entry.catalog == catalog)
-    }
-  }
-
-  claim before Cursor.merged(cursor, _, _, _, from, to) {
-    from == position and to == position and @is_near(cursor, from, to)
-  }
-
-  if not (0 <= position <= @size) { return none }
-  prove every catalog in 0..@sizes.size {
-    if @is_sound() {
-      counts_at(ranks_of(@catalogs), @sizes, position)[catalog]
-        == @full_merge()[..position].count(entry => entry.catalog == catalog)
-    }
-  } by {
-    @is_switched()
-    counts_are_of_titles(ranks_of(@catalogs), @sizes, position, catalog)
-  }
-
-  @cursor_at(position, position, position).cut
-}
-
-// Returns a cursor at `position` that has merged start..end.
-fn Grid.cursor_at(self, position: Size, start: Size, end: Size) -> Cursor fails C.Failure {
-  proved require start <= position <= end <= @size
-  spec ranks = ranks_of(@catalogs)
-  claim if succeeds { result.position == position and result.sizes == @sizes }
-  claim if succeeds { result.remembered() <= end - start + 160 }
-  claim if succeeds and @is_sound() { result.is_true(ranks) and result.covers(start, end) }
-
-  claim before Cursor.merged(cursor, _, _, _, from, to) {
-    from == start and to == end and @is_near(cursor, start, end)
-  }
-
-  // From this far away, a merge costs about as much as a search. In memory that cost is the keys
-  // that are compared, and otherwise it's those that are read.
-  reach = if C.is_in_memory { @sizes.size + 32 } else { 4 * @sizes.size }
-  if @size > 0 and @focused is some(focused) and focused.cursor.distance_to(start, end) <= reach {
-    return focused.cursor.merged(@catalogs, @bracket, position, start, end)
-  }
-
-  cut = if C.is_in_memory {
-    ranges = @landmarks.around_position(@sizes, start)
-    selection.cut_near(@catalogs, @bracket, ranges, start - reach, end + reach)
-  } else {
-    selection.cut_at(@catalogs, @bracket, Ranges.whole(@sizes), start)
-  }
-
-  Cursor.new(@sizes, cut).merged(@catalogs, @bracket, position, start, end)
-}
-
-// Returns `count` titles from `start`, or fewer at the end. It's none if that gives no title.
-//
-// With `keeps_ties_together`, if its last title ties with the next one shown, it leaves that film's
-// titles off its end. If that would leave it empty, it keeps them all.
-pub fn Grid.page(self, start: Int, count: Size, keeps_ties_together: Bool = false) -> Page?
-    fails C.Failure {
-  claim if succeeds and start < 0 { result is none }
-  claim if succeeds and start >= 0 and @is_sound() {
-    @is_slice(result, start, @end_of(start, count, keeps_ties_together))
-  }
-
-  claim before Cursor.merged(cursor, _, _, _, from, to) {
-    from == start and to <= start + count + Int(keeps_ties_together) and @is_near(cursor, from, to)
-  }
-
-  if not (0 <= start < @size) or count == 0 { return none }
-  end = min(start + count, @size)
-  if keeps_ties_together and end < @size {
-    return @page_from(@cursor_at(start, start, end + 1), start, count, true)
-  }
-
-  @page_at(@cursor_at(start, start, end), end - start)
-}
-
-// Whether a page could have come from these catalogs, as far as their number and sizes show. A
-// switch only changes a size to 0 or from it, so a catalog with any other size has other contents.
-fn Grid.could_have_made(self, page: Page) -> Bool {
-  // A page of its own is never refused.
-  claim if @is_sound() and page.is_from(@catalogs) { result }
-
-  sizes = page.cursor.sizes
-  sizes.size == @sizes.size and every catalog, size in sizes {
-    size == @sizes[catalog] or size == 0 or @sizes[catalog] == 0
-  }
-}
-
-// Whether the grid has been refreshed since it made a page, and so would refuse it. It's also true
-// if one of the page's catalogs is back on with another size, or of another grid's page, if the
-// catalogs' number or sizes give that away.
-pub fn Grid.is_out_of_date(self, page: Page) -> Bool {
-  claim if @is_newer_than(page) { result }
-  claim if @is_sound() and @has_made(page) { not result }
-
-  page.edition != @edition or not @could_have_made(page)
-}
-
-// This isn't a `require`, since no caller could prove it, and so each would get a warning.
-fn Grid.check_page(self, page: Page) {
-  claim not @is_out_of_date(page)
-
-  if @is_out_of_date(page) {
-    panic("the page is from before a refresh, or from another grid")
-  }
-}
-
-// Returns up to `count` titles that follow a page's last one, or none if there aren't any. If
-// catalogs have been switched since, it still goes on from that title, and only searches those that
-// have come on. It panics if the page `is_out_of_date`. `keeps_ties_together` is as for `page`.
-pub fn Grid.page_after(self, page: Page, count: Size, keeps_ties_together: Bool = false) -> Page?
-    fails C.Failure {
-  spec from = @count_through(page.entries[page.entries.size - 1])
-  spec is_known = @is_sound() and page.is_from(@catalogs)
-  claim not @is_out_of_date(page)
-  claim if succeeds and is_known {
-    @is_slice(result, from, @end_of(from, count, keeps_ties_together))
-  }
-
-  @check_page(page)
-  proof if is_known { @places_title_of(page, page.entries.size - 1) }
-  end = page.start + page.entries.size
-  if page.cursor.sizes == @sizes {
-    return @page_from(page.cursor, end, count, keeps_ties_together)
-  }
-
-  cursor = page.cursor.after_switch(@catalogs, @sizes, end, page.entries[page.entries.size - 1])
-  @page_from(cursor, cursor.position, count, keeps_ties_together)
-}
-
-// Like page_after, for the titles that lead up to a page's first one.
-//
-// With `keeps_ties_together`, if its first title ties with the previous one shown, it leaves that
-// film's titles off its start. If that would leave it empty, it keeps them all.
-pub fn Grid.page_before(self, page: Page, count: Size, keeps_ties_together: Bool = false) -> Page?
-    fails C.Failure {
-  spec to = @count_before(page.entries[0])
-  spec is_known = @is_sound() and page.is_from(@catalogs)
-  claim not @is_out_of_date(page)
-  claim if succeeds and is_known {
-    @is_slice(result, @start_of(to, count, keeps_ties_together), to)
-  }
-
-  @check_page(page)
-  proof if is_known { @places_title_of(page, 0) }
-  if page.cursor.sizes == @sizes {
-    return @page_up_to(page.cursor, page.start, count, keeps_ties_together)
-  }
-
-  cursor = page.cursor.after_switch(@catalogs, @sizes, page.start, page.entries[0])
-  @page_up_to(cursor, cursor.position, count, keeps_ties_together)
-}
-
-// Merges up to `count` titles from `start`, by going on from a cursor that's next to them.
-fn Grid.page_from(
-  self,
-  cursor: Cursor,
-  start: Size,
-  count: Size,
-  keeps_ties_together: Bool,
-) -> Page? fails C.Failure {
-  spec is_known = @is_sound() and cursor.is_true(ranks_of(@catalogs)) and cursor.sizes == @sizes
-  claim if succeeds and is_known {
-    @is_slice(result, start, @end_of(start, count, keeps_ties_together))
-  }
-
-  end = start + count
-  if not keeps_ties_together or count == 0 or end >= @size {
-    return @page_between(cursor, start, end)
-  }
-
-  wider = cursor.merged(@catalogs, @bracket, start, start, end + 1)
-  proof if is_known { @has_in_order(start, end + 1) }
-  @page_between(wider, start, start + ties.kept_from_start(@catalogs, wider.entries(count + 1)))
-}
-
-// The same, for the titles that lead up to `end`.
-fn Grid.page_up_to(self, cursor: Cursor, end: Size, count: Size, keeps_ties_together: Bool) -> Page?
-    fails C.Failure {
-  spec is_known = @is_sound() and cursor.is_true(ranks_of(@catalogs)) and cursor.sizes == @sizes
-  claim if succeeds and is_known and end <= @size {
-    @is_slice(result, @start_of(end, count, keeps_ties_together), end)
-  }
-
-  start = end - count
-  if not keeps_ties_together or count == 0 or start <= 0 {
-    return @page_between(cursor, start, end)
-  }
-
-  wider = cursor.merged(@catalogs, @bracket, start - 1, start - 1, end)
-  proof if is_known and end <= @size { @has_in_order(start - 1, end) }
-  @page_between(wider, end - ties.kept_from_end(@catalogs, wider.entries(count + 1)), end)
-}
-
-// Merges as much of from..to as is in the grid, by going on from a cursor that's next to it.
-fn Grid.page_between(self, cursor: Cursor, from: Int, to: Int) -> Page? fails C.Failure {
-  spec is_known = @is_sound() and cursor.is_true(ranks_of(@catalogs)) and cursor.sizes == @sizes
-  claim if succeeds and is_known { @is_slice(result, from, to) }
-
-  (start, end) = (max(from, 0), min(to, @size))
-  if start == end { return none }
-  @page_at(cursor.merged(@catalogs, @bracket, start, start, end), end - start)
-}
-
-// Makes a page of the titles after a cursor, which has to have merged them.
-fn Grid.page_at(self, take cursor: Cursor, count: Size) -> Page {
-  proved require count > 0 and cursor.remembered() <= count + 160
-  claim if cursor.is_true(ranks_of(@catalogs)) and cursor.sizes == @sizes {
-    cursor.position + count <= @size and @is_slice(result, cursor.position, cursor.position + count)
-  }
-
-  Page { start: cursor.position, entries: cursor.entries(count), cursor, edition: @edition }
-}
-
-// Whether there's such a title, and its catalog is on.
-pub fn Grid.shows(self, entry: Entry) -> Bool {
-  claim if @is_sound() { result == @full_merge().has(entry) } by { @has_if_shown(entry) }
-
-  entry.catalog < @sizes.size and entry.index < @sizes[entry.catalog]
-}
-
-// Returns a title's position, or none if it isn't shown.
-pub fn Grid.position_of(self, entry: Entry) -> Size? fails C.Failure {
-  claim if succeeds { (result is not none) == @shows(entry) }
-  claim if succeeds and @is_sound() and result is some(position) {
-    @full_merge().get(position) == entry
-  }
-
-  if not @shows(entry) { return none }
-  @cut_before_shown(entry).sum()
-}
-
-fn Grid.cut_before_shown(self, entry: Entry) -> List<Size> fails C.Failure {
-  proved require entry.catalog < @sizes.size and entry.index < @sizes[entry.catalog]
-  spec ranks = ranks_of(@catalogs)
-  claim if succeeds {
-    result.get(entry.catalog) == entry.index and result.sum() < @size
-  }
-
-  claim if succeeds and @is_sound() {
-    is_cut(ranks, @sizes, result) and title_at(ranks, @sizes, result.sum()) == entry
-  }
-
-  ranges = @landmarks.around_title(@sizes, entry)
-  cut = selection.cut_before_title(@catalogs, ranges, entry)
-  proof if @is_sound() { title_follows_its_cut(ranks, @sizes, cut, entry) }
-
-  cut
-}
-
-// Returns the position of the first title whose key is at least this one, or `size` if there's no
-// such title. It suits a jump to a letter.
-pub fn Grid.position_of_key(self, key: C.Key) -> Size fails C.Failure {
-  claim if succeeds and @is_sound() {
-    result == @full_merge().count(entry => is_below(@catalogs, entry.catalog, entry.index, key))
-  }
-
-  ranges = @landmarks.around_key(@catalogs, @sizes, key)
-  spec searched = ranges
-  cut = selection.cut_before_key(@catalogs, ranges, key, 0)
-  proof if @is_sound() {
-    search_ends_at_key(@catalogs, @sizes, searched.low, searched.high, cut, key)
-    @counts_lesser_keys(cut, key)
-  }
-
-  cut.sum()
 }
 
 // Returns the focused title and its position. It's none only if no title is shown.
