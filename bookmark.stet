@@ -2,6 +2,7 @@
 
 import ./catalog { Catalog, Entry }
 import ./cursor { Cursor, are_switched }
+import ./limits { max_remembered }
 import ./order { are_sorted, has_title }
 import ./proofs/full_merge { count_below, title_at, title_follows_its_cut, title_is_at_its_count }
 import ./proofs/ranks { Ranks, ranks_of }
@@ -56,7 +57,7 @@ pub fn nearest<C: Catalog>(catalogs: [C], bracket: Bracket, cursor: Cursor) -> B
   claim if succeeds and result is some(mark) {
     mark.cursor.sizes == cursor.sizes
       and mark.cursor.position == min(cursor.position, cursor.sizes.sum() - 1)
-      and mark.cursor.remembered() <= 161
+      and mark.cursor.remembered() <= max_remembered(1)
   }
 
   claim if succeeds
@@ -105,7 +106,7 @@ pub fn Bookmark.after_switch<C: Catalog>(
   claim if succeeds and result is some(mark) {
     mark.cursor.sizes == sizes
       and mark.cursor.position < sizes.sum()
-      and mark.cursor.remembered() <= max(@cursor.remembered(), 161)
+      and mark.cursor.remembered() <= max(@cursor.remembered(), max_remembered(1))
   }
 
   claim if succeeds and @entry.catalog < sizes.size and @entry.index < sizes[@entry.catalog] {

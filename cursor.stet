@@ -4,6 +4,7 @@
 part proofs/cursor
 
 import ./catalog { Catalog, Entry }
+import ./limits { max_remembered }
 import ./merge
 import ./proofs/cuts { is_between, is_cut, is_cut_below, splits_at, zeros }
 import ./proofs/full_merge {
@@ -14,7 +15,7 @@ import ./proofs/ranks { Ranks, ranks_of }
 import ./selection { Ranges }
 import ./tournament { Bracket }
 
-// How many merged titles are kept on each side of those that were asked for.
+// How many merged titles are kept on each side of those that were asked for. limits.stet caps it.
 const margin = 80
 
 // merge.stet says what a cut and `sizes` are.
@@ -82,9 +83,7 @@ pub fn Cursor.merged<C: Catalog>(
   spec is_known = @is_true(ranks) and catalogs.size == @sizes.size and end <= @sizes.sum()
   claim if succeeds { result.position == position and result.sizes == @sizes }
   claim if succeeds and is_known { result.is_true(ranks) and result.covers(start, end) }
-
-  // This limit is README.md's, so it doesn't name `margin`.
-  claim if succeeds { result.remembered() <= 80 + (end - start) + 80 }
+  claim if succeeds { result.remembered() <= max_remembered(end - start) }
 
   // How many titles are missing on each side.
   (before, after) = (max(@start() - start, 0), max(end - @end(), 0))

@@ -8,6 +8,7 @@ part proofs/follow
 import ./bookmark { Bookmark }
 import ./catalog { Catalog, Entry, has_nan }
 import ./cursor { Cursor, are_switched }
+import ./limits { max_remembered }
 import ./order {
   are_sorted, comes_before_old, has_title, is_nearest, is_same_or_gone, is_sorted, keys_in,
   ties_before,
@@ -162,7 +163,7 @@ pub fn mark<C: Catalog>(
   spec old_keys = keys_before(catalogs, old_contents, title.catalog)
   spec is_known = can_follow(catalogs, old_contents, title) and are_switched(ranks, sizes)
   claim if succeeds and sizes.sum() > 0 { result is some(found) and found.cursor.sizes == sizes }
-  claim if succeeds and result is some(found) { found.cursor.remembered() <= 161 }
+  claim if succeeds and result is some(found) { found.cursor.remembered() <= max_remembered(1) }
   claim if succeeds and is_known and result is some(found) { found.is_true(ranks) }
   claim if succeeds and is_known and sizes.sum() > 0 and result is some(found) {
     is_nearest(catalogs, full_merge(ranks, sizes), found.cursor.position, old_keys, title)

@@ -15,6 +15,7 @@ import ./catalog { has_nan }
 import ./cursor { Cursor, are_switched }
 import ./follow
 import ./landmarks { Landmarks }
+import ./limits { max_focus_titles, max_remembered }
 import ./merge
 import ./order {
   are_sorted, are_tied, has_title, is_below, is_nearest, is_same_or_gone, keys_in, left_off,
@@ -60,7 +61,7 @@ pub type Grid<C: Catalog> {
   claim if @size > 0 and @focused is some(mark) { mark.cursor.position < @size }
   // What it keeps doesn't grow with the number of titles, or with use.
   claim @landmarks.size() <= 1023 * (@catalogs.size + 1)
-  claim if @focused is some(mark) { mark.cursor.remembered() <= 177 }
+  claim if @focused is some(mark) { mark.cursor.remembered() <= max_remembered(max_focus_titles) }
   claim every method except [refresh] {
     identical(@catalogs, old @catalogs) and @edition == old @edition
   }

@@ -3,6 +3,7 @@
 part of mergedlists
 
 // Starting a merge compares a key of each catalog, so the focus merges a few rows ahead of itself.
+// limits.stet caps it.
 const focus_lookahead = 16
 
 pub data Focus { entry: Entry, position: Size }
@@ -37,7 +38,7 @@ pub fn Grid.focus_at(edit self, position: Int) -> Bool fails C.Failure {
   }
 
   claim before Cursor.merged(cursor, _, _, _, from, to) {
-    from <= position < to <= from + 17 and (old self).is_near(cursor, from, to)
+    from <= position < to <= from + max_focus_titles and (old self).is_near(cursor, from, to)
   }
 
   if not (0 <= position < @size) { return false }

@@ -14,7 +14,7 @@ pub type Page {
 }
   claim @entries.size > 0
   // What it keeps only grows with its own size.
-  claim @cursor.remembered() <= @entries.size + 160
+  claim @cursor.remembered() <= max_remembered(@entries.size)
 
 // Returns `count` titles from `start`, or fewer at the end. It's none if that gives no title.
 //
@@ -170,7 +170,7 @@ fn Grid.page_between(self, cursor: Cursor, from: Int, to: Int) -> Page? fails C.
 
 // Makes a page of the titles after a cursor, which has to have merged them.
 fn Grid.page_at(self, take cursor: Cursor, count: Size) -> Page {
-  proved require count > 0 and cursor.remembered() <= count + 160
+  proved require count > 0 and cursor.remembered() <= max_remembered(count)
   claim if cursor.is_true(ranks_of(@catalogs)) and cursor.sizes == @sizes {
     cursor.position + count <= @size and @is_slice(result, cursor.position, cursor.position + count)
   }

@@ -88,7 +88,7 @@ fn Grid.cursor_at(self, position: Size, start: Size, end: Size) -> Cursor fails 
   proved require start <= position <= end <= @size
   spec ranks = ranks_of(@catalogs)
   claim if succeeds { result.position == position and result.sizes == @sizes }
-  claim if succeeds { result.remembered() <= end - start + 160 }
+  claim if succeeds { result.remembered() <= max_remembered(end - start) }
   claim if succeeds and @is_sound() { result.is_true(ranks) and result.covers(start, end) }
 
   claim before Cursor.merged(cursor, _, _, _, from, to) {
