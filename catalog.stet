@@ -47,6 +47,10 @@ pub trait Catalog {
   internal prefetch_following(self, _index: Size, _step: Int) {}
 }
 
+// A merge prefetches this far ahead in a list. Nearer items tend to be in the cache line that it
+// has just read, and a page seldom takes enough titles from one catalog to reach further ones.
+const items_ahead = 4
+
 pub List<T: Ordered> is Catalog {
   is_in_memory = true
   spec fn keys(self) -> [read T]? { self }
@@ -54,7 +58,7 @@ pub List<T: Ordered> is Catalog {
   fn key_at(self, index: Size) -> read T { self[index] }
   fn is_key_less(key: read T, other: read T) -> Bool { is_less<T>(key, other) }
   fn prefetch_key(self, index: Int) { @prefetch(index) }
-  fn prefetch_following(self, index: Size, step: Int) { @prefetch(index + 4 * step) }
+  fn prefetch_following(self, index: Size, step: Int) { @prefetch(index + items_ahead * step) }
 }
 
 pub Slice<T: Ordered> is Catalog {
@@ -64,7 +68,7 @@ pub Slice<T: Ordered> is Catalog {
   fn key_at(self, index: Size) -> read T { self[index] }
   fn is_key_less(key: read T, other: read T) -> Bool { is_less<T>(key, other) }
   fn prefetch_key(self, index: Int) { @prefetch(index) }
-  fn prefetch_following(self, index: Size, step: Int) { @prefetch(index + 4 * step) }
+  fn prefetch_following(self, index: Size, step: Int) { @prefetch(index + items_ahead * step) }
 }
 
 // `<` on two `read T`s first tests them for equality, which doubles its time.

@@ -62,7 +62,10 @@ pub fn Landmarks.new<C: Catalog>(catalogs: [C], bracket: Bracket) -> Landmarks f
 // Whether each landmark is just before its title in every catalog that's sorted. That's all that a
 // search of those catalogs needs, whatever the others hold.
 fn Landmarks.are_in_place<C: Catalog>(self, catalogs: [C], sizes: [Size]) -> Bool fails C.Failure {
-  var previous: (C.Key, Size)? = none, checked = List<Int>.filled(sizes.size, -1)
+  var previous: (C.Key, Size)? = none
+
+  // Each catalog's count when it was last checked. No count is -1, so its first is always checked.
+  var checked = List<Int>.filled(sizes.size, -1)
   for landmark, title in @titles {
     key = catalogs[title.catalog].key_at(title.index)
     if has_nan(key) { return false }

@@ -2,7 +2,15 @@
 
 import ./catalog { Catalog }
 
+// These distances are only for prefetching, so they affect speed and never an answer.
 const cache_line = 64
+
+// Titles often share their opening words, so a comparison may read about this far into one, which
+// can be in the next cache line.
+const compared_bytes = 24
+
+// This many starts fill half a cache line, so the next line is asked for before a merge needs it.
+const starts_ahead = 8
 
 // It takes 4 bytes more than its text for each title, and holds up to 4 GiB of text.
 pub type Titles {
@@ -85,14 +93,15 @@ pub Titles is Catalog {
   fn prefetch_text(self, index: Int) {
     if @starts.get(index) is some(start) {
       @text.bytes.prefetch(start)
-      @text.bytes.prefetch(Int(start) + 24)
+      @text.bytes.prefetch(Int(start) + compared_bytes)
     }
   }
 
   fn prefetch_following(self, index: Size, step: Int) {
+    // Two cache lines hold the next few titles, which is about what a page takes from one catalog.
     start = Int(@starts[index])
     @text.bytes.prefetch(start + step * cache_line)
     @text.bytes.prefetch(start + step * 2 * cache_line)
-    @starts.prefetch(index + step * 8)
+    @starts.prefetch(index + step * starts_ahead)
   }
 }
