@@ -126,6 +126,20 @@ inline fn push_catalogs(edit order: List<Size>, entries: [Entry]) {
   for entry in entries { order.push(entry.catalog) }
 }
 
+// Moves to `start`, and keeps only what it would if it had been asked for start..end.
+pub fn Cursor.narrow_to(edit self, start: Size, end: Size) {
+  require start <= end
+  claim @position == start and @sizes == old @sizes
+  claim @remembered() <= max_remembered(end - start)
+  claim every ranks: Ranks {
+    if (old self).is_true(ranks) { @is_true(ranks) }
+  }
+
+  @move_to(start)
+  @keep_only(start - margin, end + margin)
+  @order.shrink_to_fit()
+}
+
 // Forgets the merged titles outside start..end.
 fn Cursor.keep_only(edit self, start: Int, end: Int) {
   proved require start <= @position <= end

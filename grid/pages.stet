@@ -31,13 +31,9 @@ pub fn Grid.page(self, start: Int, count: Size, keeps_ties_together: Bool = fals
     from == start and to <= start + count + Int(keeps_ties_together) and @is_near(cursor, from, to)
   }
 
-  if not (0 <= start < @size) or count == 0 { return none }
-  end = min(start + count, @size)
-  if keeps_ties_together and end < @size {
-    return @page_from(@cursor_at(start, start, end + 1), start, count, true)
-  }
-
-  @page_at(@cursor_at(start, start, end), end - start)
+  if not (0 <= start < @size) { return none }
+  span = try @span_from(start, count, keeps_ties_together)
+  @page_of_merged(@cursor_at(span.start, span.start, span.end), span)
 }
 
 // Returns up to `count` titles that follow a page's last one, or none if there aren't any. If
@@ -56,11 +52,11 @@ pub fn Grid.page_after(self, page: Page, count: Size, keeps_ties_together: Bool 
   proof if is_known { @places_title_of(page, page.entries.size - 1) }
   end = page.start + page.entries.size
   if page.cursor.sizes == @sizes {
-    return @page_from(page.cursor, end, count, keeps_ties_together)
+    return @merge_page(page.cursor, try @span_from(end, count, keeps_ties_together))
   }
 
   cursor = page.cursor.after_switch(@catalogs, @sizes, end, page.entries[page.entries.size - 1])
-  @page_from(cursor, cursor.position, count, keeps_ties_together)
+  @merge_page(cursor, try @span_from(cursor.position, count, keeps_ties_together))
 }
 
 // Like page_after, for the titles that lead up to a page's first one.
@@ -79,11 +75,11 @@ pub fn Grid.page_before(self, page: Page, count: Size, keeps_ties_together: Bool
   @check_page(page)
   proof if is_known { @places_title_of(page, 0) }
   if page.cursor.sizes == @sizes {
-    return @page_up_to(page.cursor, page.start, count, keeps_ties_together)
+    return @merge_page(page.cursor, try span_up_to(page.start, count, keeps_ties_together))
   }
 
   cursor = page.cursor.after_switch(@catalogs, @sizes, page.start, page.entries[0])
-  @page_up_to(cursor, cursor.position, count, keeps_ties_together)
+  @merge_page(cursor, try span_up_to(cursor.position, count, keeps_ties_together))
 }
 
 // Whether the grid has been refreshed since it made a page, and so would refuse it. It's also true
@@ -117,63 +113,72 @@ fn Grid.check_page(self, page: Page) {
   }
 }
 
-// Merges up to `count` titles from `start`, by going on from a cursor that's next to them.
-fn Grid.page_from(
-  self,
-  cursor: Cursor,
-  start: Size,
-  count: Size,
-  keeps_ties_together: Bool,
-) -> Page? fails C.Failure {
-  spec is_known = @is_sound() and cursor.is_true(ranks_of(@catalogs)) and cursor.sizes == @sizes
-  claim if succeeds and is_known {
-    @is_slice(result, start, @end_of(start, count, keeps_ties_together))
-  }
+// The positions that have to be merged for a page. To keep ties together, its first or last title
+// is an extra one beyond the page, which shows whether a film goes on past that edge.
+type Span { start: Size, end: Size, extra: Extra = :neither }
+  where end - start > Int(extra is not :neither)
 
-  end = start + count
-  if not keeps_ties_together or count == 0 or end >= @size {
-    return @page_between(cursor, start, end)
-  }
+type Extra = first | last | neither
 
-  wider = cursor.merged(@catalogs, @bracket, start, start, end + 1)
-  proof if is_known { @has_in_order(start, end + 1) }
-  @page_between(wider, start, start + ties.kept_from_start(@catalogs, wider.entries(count + 1)))
+fn Span.size(self) -> Size { @end - @start }
+
+// Returns the span for up to `count` titles from `start`, or none if that gives no title.
+fn Grid.span_from(self, start: Size, count: Size, keeps_ties_together: Bool) -> Span? {
+  end = min(start + count, @size)
+  if start == end { return none }
+  if keeps_ties_together and end < @size { return Span { start, end: end + 1, extra: :last } }
+  Span { start, end }
 }
 
 // The same, for the titles that lead up to `end`.
-fn Grid.page_up_to(self, cursor: Cursor, end: Size, count: Size, keeps_ties_together: Bool) -> Page?
-    fails C.Failure {
-  spec is_known = @is_sound() and cursor.is_true(ranks_of(@catalogs)) and cursor.sizes == @sizes
-  claim if succeeds and is_known and end <= @size {
-    @is_slice(result, @start_of(end, count, keeps_ties_together), end)
-  }
-
-  start = end - count
-  if not keeps_ties_together or count == 0 or start <= 0 {
-    return @page_between(cursor, start, end)
-  }
-
-  wider = cursor.merged(@catalogs, @bracket, start - 1, start - 1, end)
-  proof if is_known and end <= @size { @has_in_order(start - 1, end) }
-  @page_between(wider, end - ties.kept_from_end(@catalogs, wider.entries(count + 1)), end)
-}
-
-// Merges as much of from..to as is in the grid, by going on from a cursor that's next to it.
-fn Grid.page_between(self, cursor: Cursor, from: Int, to: Int) -> Page? fails C.Failure {
-  spec is_known = @is_sound() and cursor.is_true(ranks_of(@catalogs)) and cursor.sizes == @sizes
-  claim if succeeds and is_known { @is_slice(result, from, to) }
-
-  (start, end) = (max(from, 0), min(to, @size))
+fn span_up_to(end: Size, count: Size, keeps_ties_together: Bool) -> Span? {
+  start = max(end - count, 0)
   if start == end { return none }
-  @page_at(cursor.merged(@catalogs, @bracket, start, start, end), end - start)
+  if keeps_ties_together and start > 0 { return Span { start: start - 1, end, extra: :first } }
+  Span { start, end }
 }
 
-// Makes a page of the titles after a cursor, which has to have merged them.
-fn Grid.page_at(self, take cursor: Cursor, count: Size) -> Page {
-  proved require count > 0 and cursor.remembered() <= max_remembered(count)
-  claim if cursor.is_true(ranks_of(@catalogs)) and cursor.sizes == @sizes {
-    cursor.position + count <= @size and @is_slice(result, cursor.position, cursor.position + count)
+// Merges a span by going on from a cursor that's next to it, and makes its page.
+fn Grid.merge_page(self, cursor: Cursor, span: Span) -> Page fails C.Failure {
+  claim if succeeds and @agrees_with(cursor) and span.end <= @size {
+    @is_slice(result, @page_start(span), @page_end(span))
   }
 
+  @page_of_merged(cursor.merged(@catalogs, @bracket, span.start, span.start, span.end), span)
+}
+
+// Makes a span's page from a cursor that has merged the span, and is at its start.
+fn Grid.page_of_merged(self, take cursor: Cursor, span: Span) -> Page fails C.Failure {
+  proved require cursor.position == span.start
+  proved require cursor.remembered() <= max_remembered(span.size())
+  claim if succeeds and @agrees_with(old cursor) {
+    @is_slice(result, @page_start(span), @page_end(span))
+  }
+
+  count = @trim_to_keep_ties(edit cursor, span)
   Page { start: cursor.position, entries: cursor.entries(count), cursor, edition: @edition }
+}
+
+// Leaves off a span's extra title, and the film that it's part of unless that fills the page. The
+// cursor goes from the span's start to the page's, and this returns how many titles are left.
+fn Grid.trim_to_keep_ties(self, edit cursor: Cursor, span: Span) -> Size fails C.Failure {
+  spec is_known = @agrees_with(old cursor)
+  proved require cursor.position == span.start
+  proved require cursor.remembered() <= max_remembered(span.size())
+  claim if succeeds { result > 0 and cursor.remembered() <= max_remembered(result) }
+  claim if succeeds and is_known {
+    @agrees_with(cursor)
+      and cursor.position == @page_start(span)
+      and cursor.position + result == @page_end(span)
+  }
+
+  proof if is_known and span.end <= @size { @has_in_order(span.start, span.end) }
+  (start, end) = match span.extra {
+    :neither => return span.size()
+    :first => (span.end - ties.kept_from_end(@catalogs, cursor.entries(span.size())), span.end)
+    :last => (span.start, span.start + ties.kept_from_start(@catalogs, cursor.entries(span.size())))
+  }
+
+  cursor.narrow_to(start, end)
+  end - start
 }

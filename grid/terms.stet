@@ -70,6 +70,25 @@ pub spec fn Grid.start_of(self, end: Int, count: Int, keeps_ties_together: Bool)
   start + left_off(@catalogs, all[start..end], all[start - 1])
 }
 
+// Where a span's page starts.
+spec fn Grid.page_start(self, span: Span) -> Int {
+  if span.extra is :first {
+    @start_of(span.end, span.end - span.start - 1, true)
+  } else {
+    span.start
+  }
+}
+
+// Where it ends.
+spec fn Grid.page_end(self, span: Span) -> Int {
+  if span.extra is :last { @end_of(span.start, span.end - span.start - 1, true) } else { span.end }
+}
+
+// Whether it's sound, and a cursor is true of the catalogs that are on.
+spec fn Grid.agrees_with(self, cursor: Cursor) -> Bool {
+  @is_sound() and cursor.is_true(ranks_of(@catalogs)) and cursor.sizes == @sizes
+}
+
 // Whether a grid with these catalogs made it, whichever of them were on.
 pub spec fn Page.is_from<C: Catalog>(self, catalogs: [C]) -> Bool {
   @cursor.is_true(ranks_of(catalogs))
