@@ -44,7 +44,8 @@ pub type Titles = titles.Titles
 pub type Grid<C: Catalog> {
   pub readonly catalogs: List<C>,
   pub readonly switches: List<Bool>,
-  // How many titles each catalog shows, which is 0 if it's off.
+  // How many titles each catalog shows, which is 0 if it's off. A catalog keeps its size until it's
+  // switched or replaced, even if its file is cut short, since the focus and the pages rely on it.
   sizes: List<Size>,
   // How many titles are shown in all.
   pub readonly size: Size,

@@ -93,7 +93,8 @@ pub fn Grid.is_out_of_date(self, page: Page) -> Bool {
 }
 
 // Whether a page could have come from these catalogs, as far as their number and sizes show. A
-// switch only changes a size to 0 or from it, so a catalog with any other size has other contents.
+// catalog keeps its size while it's on. So if one shows titles both then and now, but not as many,
+// either it has come back on with another size or the page is another grid's.
 fn Grid.could_have_made(self, page: Page) -> Bool {
   // A page of its own is never refused.
   claim if @is_sound() and page.is_from(@catalogs) { result }

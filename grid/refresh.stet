@@ -42,6 +42,7 @@ pub fn Grid.refresh(
   had_focus = @focus()?.entry
   var others = replacement.by_number(replaced, @catalogs.size)
   switches = @switches + added.map(((_, is_on)) => is_on)
+  sizes = @sizes_after_refresh(others, added)
 
   // A search needs the catalogs in one list, so they go in first, and come out if a read fails.
   replacement.exchange(edit @catalogs, edit others)
@@ -54,9 +55,6 @@ pub fn Grid.refresh(
     @catalogs.push(titles)
   }
 
-  are_kept =
-    List.filled_by(switches.size, c => c < others.size and @switches[c] and others[c] is none)
-  sizes = shown_sizes(@catalogs, switches, @sizes, are_kept)
   spec is_known = before.is_sound() and are_sorted(@catalogs)
   prove if is_known { are_switched(ranks_of(@catalogs), sizes) }
   proof if is_known and @focused is some(last) {
@@ -103,4 +101,15 @@ pub fn Grid.refresh(
   @focused = focused
   @edition += 1
   start
+}
+
+// Only a catalog that's replaced or added gets a new size.
+fn Grid.sizes_after_refresh(self, new_contents: [C?], added: [(C, Bool)]) -> List<Size> {
+  var sizes = copy @sizes
+  for catalog, contents in new_contents {
+    if contents is some(titles) { sizes[catalog] = shown_size(titles, @switches[catalog]) }
+  }
+
+  for (titles, is_on) in added { sizes.push(shown_size(titles, is_on)) }
+  sizes
 }

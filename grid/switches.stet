@@ -40,7 +40,7 @@ pub fn Grid.set_switches(edit self, take switches: List<Bool>, keeps_focus: Bool
     @has_focus_from(none)
   }
 
-  sizes = shown_sizes(@catalogs, switches, @sizes, are_kept: @switches)
+  sizes = @sizes_after_switch(switches)
   prove if @is_sound() { are_switched(ranks_of(@catalogs), sizes) }
   proof if @is_sound() and @focused is some(mark) {
     rank_gives_position(ranks_of(@catalogs), mark.cursor.sizes, mark.cursor.position)
@@ -59,30 +59,22 @@ pub fn Grid.set_switches(edit self, take switches: List<Bool>, keeps_focus: Bool
   @switches = switches
 }
 
-// A catalog that's off isn't asked for its size, since it may be unable to give it. Nor is one that
-// stays on with the same contents, as `are_kept` says, since the focus and the pages rely on its
-// old size.
-fn shown_sizes<C: Catalog>(
-  catalogs: [C],
-  switches: [Bool],
-  old_sizes: [Size],
-  are_kept: [Bool],
-) -> List<Size> {
-  spec are_unchanged = every c, is_kept in are_kept {
-    if is_kept { old_sizes.get(c) == keys_in(catalogs, c).size }
+// Only a catalog whose switch changes gets a new size.
+fn Grid.sizes_after_switch(self, switches: [Bool]) -> List<Size> {
+  claim result.size == @catalogs.size
+  claim if @is_sound() and switches.size == @catalogs.size {
+    are_shown_sizes(@catalogs, switches, result)
   }
 
-  claim result.size == catalogs.size
-  claim if are_sorted(catalogs) and switches.size == catalogs.size and are_unchanged {
-    are_shown_sizes(catalogs, switches, result)
-  }
-
-  var sizes = List<Size>()
-  for i, titles in catalogs {
-    sizes.push(
-      if not switches[i] { 0 } else if are_kept[i] { old_sizes[i] } else { titles.title_count() }
-    )
+  var sizes = copy @sizes
+  for catalog, is_on in switches {
+    if is_on != @switches[catalog] { sizes[catalog] = shown_size(@catalogs[catalog], is_on) }
   }
 
   sizes
+}
+
+// A catalog that's off isn't asked for its size, since it may be unable to give it.
+fn shown_size<C: Catalog>(titles: C, is_on: Bool) -> Size {
+  if is_on { titles.title_count() } else { 0 }
 }
