@@ -304,27 +304,36 @@ pub fn Cursor.after_switch<C: Catalog>(
   proof if is_after { rank_gives_position(ranks, @sizes, position - 1) }
   spec bound = rank + Int(is_after)
   spec old_cut = counts_at(ranks, @sizes, position)
-  own = neighbor.catalog
-  ranges = carried_over(@cut_at(position), @sizes, sizes, own)
-  if ranges.low != ranges.high {
-    spec searched = ranges
-    cut = selection.cut_before_title(catalogs, ranges, neighbor)
-    proof if is_before or is_after {
-      new_catalogs_join(ranks, @sizes, sizes, old_cut, searched, cut, neighbor, bound)
-      counts_the_lower(ranks, sizes, cut, bound)
-    }
-
-    return Cursor.new(sizes, cut)
+  ranges = carried_over(@cut_at(position), @sizes, sizes, neighbor.catalog)
+  spec searched = ranges
+  cut = if ranges.low == ranges.high {
+    take ranges.low
+  } else {
+    selection.cut_before_title(catalogs, ranges, neighbor)
   }
 
   proof if is_before or is_after {
-    prove ranges.low == masked(old_cut, sizes)
-    counts_the_lower(ranks, sizes, ranges.low, bound)
+    new_catalogs_join(ranks, @sizes, sizes, old_cut, searched, cut, neighbor, bound)
+    counts_the_lower(ranks, sizes, cut, bound)
+    prove if is_fewer(@sizes, sizes) { cut == masked(old_cut, sizes) }
   }
 
-  // With another size, the neighbor's catalog may have lost or gained some of the merged titles.
-  if sizes[own] != 0 and sizes[own] != @sizes[own] { return Cursor.new(sizes, ranges.low) }
-  @filtered(sizes, position, ranges.low)
+  if have_only_gone_off(@sizes, sizes) {
+    @filtered(sizes, position, cut)
+  } else {
+    Cursor.new(sizes, cut)
+  }
+}
+
+// Whether each catalog has kept its size or is now off.
+fn have_only_gone_off(old_sizes: [Size], sizes: [Size]) -> Bool {
+  claim if old_sizes.size == sizes.size { result == is_fewer(old_sizes, sizes) }
+
+  for catalog, size in sizes {
+    if size != 0 and size != old_sizes[catalog] { return false }
+  }
+
+  true
 }
 
 // Returns ranges that hold a cut, now that the sizes have changed. A catalog's count is still known
