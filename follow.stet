@@ -19,6 +19,52 @@ import ./proofs/ranks { ranks_agree, ranks_of }
 import ./selection { Ranges }
 import ./tournament { Bracket }
 
+// What a redraw goes by: the grid's top, the focus's slot on the screen, or the screen's first
+// title.
+pub type Anchor = top | focus_slot(Size) | first_title(Entry)
+
+// Returns the new focus, and where to redraw from if there's an anchor and any title is shown. With
+// no `focused` title to follow, the focus is on the first.
+pub fn focus_and_screen<C: Catalog>(
+  catalogs: [C],
+  old_contents: [C?],
+  bracket: Bracket,
+  sizes: [Size],
+  focused: Entry?,
+  anchor: Anchor?,
+) -> (Bookmark?, Size?) fails C.Failure {
+  focus = if focused is some(title) {
+    mark(catalogs, old_contents, bracket, sizes, title)
+  } else {
+    bookmark.first(catalogs, bracket, sizes)
+  }
+
+  start: Size? = if anchor is some(chosen) and sizes.sum() > 0 and focus is some(found) {
+    redraw_start(catalogs, old_contents, sizes, chosen, found.cursor.position)
+  } else {
+    none
+  }
+
+  (focus, start)
+}
+
+// `focus` is the position that has the focus now.
+fn redraw_start<C: Catalog>(
+  catalogs: [C],
+  old_contents: [C?],
+  sizes: [Size],
+  anchor: Anchor,
+  focus: Size,
+) -> Size fails C.Failure {
+  match anchor {
+    :top => 0
+    :focus_slot(slot) => max(focus - slot, 0)
+    :first_title(title) => {
+      min(cut_before_old_title(catalogs, old_contents, sizes, title).sum(), sizes.sum() - 1)
+    }
+  }
+}
+
 // A title's index in its catalog's new contents. If it's gone, that's where it would be.
 data Place { index: Size, is_gone: Bool }
 
@@ -103,7 +149,7 @@ fn place_after_refresh<C: Catalog>(
 }
 
 // Returns the cut just before a title, or where it would be if it were there and shown.
-pub fn cut_before_old_title<C: Catalog>(
+fn cut_before_old_title<C: Catalog>(
   catalogs: [C],
   old_contents: [C?],
   sizes: [Size],
@@ -152,7 +198,7 @@ pub fn cut_before_old_title<C: Catalog>(
 
 // Marks the same title, or else the nearest that's shown. If none is shown, it marks the same title
 // unless that's gone.
-pub fn mark<C: Catalog>(
+fn mark<C: Catalog>(
   catalogs: [C],
   old_contents: [C?],
   bracket: Bracket,
@@ -181,18 +227,4 @@ pub fn mark<C: Catalog>(
   place = place_after_refresh(catalogs, old_contents, title, catalogs[title.catalog].title_count())
   if place.is_gone { return none }
   bookmark.alone(catalogs, Entry { catalog: title.catalog, index: place.index })
-}
-
-// Returns where to redraw a screen that had these entries. `had_focus` is the title that had the
-// focus, and `focus` is the position that has it now.
-pub fn screen<C: Catalog>(
-  catalogs: [C],
-  old_contents: [C?],
-  sizes: [Size],
-  entries: [Entry],
-  had_focus: Entry?,
-  focus: Size,
-) -> Size fails C.Failure {
-  if had_focus is some(title) and entries.find(title) is some(slot) { return max(focus - slot, 0) }
-  min(cut_before_old_title(catalogs, old_contents, sizes, entries[0]).sum(), sizes.sum() - 1)
 }

@@ -39,72 +39,77 @@ pub fn Grid.refresh(
   claim if succeeds { @edition == before.edition + 1 }
 
   if screen is some(page) { @check_page(page) }
-  had_focus = @focus()?.entry
-  var others = replacement.by_number(replaced, @catalogs.size)
+  new_contents = replacement.by_number(replaced, @catalogs.size)
   switches = @switches + added.map(((_, is_on)) => is_on)
-  sizes = @sizes_after_refresh(others, added)
+  sizes = @sizes_after_refresh(new_contents, added)
+  followed = if keeps_place { @focused?.entry } else { none }
+  anchor = screen.map(page => @anchor_of(page, keeps_place))
 
   // A search needs the catalogs in one list, so they go in first, and come out if a read fails.
-  replacement.exchange(edit @catalogs, edit others)
-  spec exchanged = @catalogs
-  for done, (titles, _) in take added {
-    invariant @catalogs.size == exchanged.size + done
-    invariant every c in 0..exchanged.size { identical(@catalogs[c], exchanged[c]) }
-    invariant every i in 0..done { identical(@catalogs[exchanged.size + i], (old added)[i].0) }
-
-    @catalogs.push(titles)
-  }
-
+  old_contents = replacement.swap_in(edit @catalogs, new_contents, added)
   spec is_known = before.is_sound() and are_sorted(@catalogs)
+  prove if is_known { are_shown_sizes(@catalogs, switches, sizes) }
   prove if is_known { are_switched(ranks_of(@catalogs), sizes) }
   proof if is_known and @focused is some(last) {
     rank_gives_position(ranks_of(before.catalogs), last.cursor.sizes, last.cursor.position)
-    follow.old_title_is_known(before.catalogs, @catalogs, others, last.entry)
+    follow.old_title_is_known(before.catalogs, @catalogs, old_contents, last.entry)
   }
 
   proof if is_known and screen is some(page) and before.has_made(page) {
     before.places_title_of(page, 0)
-    follow.old_title_is_known(before.catalogs, @catalogs, others, page.entries[0])
+    follow.old_title_is_known(before.catalogs, @catalogs, old_contents, page.entries[0])
   }
 
-  size = sizes.sum()
   bracket = merge.bracket_for(@catalogs)
-  (landmarks, focused, start) = {
-    mark = if keeps_place and @focused is some(last) {
-      follow.mark(@catalogs, others, bracket, sizes, last.entry)
-    } else {
-      bookmark.first(@catalogs, bracket, sizes)
-    }
-
-    redraw: Size? = if screen is some(page) and size > 0 and mark is some(after) {
-      if keeps_place {
-        follow.screen(@catalogs, others, sizes, page.entries, had_focus, after.cursor.position)
-      } else {
-        0
-      }
-    } else {
-      none
-    }
-
-    (Landmarks.new(@catalogs, bracket), mark, redraw)
-  } catch failure {
-    @catalogs.truncate(others.size)
-    replacement.exchange(edit @catalogs, edit others)
+  ((focused, start), landmarks) = (
+    follow.focus_and_screen(@catalogs, old_contents, bracket, sizes, followed, anchor),
+    Landmarks.new(@catalogs, bracket),
+  ) catch failure {
+    replacement.swap_back(edit @catalogs, old_contents)
     fail failure
   }
 
-  @switches = switches
-  @sizes = sizes
-  @size = size
-  @bracket = bracket
-  @landmarks = landmarks
-  @focused = focused
-  @edition += 1
+  self = Grid {
+    catalogs: replace(edit @catalogs, []),
+    switches,
+    size: sizes.sum(),
+    sizes,
+    bracket,
+    landmarks,
+    focused,
+    edition: @edition + 1,
+  }
+
   start
+}
+
+// Returns what the redraw of a page will go by.
+fn Grid.anchor_of(self, page: Page, keeps_place: Bool) -> follow.Anchor {
+  if not keeps_place { return :top }
+  if @focus() is some(focus) and page.entries.find(focus.entry) is some(slot) {
+    :focus_slot(slot)
+  } else {
+    :first_title(page.entries[0])
+  }
 }
 
 // Only a catalog that's replaced or added gets a new size.
 fn Grid.sizes_after_refresh(self, new_contents: [C?], added: [(C, Bool)]) -> List<Size> {
+  claim result.size == @sizes.size + added.size
+  claim every c, contents in new_contents {
+    if c < @sizes.size {
+      if contents is some(titles) {
+        is_shown_size(titles, @switches[c], result[c])
+      } else {
+        result[c] == @sizes[c]
+      }
+    }
+  }
+
+  claim every i, addition in added {
+    is_shown_size(addition.0, addition.1, result[@sizes.size + i])
+  }
+
   var sizes = copy @sizes
   for catalog, contents in new_contents {
     if contents is some(titles) { sizes[catalog] = shown_size(titles, @switches[catalog]) }

@@ -8,6 +8,11 @@ spec fn are_shown_sizes<C: Catalog>(catalogs: [C], switches: [Bool], sizes: [Int
   }
 }
 
+spec fn is_shown_size<C: Catalog>(titles: C, is_on: Bool, size: Int) -> Bool {
+  keys = titles.keys() else return true
+  size == if is_on { keys.size } else { 0 }
+}
+
 proof fn Grid.is_switched(self) {
   claim if @is_sound() { are_switched(ranks_of(@catalogs), @sizes) }
 }
