@@ -275,6 +275,7 @@ pub fn Cursor.after_switch<C: Catalog>(
   position: Size,
   neighbor: Entry,
 ) -> Cursor fails C.Failure {
+  require neighbor.catalog < sizes.size
   spec ranks = ranks_of(catalogs)
   spec rank = ranks.of(neighbor.catalog, neighbor.index)
   spec is_known = @is_true(ranks)

@@ -33,6 +33,18 @@ pub fn focus_and_screen<C: Catalog>(
   focused: Entry?,
   anchor: Anchor?,
 ) -> (Bookmark?, Size?) fails C.Failure {
+  spec ranks = ranks_of(catalogs)
+  spec is_known = are_sorted(catalogs)
+    and are_switched(ranks, sizes)
+    and if focused is some(title) { can_follow(catalogs, old_contents, title) }
+  claim if succeeds and sizes.sum() > 0 {
+    result.0 is some(found) and found.cursor.sizes == sizes and found.cursor.position < sizes.sum()
+  }
+
+  claim if succeeds and result.0 is some(found) { found.cursor.remembered() <= max_remembered(1) }
+  claim if succeeds and is_known and result.0 is some(found) { found.is_true(ranks) }
+  claim if succeeds { (result.1 is none) == (anchor is none or sizes.sum() == 0) }
+
   focus = if focused is some(title) {
     mark(catalogs, old_contents, bracket, sizes, title)
   } else {

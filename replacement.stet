@@ -68,6 +68,9 @@ pub fn swap_in<C: Catalog>(
 // Undoes swap_in, and drops what that put in.
 pub fn swap_back<C: Catalog>(edit catalogs: List<C>, take old_contents: List<C?>) {
   proved require catalogs.size >= old_contents.size
+  claim catalogs.size == (old old_contents).size and every c, contents in old old_contents {
+    identical(catalogs[c], contents else (old catalogs)[c])
+  }
 
   catalogs.truncate(old_contents.size)
   exchange(edit catalogs, edit old_contents)
