@@ -305,8 +305,20 @@ pub fn Cursor.after_switch<C: Catalog>(
   proof if is_after { rank_gives_position(ranks, @sizes, position - 1) }
   spec bound = rank + Int(is_after)
   spec old_cut = counts_at(ranks, @sizes, position)
+  if have_only_gone_off(@sizes, sizes) {
+    shown = still_shown(@cut_at(position), sizes)
+    proof if is_before or is_after {
+      prove shown == masked(old_cut, sizes)
+      counts_the_lower(ranks, sizes, shown, bound)
+    }
+
+    return @filtered(sizes, position, shown)
+  }
+
   ranges = carried_over(@cut_at(position), @sizes, sizes, neighbor.catalog)
   spec searched = ranges
+
+  // The neighbor may be lost, so it's only read if there's something to search.
   cut = if ranges.low == ranges.high {
     take ranges.low
   } else {
@@ -316,14 +328,9 @@ pub fn Cursor.after_switch<C: Catalog>(
   proof if is_before or is_after {
     new_catalogs_join(ranks, @sizes, sizes, old_cut, searched, cut, neighbor, bound)
     counts_the_lower(ranks, sizes, cut, bound)
-    prove if is_fewer(@sizes, sizes) { cut == masked(old_cut, sizes) }
   }
 
-  if have_only_gone_off(@sizes, sizes) {
-    @filtered(sizes, position, cut)
-  } else {
-    Cursor.new(sizes, cut)
-  }
+  Cursor.new(sizes, cut)
 }
 
 // Whether each catalog has kept its size or is now off.
@@ -335,6 +342,16 @@ fn have_only_gone_off(old_sizes: [Size], sizes: [Size]) -> Bool {
   }
 
   true
+}
+
+// Returns a cut without the titles that are no longer shown.
+fn still_shown(take cut: List<Size>, sizes: [Size]) -> List<Size> {
+  require cut.size == sizes.size
+  claim result.size == sizes.size
+  claim every c, count in result { count == min((old cut)[c], sizes[c]) }
+
+  for catalog, size in sizes { cut[catalog] = min(cut[catalog], size) }
+  cut
 }
 
 // Returns ranges that hold a cut, now that the sizes have changed. A catalog's count is still known
