@@ -1,7 +1,8 @@
 # mergedlists
-Finds any page of the combined order of many sorted lists, without merging the pages before it. It's made for a screen that shows one alphabetical grid from dozens of catalogs, on a device with little memory. It also gives a title's overall position, and keeps the focus on a title as catalogs are switched on and off, or refreshed.
+This package finds any page of the combined order of many sorted lists, without merging the pages before it. It's made for a screen that shows one alphabetical grid from dozens of lists, on a device with little memory. The lists are called *catalogs*, and their items *titles*. A grid also gives a title's overall position, and keeps the focus on a title as catalogs are switched on and off, or refreshed.
 
-Add it to a program with `stet add PATH/TO/THIS/FOLDER tv/mergedlists`.
+## Getting started
+Add the package to a program with `stet add PATH/TO/THIS/FOLDER tv/mergedlists`. Then make a grid of your catalogs, and ask it for a page.
 
 ```stet
 import tv/mergedlists { Grid }
@@ -31,6 +32,7 @@ Positions count from 0, among the catalogs that are on. An `Entry` names a title
 | `page(start, count)` | Returns a page with its `start` and `entries`, or none if it would be empty. |
 | `page_after(page, count)`, `page_before(page, count)` | Return the neighboring page. They go on from the same title even if catalogs have been switched since. Like `page`, they can [keep ties together](#keeping-a-films-titles-together). |
 | `counts_before(position)` | Returns how many titles each catalog has before a position. |
+| `shows(entry)` | Says whether there's such a title, and its catalog is on. |
 | `position_of(entry)` | Returns a title's position, or none if it isn't shown. |
 | `position_of_key(key)` | Returns how many titles come before a key, as for a jump to a letter. |
 | `focus()` | Returns the focused `entry` and its `position`, or none if no title is shown. |
@@ -38,6 +40,44 @@ Positions count from 0, among the catalogs that are on. An `Entry` names a title
 | `switch(catalog, is_on)`, `set_switches(switches)` | Switch catalogs. If the focused title disappears, the focus goes to the nearest following one, or else to the last. |
 | `refresh(replaced, added, screen)` | Gives catalogs new contents and adds others, and returns the position to redraw the screen from. |
 | `is_out_of_date(page)` | Says whether the grid has been refreshed since it made a page. |
+
+A grid shows at most 2^56 titles. A switch for a catalog that doesn't exist, or the wrong number of switches, stops the program. To switch several catalogs, use `set_switches`, so that the focus moves at most once.
+
+Use a page only with the grid that made it. Another grid's page counts as out of date if the number of refreshes, the number of catalogs or a size gives it away, and otherwise may lead to wrong titles.
+
+## Catalogs
+A sorted List or slice is a catalog. Text compares by its bytes, so "Zulu" comes before "alien". Use a folded key to ignore case.
+
+For text, `Titles` is a catalog that's smaller and faster than a `List<Text>`. It takes 4 bytes for each title beyond its text, and holds up to 4 GiB of text. Make one with `Titles.of(list)`, or with `Titles.new()` and `push`, and call `sorted()` if the titles aren't in order yet. `size()` and `at(index)` read it.
+
+To sort by something other than the whole item, or to leave the titles in a file, give your own type the trait `Catalog`, with `title_count` and `key_at`, as the demo does. If `key_at` can fail, the grid's calls pass that failure on. If it's cheap and can't fail, also write `is_in_memory = true` there, and the grid will be as quick to jump as with Lists.
+
+A catalog's titles mustn't change behind the grid's back. Give it new contents with `refresh`, and keep the old ones readable until that returns.
+
+## Refreshing
+`refresh` takes new sorted contents for any catalogs, each with its number, and any catalogs to add after the last, each with its switch. It all happens at once, and existing catalogs keep their numbers and switches. It panics if a catalog is named twice, or doesn't exist yet.
+
+```stet
+import tv/mergedlists { Grid }
+
+fn main() {
+  var grid = Grid<List<Text>>.new([["Alien", "Heat", "Up"], ["Brazil", "Heat", "Jaws"]])
+  _ = grid.focus_at(4)
+  screen = grid.page(3, 3)
+
+  // Catalog 1 gains Babe, and catalog 2 is new and on. Jaws stays in the screen's second slot.
+  start = grid.refresh([(1, ["Babe", "Brazil", "Heat", "Jaws"])], [(["Fargo"], true)], screen)
+  page = grid.page(start else return, 3) else return
+
+  // Prints Heat, Jaws and Up.
+  for entry in page.entries { Console.print(grid.catalogs[entry.catalog][entry.index]) }
+}
+```
+
+- **The focus** stays on its title. If that's gone, it goes to the nearest following title that's shown, or else to the last. The title that's remembered while nothing is shown is followed too. If a refresh removes the focused or remembered title and leaves nothing shown, the grid forgets it.
+- **The screen** is optional, and may be a page from before a switch. If the focus was on it, the result keeps the focus in the same slot, or is 0 if too few titles precede it. Otherwise it's the position of the page's first title, or of the nearest following one, or else of the last. It's none if nothing is shown, or there's no screen.
+- **Earlier pages** are out of date after every refresh that succeeds, and their entries may name other titles or none. `page_after`, `page_before` and `refresh` panic if they're given one.
+- **The same title** has the same catalog, an equal key, and as many titles with that key before it in its catalog. So a grid can't tell apart titles that tie in one catalog, except by their order. The second Heat stays the second Heat, even if it's now another film. If only one is left, it's the second that counts as gone, whichever was removed, and its place is just after the first. To tell them apart, put something more in the key, [such as the year](#keys-with-a-year).
 
 ## Keeping a film's titles together
 A film that several catalogs carry shows once for each. So that a page doesn't break off partway through those titles, pass `keeps_ties_together: true` to `page`, `page_after` or `page_before`. It's off unless a call asks for it.
@@ -63,49 +103,11 @@ fn main() {
 - **A page may be shorter** than `count`, and is never longer. So a short page doesn't mean that the grid has ended. Page on until you get none.
 - **A film that fills the page and goes on is still split.** That page has all `count` titles, since leaving them off would leave nothing to show or to page on from.
 - Otherwise it's a page like any other. You can page on from it either way, with the option or without, or hand it to `refresh`.
+- **A redraw may leave the focus off the page.** Say that the focus is on Heat in the last slot, and a refresh gives a later catalog a Heat too. With ties kept together, both are then left off, and begin the next page.
+- **A redraw may begin partway through a film.** Say that the screen begins with Heat and doesn't have the focus, and a refresh gives an earlier catalog a Heat too. The redraw is from the old Heat, so the new one ends the page before.
 
-## Catalogs
-A sorted List or slice is a catalog. To sort by something other than the whole item, or to leave the titles in a file, give your own type the trait `Catalog`, with `title_count` and `key_at`, as the demo does. If `key_at` can fail, the grid's calls pass that failure on. If it's cheap and can't fail, also write `is_in_memory = true` there, and the grid will be as quick to jump as with Lists.
-
-For text, `Titles` is a catalog that's smaller and faster than a `List<Text>`. It takes 4 bytes for each title beyond its text, and holds up to 4 GiB of text. Make one with `Titles.of(list)`, or with `Titles.new()` and `push`, and call `sorted()` if the titles aren't in order yet. `size()` and `at(index)` read it.
-
-- A grid doesn't check that its catalogs are sorted, since that would read them all, and it gives wrong pages if one that's on isn't. `find_unsorted(catalog)` checks one. A catalog with a NaN in any key isn't sorted, even after `sort`. Text compares by its bytes, so use a folded key to ignore case.
-- An unsorted catalog that's off doesn't spoil the others' pages or positions. But a focus or a page from while it was on may be followed wrongly, and pages near such a focus may be wrong too. So switch it off with `set_switches(switches, keeps_focus: false)`, and ask for the next page by its position. That puts the grid right.
-- A catalog's titles mustn't change behind the grid's back. Give it new contents with `refresh`, and keep the old ones readable until that returns.
-- If a file is cut short anyway, the grid can't tell what changed. A catalog that's on keeps the size that the grid has for it, until it's switched off or a refresh replaces it. So its lost titles are still counted, and a page may still name them. They're like any others that can't be read, and `key_at` should fail for them. To recover, switch that catalog off along with any other that's unreadable, or `refresh` them with what's left, passing `keeps_place: false` if the focus or the screen may be on a lost title.
-- A catalog that comes back on is asked for its size again. If that has changed, pages from when it had the old size are out of date. One that says `is_in_memory` needs a refresh for any change, since the grid reads it even while it's off.
-- Use a page only with the grid that made it. Another grid's page counts as out of date if the number of refreshes, the number of catalogs or a size gives it away, and otherwise may lead to wrong titles.
-- If catalogs can no longer be read, switch them all off in one call of `set_switches`, with none coming on. That always succeeds. Switching off only some of them may fail, and then changes nothing.
-- Once such a catalog is off, a switch or a page turn reads it only to place one of its titles (the focus, or a page's edge) in a catalog that comes on. To avoid that, pass `keeps_focus: false` to `set_switches`, and ask for the page by its position.
-
-## Refreshing
-`refresh` takes new sorted contents for any catalogs, each with its number, and any catalogs to add after the last, each with its switch. It all happens at once, and existing catalogs keep their numbers and switches. It panics if a catalog is named twice, or doesn't exist yet.
-
-```stet
-import tv/mergedlists { Grid }
-
-fn main() {
-  var grid = Grid<List<Text>>.new([["Alien", "Heat", "Up"], ["Brazil", "Heat", "Jaws"]])
-  _ = grid.focus_at(4)
-  screen = grid.page(3, 3)
-
-  // Catalog 1 gains Babe, and catalog 2 is new and on. Jaws stays in the screen's second slot.
-  start = grid.refresh([(1, ["Babe", "Brazil", "Heat", "Jaws"])], [(["Fargo"], true)], screen)
-  page = grid.page(start else return, 3) else return
-
-  // Prints Heat, Jaws and Up.
-  for entry in page.entries { Console.print(grid.catalogs[entry.catalog][entry.index]) }
-}
-```
-
-- **The same title** has the same catalog, an equal key, and as many titles with that key before it in its catalog. So a grid can't tell apart titles that tie in one catalog, except by their order. The second Heat stays the second Heat, even if it's now another film. If only one is left, it's the second that counts as gone, whichever was removed, and its place is just after the first. To tell them apart, put something more in the key, [such as the year](#keys-with-a-year).
-- **The focus** stays on its title. If that's gone, it goes to the nearest following title that's shown, or else to the last. The title that's remembered while nothing is shown is followed too. If a refresh removes the focused or remembered title and leaves nothing shown, the grid forgets it.
-- **The screen** is optional, and may be a page from before a switch. If the focus was on it, the result keeps the focus in the same slot, or is 0 if too few titles precede it. Otherwise it's the position of the page's first title, or of the nearest following one, or else of the last. It's none if nothing is shown, or there's no screen.
-- **Earlier pages** are out of date after every refresh that succeeds, and their entries may name other titles or none. `page_after`, `page_before` and `refresh` panic if they're given one.
-- **If a read fails,** the refresh fails, the new contents are dropped, and the grid and its pages are as they were. A catalog that's off and not in memory is read only if it holds a title that's being followed. If the old contents can't be read any more, pass `keeps_place: false`. Then they aren't read, and the focus and the screen go to the first title.
-
-### Keys with a year
-A key can be a tuple. If the catalog also states its keys for the proofs, make the tuple in an ordinary function, and call that from both `keys` and `key_at`. Don't write the tuple in `keys` itself. The prover then can't tell that its parts fit their types, and the program runs but may not be released. The same goes for a number that the function works out, such as `-@year`, so keep each number of the key in a field.
+## Keys with a year
+A key can be a tuple. If the catalog also states its keys for the proofs, by `spec fn keys`, make the tuple in an ordinary function, and call that from both `keys` and `key_at`. Don't write the tuple in `keys` itself. The prover then can't tell that its parts fit their types, and the program runs but may not be released. The same goes for a number that the function works out, such as `-@year`, so keep each number of the key in a field.
 
 ```stet
 import tv/mergedlists { Catalog, Grid }
@@ -141,32 +143,36 @@ fn main() {
 }
 ```
 
+## Unsorted, cut and unreadable catalogs
+### If a catalog isn't sorted
+A grid doesn't check that its catalogs are sorted, since that would read them all, and it gives wrong pages if one that's on isn't. `find_unsorted(catalog)` checks one. A catalog with a NaN in any key isn't sorted, even after `sort`.
+
+You can mend the catalog with `refresh`, or switch it off. While it's off it doesn't spoil the others' pages or positions, though on or off it may leave the grid with no [landmarks](#speed), and so with slower jumps. But a focus or a page from while it was on may be followed wrongly. If that focus is kept, pages near it may be wrong too, even those that are asked for by position. So switch it off with `set_switches(switches, keeps_focus: false)`, and ask for the next page by its position. That puts the grid right.
+
+### If a file is cut short
+The grid can't tell what changed. A catalog that's on keeps the size that the grid has for it, until it's switched off or a refresh replaces it. So its lost titles are still counted, and a page may still name them. They're like any others that can't be read, and `key_at` should fail for them.
+
+To recover, switch that catalog off along with any other that's unreadable. Or `refresh` them with what's left, passing `keeps_place: false` if the focus or the screen may be on a lost title.
+
+A catalog that comes back on is asked for its size again. If that has changed, pages from when it had the old size are out of date, so paging on from one panics. A catalog that says `is_in_memory` needs a refresh for any change, since the grid reads it even while it's off.
+
+### If a catalog can't be read
+Switch off all the unreadable catalogs in one call of `set_switches`, with none coming on. That always succeeds. Switching off only some of them may fail, and then changes nothing.
+
+Once such a catalog is off, a switch or a page turn reads it only to place one of its titles (the focus, or a page's edge) in a catalog that comes on. To avoid that, pass `keeps_focus: false` to `set_switches`, and ask for the page by its position.
+
+If a read fails in a refresh, the refresh fails, the new contents are dropped, and the grid and its pages are as they were. A refresh reads a catalog that's off and not in memory only if it holds a title that's being followed. If the old contents can't be read any more, pass `keeps_place: false`. Then they aren't read, and the focus and the screen go to the first title.
+
 ## Speed
 A jump narrows a range in every catalog at once. For k catalogs of n titles, it reads O(k log n) keys, and needs a few numbers and one key for each catalog.
 
-- If the catalogs are in memory, `Grid.new` finds up to 1,023 landmarks, and a search starts from the two nearest. Each takes 4 bytes for each catalog, and 16 more. For the load below that's 210 KB, and 10 to 25 ms. A jump may then merge a few dozen titles beside its page, to save a second search. An unsorted catalog, even one that's off, may leave the grid with no landmarks, and so with slower jumps.
+- If the catalogs are in memory, `Grid.new` finds up to 1,023 landmarks, and a search starts from the two nearest. Each takes 4 bytes for each catalog, and 16 more. For a million titles in 48 catalogs that's 210 KB, and 10 to 25 ms. A jump may then merge a few dozen titles beside its page, to save a second search.
 - The focus and each page remember up to 80 merged titles on each side, so going back over those reads nothing.
-- Keeping ties together takes no extra search. It merges one title beyond the page, and reads the keys at that edge until one doesn't tie, even if those titles are remembered. In bench/ties.stet, that adds about 7% to turning a page of 40.
+- Keeping ties together takes no extra search. It merges one title beyond the page, and reads the keys at that edge until one doesn't tie, even if those titles are remembered.
 - A page near the focus needs no search. So to jump and move the focus, move the focus first.
-- A refresh makes one search for the focus, and at most one more for the screen. If the catalogs are in memory it also finds the landmarks again, so it takes about as long as `Grid.new`, as bench/refresh.stet shows. It drops the replaced contents, and copies no catalog.
+- A refresh makes one search for the focus, and at most one more for the screen. If the catalogs are in memory it also finds the landmarks again, so it takes about as long as `Grid.new`. Later jumps are as quick as on a new grid. A refresh drops the replaced contents, and copies no catalog.
 
-bench/browse.stet has 48 catalogs with a million titles of text in all. Each round jumps to a page of 40, puts the focus in it and moves it 20 times, turns 5 pages, asks for a title's position, and switches a catalog. On one core of a busy x86-64 server, where times vary by 20% or more:
-
-| Catalogs | A round | Memory while browsing | Peak, as the titles are made up |
-|-|-:|-:|-:|
-| `List<Text>` | 110 µs | 66 MB | 78 MB |
-| `Titles` | 80 µs | 39 MB | 53 MB |
-
-Nearly all of that memory is the titles themselves. bench/main.stet times single calls, on Lists of shorter titles:
-
-| Call | Time |
-|-|-:|
-| Jump to a random page | 27 µs |
-| The page after a random one | 12 µs |
-| A title's position | 11 µs |
-| Move the focus by one, back and forth | 15 ns |
-
-A program that jumps around 64 computed catalogs, with 2^56 titles in all, peaks at under 1 MB.
+With a million titles in 48 catalogs, a jump to a page of 40 takes about 27 µs on a server, and turning a page about 12 µs. Nearly all of the memory is the titles themselves. [bench/README.md](bench/README.md) has the measurements.
 
 ## What's proved
 These hold for any number and size of catalogs, after any series of calls, as long as every catalog that the grid has had is sorted and only changes by a refresh. That includes those that are off. The *full merge* is every title of the catalogs that are on, sorted by key, then by catalog, and then by index.
@@ -174,7 +180,7 @@ These hold for any number and size of catalogs, after any series of calls, as lo
 - **Pages.** A page has just the titles that the full merge has at those positions. There's no page only if `start` is negative or the page would be empty.
 - **Paging.** `page_after` starts with the first shown title that follows the old page, and `page_before` ends with the last one that precedes it, whatever has been switched since. Paging down from the top, or up from the end, shows each title exactly once, with ties kept together or not.
 - **Ties.** A page that keeps ties together is never longer than `count`. If a film goes on past the edge that moves, the page leaves off that film's titles and no others. The one exception is a film that fills all `count` slots, which is split.
-- **Positions.** `position_of` and `focus` give a title's place in the full merge. `position_of_key` counts the shown titles with lesser keys, and `counts_before` counts each catalog's shown titles before a position.
+- **Positions.** `shows` is true of just the titles in the full merge. `position_of` and `focus` give a title's place there. `position_of_key` counts the shown titles with lesser keys, and `counts_before` counts each catalog's shown titles before a position.
 - **The focus.** It goes where `focus_at` or `focus_on` says. After a switch it stays on its title if that's still shown, and otherwise goes to the nearest following one, or else to the last. With `keeps_focus: false` it goes to the first. Its position is always less than the grid's `size`, and that much holds even if catalogs are unsorted or change behind the grid's back.
 - **Refreshes.** A refresh makes just the changes that it's asked for, and pages and positions are then those of a new grid. The focus, the remembered title and the position to redraw from are as [Refreshing](#refreshing) says.
 - **Old pages.** A page from before a refresh is out of date, and `page_after`, `page_before` and `refresh` never accept it. A page that the grid has made since its last refresh is never out of date.
@@ -184,21 +190,22 @@ These hold for any number and size of catalogs, after any series of calls, as lo
 - **Checking a catalog.** `find_unsorted` returns none exactly when a catalog is sorted, and otherwise the index of the first title that's out of order.
 - **`Titles`.** `at` reads back just what was given to `Titles.of` or `push`, in the same order.
 
-The claims are in mergedlists.stet and titles.stet, order.stet defines the order and the same title, and proved.stet has the laws about several calls. The lemmas are in proofs/.
+The claims are in mergedlists.stet, grid/ and titles.stet, and proved.stet has the laws about several calls. Their terms are defined in order.stet, grid/terms.stet and limits.stet.
 
 ### Where the proofs stop
 - They're about calls that return. That no call panics or runs forever is only tested. An index or a sum that the compiler hasn't shown to be safe is checked at run time.
 - They're made for `List<Text>`, `List<F64>`, slices of Ints, `Titles`, a sample catalog whose keys are a name and a year, and one that isn't in memory and may fail at any read. That the focus is never past the end is also proved for one that may give any size or key at any time. Other types run the same code, but releasing your program doesn't prove these rules for a type of your own. It only proves again the claims that your program relies on.
 - If claims of your own rely on the order, your catalog type has to say what its keys are, by `spec fn keys`. That's otherwise optional, and is never run. The demo shows how to write it, and a tuple needs [a function of its own](#keys-with-a-year).
-- A page has to come from the same grid, and a copy that's been refreshed separately is another grid. Another grid's page isn't always refused, and may lead to wrong titles.
+- A page has to come from the same grid, and a copy that's been refreshed separately is another grid.
 
-### What's only tested
-- How many keys are read, and so that a jump's search is short. Each kind of jump has a limit, in memory and not, on grids of up to 2^56 titles and catalogs on both sides of 2^32. So does each call in a session on very uneven catalogs, with any of them off.
-- How many more keys are read to keep ties together, and so that it takes no extra search. Also that it reads no catalog that's been switched off, and passes on a failed read.
-- How many keys a refresh reads, which catalogs it leaves unread, and that later jumps read no more than on a new grid. Also that it drops the replaced contents, and refuses a catalog that's named twice.
-- That pages and positions are right while an unsorted catalog is off, and that sorted catalogs never lose their landmarks.
-- That a catalog keeps its size while it's on, and that pages and the focus go by that size as its file is cut short or grows.
-- That switching off all the unreadable catalogs at once succeeds.
-- `Titles.sorted`, that a grid of unsorted catalogs still names titles that are shown, and that its pages are right once a refresh has mended them.
+## What's only tested
+- A jump's search is short. Each kind of jump has a limit on the keys that it reads, in memory and not, on grids of up to 2^56 titles and catalogs on both sides of 2^32. So does each call in a session on very uneven catalogs, with any of them off.
+- Keeping ties together reads only a few more keys, and takes no extra search. It reads no catalog that's been switched off, and passes on a failed read.
+- A refresh keeps to a limit on its reads, leaves catalogs unread as described above, and drops the replaced contents. Later jumps read no more than on a new grid.
+- A grid refuses more than 2^56 titles, a catalog that doesn't exist or that a refresh names twice, and the wrong number of switches.
+- Pages and positions are right while an unsorted catalog is off, and once a refresh has mended it. While it's on, the grid still names titles that are shown.
+- A catalog keeps its size while it's on, and pages and the focus go by that size as its file is cut short or grows.
+- Switching off all the unreadable catalogs at once succeeds.
+- Sorted catalogs never lose their landmarks, and `Titles.sorted` sorts as a List does.
 
 Pages, paging, positions and the focus are also compared with a plain full merge, on generated catalogs that are full of ties and in long sessions. Sessions of refreshes are compared with a plain model. A test limits the spare room in the list of remembered titles. Otherwise memory in bytes, which includes a call's working space, was only measured by hand.
