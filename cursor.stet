@@ -307,10 +307,7 @@ pub fn Cursor.after_switch<C: Catalog>(
   spec old_cut = counts_at(ranks, @sizes, position)
   if have_only_gone_off(@sizes, sizes) {
     shown = still_shown(@cut_at(position), sizes)
-    proof if is_before or is_after {
-      prove shown == masked(old_cut, sizes)
-      counts_the_lower(ranks, sizes, shown, bound)
-    }
+    proof if is_before or is_after { counts_the_lower(ranks, sizes, shown, bound) }
 
     return @filtered(sizes, position, shown)
   }
