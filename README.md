@@ -77,10 +77,10 @@ fn main() {
 - **The focus** stays on its title. If that's gone, it goes to the nearest following title that's shown, or else to the last. The title that's remembered while nothing is shown is followed too. If a refresh removes the focused or remembered title and leaves nothing shown, the grid forgets it.
 - **The screen** is optional, and may be a page from before a switch. If the focus was on it, the result keeps the focus in the same slot, or is 0 if too few titles precede it. Otherwise it's the position of the page's first title, or of the nearest following one, or else of the last. It's none if nothing is shown, or there's no screen.
 - **Earlier pages** are out of date after every refresh that succeeds, and their entries may name other titles or none. `page_after`, `page_before` and `refresh` panic if they're given one.
-- **The same title** has the same catalog, an equal key, and as many titles with that key before it in its catalog. So a grid can't tell apart titles that tie in one catalog, except by their order. The second Heat stays the second Heat, even if it's now another film. If only one is left, it's the second that counts as gone, whichever was removed, and its place is just after the first. To tell them apart, put something more in the key, [such as the year](#keys-with-a-year).
+- **The same title** has the same catalog, an equal key, and as many titles with that key before it in its catalog. So a grid can't tell apart titles that tie in one catalog, except by their order. The second Heat stays the second Heat, even if it's now another film. If either is removed, the second counts as gone, and its place is just after the first. To tell them apart, put something more in the key, [such as the year](#keys-with-a-year).
 
 ## Keeping a film's titles together
-A film that several catalogs carry shows once for each. So that a page doesn't break off partway through those titles, pass `keeps_ties_together: true` to `page`, `page_after` or `page_before`. It's off unless a call asks for it.
+A film that several catalogs carry shows once for each. So that a page doesn't break off partway through those titles, pass `keeps_ties_together: true` to `page`, `page_after` or `page_before`.
 
 ```stet
 import tv/mergedlists { Grid }
@@ -164,24 +164,23 @@ Once such a catalog is off, a switch or a page turn reads it only to place one o
 If a read fails in a refresh, the refresh fails, the new contents are dropped, and the grid and its pages are as they were. A refresh reads a catalog that's off and not in memory only if it holds a title that's being followed. If the old contents can't be read any more, pass `keeps_place: false`. Then they aren't read, and the focus and the screen go to the first title.
 
 ## Speed
-A jump narrows a range in every catalog at once. For k catalogs of n titles, it reads O(k log n) keys, and needs a few numbers and one key for each catalog.
+With a million titles in 48 catalogs, a jump to a page of 40 takes about 27 µs on a server. [bench/README.md](bench/README.md) has more measurements.
 
-- If the catalogs are in memory, `Grid.new` finds up to 1,023 landmarks, and a search starts from the two nearest. Each takes 4 bytes for each catalog, and 16 more. For a million titles in 48 catalogs that's 210 KB, and 10 to 25 ms. A jump may then merge a few dozen titles beside its page, to save a second search.
+- For k catalogs of n titles, a jump reads O(k log n) keys, and needs a few numbers and one key for each catalog.
+- If the catalogs are in memory, `Grid.new` finds up to 1,023 *landmarks* for searches to start from, and a jump may merge a few dozen titles beside its page.
 - The focus and each page remember up to 80 merged titles on each side, so going back over those reads nothing.
-- Keeping ties together takes no extra search. It merges one title beyond the page, and reads the keys at that edge until one doesn't tie, even if those titles are remembered.
 - A page near the focus needs no search. So to jump and move the focus, move the focus first.
-- A refresh makes one search for the focus, and at most one more for the screen. If the catalogs are in memory it also finds the landmarks again, so it takes about as long as `Grid.new`. Later jumps are as quick as on a new grid. A refresh drops the replaced contents, and copies no catalog.
-
-With a million titles in 48 catalogs, a jump to a page of 40 takes about 27 µs on a server, and turning a page about 12 µs. Nearly all of the memory is the titles themselves. [bench/README.md](bench/README.md) has the measurements.
+- Keeping ties together takes no extra search, but reads the keys at the page's edge until one doesn't tie, even if those titles are remembered.
+- A refresh makes at most two searches, and copies no catalog. In memory it also finds the landmarks again, so it takes about as long as `Grid.new`.
 
 ## What's proved
 These hold for any number and size of catalogs, after any series of calls, as long as every catalog that the grid has had is sorted and only changes by a refresh. That includes those that are off. The *full merge* is every title of the catalogs that are on, sorted by key, then by catalog, and then by index.
 
 - **Pages.** A page has just the titles that the full merge has at those positions. There's no page only if `start` is negative or the page would be empty.
 - **Paging.** `page_after` starts with the first shown title that follows the old page, and `page_before` ends with the last one that precedes it, whatever has been switched since. Paging down from the top, or up from the end, shows each title exactly once, with ties kept together or not.
-- **Ties.** A page that keeps ties together is never longer than `count`. If a film goes on past the edge that moves, the page leaves off that film's titles and no others. The one exception is a film that fills all `count` slots, which is split.
+- **Ties.** A page that keeps ties together is never longer than `count`. If a film goes on past the edge that moves, the page leaves off just that film's titles, unless they fill all `count` slots.
 - **Positions.** `shows` is true of just the titles in the full merge. `position_of` and `focus` give a title's place there. `position_of_key` counts the shown titles with lesser keys, and `counts_before` counts each catalog's shown titles before a position.
-- **The focus.** It goes where `focus_at` or `focus_on` says. After a switch it stays on its title if that's still shown, and otherwise goes to the nearest following one, or else to the last. With `keeps_focus: false` it goes to the first. Its position is always less than the grid's `size`, and that much holds even if catalogs are unsorted or change behind the grid's back.
+- **The focus.** It goes where `focus_at` or `focus_on` says. After a switch it's on the same title, or the nearest following one, or else the last. With `keeps_focus: false` it goes to the first. Its position is always less than the grid's `size`, and that much holds even if catalogs are unsorted or change behind the grid's back.
 - **Refreshes.** A refresh makes just the changes that it's asked for, and pages and positions are then those of a new grid. The focus, the remembered title and the position to redraw from are as [Refreshing](#refreshing) says.
 - **Old pages.** A page from before a refresh is out of date, and `page_after`, `page_before` and `refresh` never accept it. A page that the grid has made since its last refresh is never out of date.
 - **Failed reads.** If `switch`, `set_switches`, `refresh`, `focus_at` or `focus_on` fails, the grid is left exactly as it was.
@@ -190,7 +189,7 @@ These hold for any number and size of catalogs, after any series of calls, as lo
 - **Checking a catalog.** `find_unsorted` returns none exactly when a catalog is sorted, and otherwise the index of the first title that's out of order.
 - **`Titles`.** `at` reads back just what was given to `Titles.of` or `push`, in the same order.
 
-The claims are in mergedlists.stet, grid/ and titles.stet, and proved.stet has the laws about several calls. Their terms are defined in order.stet, grid/terms.stet and limits.stet.
+The claims are in mergedlists.stet, grid/, titles.stet and proved.stet.
 
 ### Where the proofs stop
 - They're about calls that return. That no call panics or runs forever is only tested. An index or a sum that the compiler hasn't shown to be safe is checked at run time.
@@ -199,7 +198,7 @@ The claims are in mergedlists.stet, grid/ and titles.stet, and proved.stet has t
 - A page has to come from the same grid, and a copy that's been refreshed separately is another grid.
 
 ## What's only tested
-- A jump's search is short. Each kind of jump has a limit on the keys that it reads, in memory and not, on grids of up to 2^56 titles and catalogs on both sides of 2^32. So does each call in a session on very uneven catalogs, with any of them off.
+- A jump's search is short. Tests limit the keys that each call reads, in memory and not, on very uneven catalogs and on grids of up to 2^56 titles.
 - Keeping ties together reads only a few more keys, and takes no extra search. It reads no catalog that's been switched off, and passes on a failed read.
 - A refresh keeps to a limit on its reads, leaves catalogs unread as described above, and drops the replaced contents. Later jumps read no more than on a new grid.
 - A grid refuses more than 2^56 titles, a catalog that doesn't exist or that a refresh names twice, and the wrong number of switches.
@@ -208,4 +207,4 @@ The claims are in mergedlists.stet, grid/ and titles.stet, and proved.stet has t
 - Switching off all the unreadable catalogs at once succeeds.
 - Sorted catalogs never lose their landmarks, and `Titles.sorted` sorts as a List does.
 
-Pages, paging, positions and the focus are also compared with a plain full merge, on generated catalogs that are full of ties and in long sessions. Sessions of refreshes are compared with a plain model. A test limits the spare room in the list of remembered titles. Otherwise memory in bytes, which includes a call's working space, was only measured by hand.
+Long generated sessions are also compared with a plain model. A test limits the spare room for remembered titles, but otherwise memory in bytes, including a call's working space, was only measured by hand.

@@ -18,3 +18,5 @@ Nearly all of that memory is the titles themselves. bench/main.stet times single
 A program that jumps around 64 computed catalogs, with 2^56 titles in all, peaks at under 1 MB.
 
 In bench/ties.stet, keeping ties together adds about 7% to turning a page of 40. bench/refresh.stet shows that a refresh in memory takes about as long as `Grid.new`.
+
+Each landmark takes 4 bytes for each catalog, and 16 more. For the load above that's 210 KB, and finding them takes 10 to 25 ms.
