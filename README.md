@@ -198,7 +198,7 @@ The claims are in mergedlists.stet, grid/, titles.stet and proved.stet.
 - A page has to come from the same grid, and a copy that's been refreshed separately is another grid.
 
 ## What's only tested
-- A jump's search is short. Tests limit the keys that each call reads, in memory and not, on very uneven catalogs and on grids of up to 2^56 titles.
+- A jump's search is short. Tests limit the keys that are read, in memory and not, by jumps on grids of up to 2^56 titles and by each call on very uneven catalogs.
 - Keeping ties together reads only a few more keys, and takes no extra search. It reads no catalog that's been switched off, and passes on a failed read.
 - A refresh keeps to a limit on its reads, leaves catalogs unread as described above, and drops the replaced contents. Later jumps read no more than on a new grid.
 - A grid refuses more than 2^56 titles, a catalog that doesn't exist or that a refresh names twice, and the wrong number of switches.
